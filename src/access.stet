@@ -1,0 +1,43 @@
+// Who is calling, and which rows they may reach. A statement takes each table from one of these
+// functions, so a handler can't write what its caller may not.
+
+import keys
+import sql { Row }
+import server/auth
+import server/http { Staff }
+import server/tables
+
+// ## Callers
+
+// In order of rank, since the library knows a role by its number.
+pub type Role = device | office
+
+pub type Office = Staff<Text>
+
+// A device's id is its name, and no name has an @.
+const office_id: Str = "@office"
+
+data TokenOwner is Row { name: Text }
+
+// The office's token is a setting. A device's is stored, as its hash.
+pub fn sign_in(request: http.SignInRequest, office_token: keys.Key) -> auth.SignIn<Text> {
+  proof = auth.verify_key("OFFICE_TOKEN", request.bearer(), office_token) catch e {
+    return auth.key_unavailable(e)
+  }
+
+  if proof is not none {
+    return auth.by_proof_lookup(proof, _ => :found(copy office_id, Int(Role.office)))
+  }
+
+  auth.by_hash(request.bearer(), hash => {
+    owner = Devices.whole().find_by_token<TokenOwner>("token_hash", hash) else return :unknown
+    :found(owner.name, Int(Role.device))
+  })
+}
+
+// ## Tables
+
+pub type Devices {}
+Devices is tables.Shared { name = "device" }
+
+pub fn devices(_: Office) -> sql.Writable<Devices, sql.Everyone> { Devices.rows() }

@@ -1,0 +1,19 @@
+// The tables, and the rules that the database itself keeps.
+import server/db
+import server/idempotency_sql
+
+pub type Migrations {}
+
+// At startup the server runs any of these that it hasn't run before. To change a table, add a step
+// at the end, and never edit one that has run.
+pub Migrations is db.Schema {
+  steps = [
+    // Another app has another id, so neither starts on the other's database.
+    db.app_id("2651341a83a1528c"),
+    idempotency_sql.create_table,
+    db.step(
+      "create_device",
+      "create table device (name text primary key, token_hash bytea not null unique)",
+    ),
+  ]
+}

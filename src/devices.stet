@@ -1,0 +1,29 @@
+// The office registers devices, and hands out their tokens.
+import error
+import json { Json }
+import server/auth
+import server/db { Tx }
+import server/http
+import server/verbs { Verbs }
+import ./access { Office }
+import ./ids { DeviceName }
+
+pub fn add_routes(edit router: http.Router<Text>) {
+  // A token is never stored, so a retry can't be sent the same one.
+  router.change("POST /devices", register, key: :ignored)
+}
+
+data NewDevice is Json { name: DeviceName }
+
+fn register(office: Office, edit tx: Tx, new: NewDevice) -> http.Response {
+  token = auth.new_token()
+  added = tx.execute_and_count("""
+    insert into {access.devices(office)} (name, token_hash) values ({new.name}, {token.hash})
+    on conflict (name) do nothing
+    """)
+  if added == 0 {
+    fail error.conflict("A device already has that name.", code: "name_taken")
+  }
+
+  http.json_with_token(201, "token", token)
+}

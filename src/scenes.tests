@@ -1,0 +1,22 @@
+// Helpers for the tests that run the real server beside an empty database.
+import json
+import keys { FakeKeys }
+import server/scenarios { TestClient, as_user }
+
+const office_token: Str = "the office's token for tests"
+
+// The test database accepts any client, so its password is empty.
+pub fn test_keys() -> FakeKeys {
+  FakeKeys.with_keys([("DATABASE_URL", "".bytes), ("OFFICE_TOKEN", office_token.bytes)])
+}
+
+pub fn with_token(name: Str, token: Str) -> TestClient {
+  as_user(name).with_header("authorization", "Bearer {token}")
+}
+
+pub fn office() -> TestClient { with_token("office", office_token) }
+
+pub fn add_device(name: Str) -> TestClient {
+  reply = office().post("/devices", json.object().put("name", name).finish())
+  with_token(name, reply.text_at("token"))
+}
