@@ -1,0 +1,83 @@
+// What a device writes, and which document has to be there before another one counts.
+import format { Flat }
+import json { Json }
+import sql { Row }
+import ./ids { DocumentId, Number }
+
+pub type Product = Text where 1 <= it.char_count() <= 100
+pub type Name = Text where 1 <= it.char_count() <= 200
+
+// In whole units of the product. Goods that are weighed are counted in a small unit, such as grams.
+pub type Quantity = Int where 1 <= it <= 1_000_000_000
+
+pub data Line is Json { product: Product, quantity: Quantity }
+
+// A product may be on several lines, which then add up.
+pub type Lines = List<Line> where 1 <= it.size <= 1000
+
+pub data Order { customer: Name, lines: Lines }
+pub data Cancellation { order: DocumentId }
+pub data Delivery { order: DocumentId, signed_by: Name, lines: Lines }
+pub data Return { delivery: DocumentId, lines: Lines }
+
+pub type Content =
+  | order(Order)
+  | cancellation(Cancellation)
+  | delivery(Delivery)
+  | goods_return(Return)
+  | void  // Accounts for a number that was spoiled or skipped.
+
+pub Content is Json {
+  tag = :member("kind")
+  goods_return as "return"
+  is_saved = true
+}
+
+pub type Kind = order | cancellation | delivery | goods_return | void
+pub Kind is Row { goods_return as "return" }
+
+// A document as it's uploaded. The device is whoever sends it, and `at` is by that device's clock.
+pub data Upload is Json { number: Number, at: Moment, content: Flat<Content> }
+
+pub data Document { id: DocumentId, at: Moment, content: Content }
+
+pub fn Content.kind(self) -> Kind {
+  match self {
+    :order(_) => :order
+    :cancellation(_) => :cancellation
+    :delivery(_) => :delivery
+    :goods_return(_) => :goods_return
+    :void => :void
+  }
+}
+
+pub fn Content.source(self) -> DocumentId? {
+  match self {
+    :cancellation(cancellation) => cancellation.order
+    :delivery(delivery) => delivery.order
+    :goods_return(goods_return) => goods_return.delivery
+    :order(_) | :void => none
+  }
+}
+
+// Whether a document of one kind may be the source of another.
+pub table may_follow(kind: Kind, source: Kind) -> Bool {
+  :cancellation or :delivery | :order    => true
+  :goods_return              | :delivery => true
+  _                          | _         => false
+}
+
+// Follows a document's sources back to its order. Returns none if one of them isn't in `known`, or
+// is of the wrong kind. The loop ends, since only a delivery both has a source and can be one.
+pub fn order_of(document: Document, known: Map<DocumentId, Document>) -> DocumentId? {
+  var id = document.id, kind = document.content.kind(), source_id = document.content.source()
+  while kind != :order {
+    source = try known.get(try source_id)
+    if not may_follow(kind, source.content.kind()) { return none }
+    id = source.id
+    kind = source.content.kind()
+    source_id = source.content.source()
+  }
+
+  id
+}
