@@ -1,11 +1,14 @@
 // Who is calling, and which rows they may reach. A statement takes each table from one of these
 // functions, so a handler can't write what its caller may not.
 
+import error
 import keys
 import sql { Row }
 import server/auth
-import server/http { Staff }
+import server/http { SignedIn, Staff }
 import server/tables
+import server/verbs
+import ./ids { DeviceName }
 
 // ## Callers
 
@@ -13,6 +16,18 @@ import server/tables
 pub type Role = device | office
 
 pub type Office = Staff<Text>
+
+// The office isn't a device. To write documents, it registers one for its own desk.
+pub check Device { pub name: DeviceName }
+
+pub Device is verbs.Caller<Text> {
+  checks = ["device"]
+
+  fn admit(take by: SignedIn<Text>, _: (), edit _tx: verbs.NoDatabase) -> Device {
+    if by.role != Int(Role.device) { fail error.forbidden("Only a device may do that.") }
+    Device { name: by.id }
+  }
+}
 
 // A device's id is its name, and no name has an @.
 const office_id: Str = "@office"
@@ -41,3 +56,13 @@ pub type Devices {}
 Devices is tables.Shared { name = "device" }
 
 pub fn devices(_: Office) -> sql.Writable<Devices, sql.Everyone> { Devices.rows() }
+
+pub type Documents {}
+Documents is tables.Shared { name = "document" }
+
+// Any device's document may be the source of another's.
+pub fn documents() -> sql.Rows<Documents> { Documents.rows().read_only() }
+
+pub fn own_documents(device: Device) -> sql.Writable<Documents, sql.Everyone> {
+  Documents.rows().restrict_to("device = {device.name}")
+}

@@ -10,12 +10,12 @@ import ./ids { DeviceName }
 
 pub fn add_routes(edit router: http.Router<Text>) {
   // A token is never stored, so a retry can't be sent the same one.
-  router.change("POST /devices", register, key: :ignored)
+  router.change("POST /devices", add_device, key: :ignored)
 }
 
 data NewDevice is Json { name: DeviceName }
 
-fn register(office: Office, edit tx: Tx, new: NewDevice) -> http.Response {
+fn add_device(office: Office, edit tx: Tx, new: NewDevice) -> http.Response {
   token = auth.new_token()
   added = tx.execute_and_count("""
     insert into {access.devices(office)} (name, token_hash) values ({new.name}, {token.hash})

@@ -11,9 +11,13 @@ import server/http
 import ./access { Role }
 import ./database
 import ./devices
+import ./register
+import ./uploads
 
 fn add_routes(edit router: http.Router<Text>) {
   devices.add_routes(edit router)
+  uploads.add_routes(edit router)
+  register.add_routes(edit router)
   router.health("/healthz", () => true)
 }
 

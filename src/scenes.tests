@@ -1,7 +1,9 @@
 // Helpers for the tests that run the real server beside an empty database.
+import format { Flat }
 import json
 import keys { FakeKeys }
-import server/scenarios { TestClient, as_user }
+import server/scenarios { Reply, TestClient, as_user }
+import ./documents { Document, Upload }
 
 const office_token: Str = "the office's token for tests"
 
@@ -19,4 +21,11 @@ pub fn office() -> TestClient { with_token("office", office_token) }
 pub fn add_device(name: Str) -> TestClient {
   reply = office().post("/devices", json.object().put("name", name).finish())
   with_token(name, reply.text_at("token"))
+}
+
+// Sends the documents in one batch, under the numbers in their ids.
+pub fn upload(device: TestClient, batch: [Document]) -> Reply {
+  uploads =
+    batch.map(sent => Upload { number: sent.id.number, at: sent.at, content: Flat(sent.content) })
+  device.post("/documents", json.object().put("documents", uploads).finish())
 }

@@ -1,0 +1,79 @@
+import keys
+import tasks
+import server/scenarios { anonymous }
+import ./main { with_server }
+import ./samples { delivery, order, rice, void }
+import ./scenes { add_device, office, test_keys }
+
+with scenarios
+with Keys, keys.KeyChecks = test_keys()
+
+test "a document is stored once, however often it's sent" {
+  with_server(() => {
+    van = add_device("van1")
+    note = delivery("van1-2", 3, "desk-1", rice(4))
+    expect scenes.upload(van, [note, note]).body == `{"stored":1,"repeated":1}`
+    expect scenes.upload(van, [void("van1-1", 2), note]).body == `{"stored":1,"repeated":1}`
+
+    shown = office().get("/documents/van1-2")
+    expect shown.text_at("signed_by") == "Yanet" and shown.int_at("lines.0.quantity") == 4
+    expect office().get("/documents?device=van1").text_at("items.1.id") == "van1-2"
+    expect office().get("/documents?device=van2").int_at("items.size") == 0
+    expect office().get("/documents/van1-3").status() == 404
+  })
+}
+
+test "a batch that reuses a number is refused whole" {
+  with_server(() => {
+    van = add_device("van1")
+    _ = scenes.upload(van, [order("van1-1", 1, rice(4))])
+    reply = scenes.upload(van, [
+      order("van1-1", 1, rice(5)),
+      void("van1-2", 1),
+      void("van1-3", 1),
+      void("van1-3", 2),
+    ])
+    expect reply.status() == 409 and reply.json_at("numbers") == "[1,3]"
+    expect office().get("/documents").int_at("items.size") == 1
+    expect office().get("/documents/van1-1").int_at("lines.0.quantity") == 4
+  })
+}
+
+test "of two documents sent at once under one number, only one is stored" {
+  with_server(() => {
+    van = add_device("van1")
+    statuses =
+      tasks.map_index(2, i => scenes.upload(van, [order("van1-1", 1, rice(i + 1))]).status())
+    expect statuses.sorted() == [200, 409]
+  })
+}
+
+test "a repeat is recognized whatever its clock said" {
+  with_server(() => {
+    van = add_device("van1")
+    times = [
+      "2027-02-01T08:00:00.123456789-05:00",
+      "1970-01-01T00:00:00Z",
+      "0000-01-01T00:00:00+14:00",
+      "9999-12-31T23:59:59.999999-12:00",
+    ]
+    for index, at in times {
+      body = `{"documents":[{"kind":"void","number":` + "{index + 1}" + `,"at":"` + at + `"}]}`
+      expect van.post("/documents", body).int_at("stored") == 1
+      expect van.post("/documents", body).int_at("repeated") == 1
+    }
+
+    expect office().get("/documents").int_at("items.size") == 4
+  })
+}
+
+test "a device writes only under its own name, and the office under none" {
+  with_server(() => {
+    (van1, van2) = (add_device("van1"), add_device("van2"))
+    _ = scenes.upload(van2, [void("van1-1", 1)])
+    expect office().get("/documents").text_at("items.0.id") == "van2-1"
+    expect van1.get("/documents/van2-1").status() == 403
+    expect scenes.upload(office(), [void("van1-1", 1)]).status() == 403
+    expect scenes.upload(anonymous(), [void("van1-1", 1)]).status() == 401
+  })
+}
