@@ -81,3 +81,12 @@ pub fn order_of(document: Document, known: Map<DocumentId, Document>) -> Documen
 
   id
 }
+
+pub fn Content.lines(self) -> [Line] {
+  match self {
+    :order(order) => order.lines
+    :delivery(delivery) => delivery.lines
+    :goods_return(goods_return) => goods_return.lines
+    :cancellation(_) | :void => []
+  }
+}

@@ -1,0 +1,186 @@
+// Matches an order's lines with its deliveries and returns, product by product.
+//
+// A family is an order with every document that leads back to it. Its figures are always worked out
+// from the whole family, and never adjusted as a document arrives, so arrival order can't matter.
+import json { Json }
+import sql { Row }
+import ./documents { Document, Kind, Line, Product }
+
+pub data Figures is Json, Row {
+  ordered: Int,
+  delivered: Int,
+  returned: Int,
+  matched: Int,        // What the customer holds, as far as the order covers it.
+  excess: Int,         // What they hold beyond that.
+  open: Int,           // What they're still owed.
+  canceled: Int,       // What they'd be owed if the order hadn't been canceled.
+  over_returned: Int,  // What came back beyond all that was delivered.
+}
+
+// ## What the figures have to be
+
+spec fn units_on(lines: [Line], product: Str) -> Int {
+  lines.sum(line => if line.product == product { line.quantity } else { 0 })
+}
+
+// The product's units on the documents of one kind, leaving out any that are dated after `until`.
+pub spec fn units(family: [Document], kind: Kind, product: Str, until: Moment?) -> Int {
+  family.sum(document => {
+    is_late = until is some(end) and document.at > end
+    if document.content.kind() == kind and not is_late {
+      units_on(document.content.lines(), product)
+    } else {
+      0
+    }
+  })
+}
+
+// What the customer holds, which is negative if more came back than was delivered.
+pub spec fn held(family: [Document], product: Str, until: Moment?) -> Int {
+  units(family, :delivery, product, until) - units(family, :goods_return, product, until)
+}
+
+// A cancellation shrinks the order to what the customer held at that time.
+pub spec fn covered(family: [Document], product: Str, canceled_at: Moment?) -> Int {
+  ordered = units(family, :order, product, none)
+  if canceled_at is none {
+    ordered
+  } else {
+    min(ordered, max(held(family, product, canceled_at), 0))
+  }
+}
+
+pub spec fn is_right(
+  figures: Figures,
+  family: [Document],
+  product: Str,
+  canceled_at: Moment?,
+) -> Bool {
+  holds = held(family, product, none)
+  unfilled = figures.ordered - figures.matched
+  figures.ordered == units(family, :order, product, none)
+    and figures.delivered == units(family, :delivery, product, none)
+    and figures.returned == units(family, :goods_return, product, none)
+    and figures.matched == min(max(holds, 0), covered(family, product, canceled_at))
+    and figures.excess == max(holds, 0) - figures.matched
+    and figures.open == (if canceled_at is none { unfilled } else { 0 })
+    and figures.canceled == unfilled - figures.open
+    and figures.over_returned == max(-holds, 0)
+}
+
+// ## Working them out
+
+// The date of the earliest cancellation.
+pub fn cancellation_date(family: [Document]) -> Moment? {
+  claim (result is none) == family.all(document => document.content is not :cancellation(_))
+  claim if result is some(at) {
+    family.any(document => document.content is :cancellation(_) and document.at == at)
+      and family.all(document => document.content is not :cancellation(_) or at <= document.at)
+  }
+
+  family.filter(document => document.content is :cancellation(_)).map(document => document.at).min()
+}
+
+fn add_lines(edit totals: Map<Product, Int>, lines: [Line]) {
+  claim every product: Product {
+    (totals.get(product) else 0) == ((old totals).get(product) else 0) + units_on(lines, product)
+  }
+
+  for line in lines { totals.get_or_insert(line.product, 0) += line.quantity }
+}
+
+fn add_up(family: [Document], kind: Kind, until: Moment?) -> Map<Product, Int> {
+  claim every product: Product {
+    (result.get(product) else 0) == units(family, kind, product, until)
+  }
+
+  var totals = Map<Product, Int>()
+  for document in family {
+    if until is some(end) and document.at > end { continue }
+    if document.content.kind() == kind { add_lines(edit totals, document.content.lines()) }
+  }
+
+  totals
+}
+
+// `held_when_canceled` is none if the order stands.
+fn match_line(ordered: Int, delivered: Int, returned: Int, held_when_canceled: Int?) -> Figures {
+  kept = max(delivered - returned, 0)
+  limit = if held_when_canceled is some(then) { min(ordered, max(then, 0)) } else { ordered }
+  matched = min(kept, limit)
+  canceled = if held_when_canceled is none { 0 } else { ordered - matched }
+  Figures {
+    ordered,
+    delivered,
+    returned,
+    matched,
+    excess: kept - matched,
+    open: ordered - matched - canceled,
+    canceled,
+    over_returned: max(returned - delivered, 0),
+  }
+}
+
+// Returns the figures of every product that any of the family's documents names.
+pub fn match_order(family: [Document]) -> Map<Product, Figures> {
+  claim every product: Product {
+    result.has(product)
+      == family.any(document => document.content.lines().any(line => line.product == product))
+  }
+
+  claim every product, figures in result {
+    is_right(figures, family, product, cancellation_date(family))
+  }
+
+  // No delivered unit goes missing, and the customer is never owed or matched more than they asked.
+  claim every product, figures in result {
+    figures.matched + figures.excess + figures.returned - figures.over_returned
+        == units(family, :delivery, product, none)
+      and figures.matched + figures.open + figures.canceled == units(family, :order, product, none)
+      and figures.matched >= 0
+      and figures.excess >= 0
+      and figures.open >= 0
+      and figures.canceled >= 0
+  }
+
+  // No driver is sent with more of a product that the customer already has too much of.
+  claim every _, figures in result { figures.open == 0 or figures.excess == 0 }
+
+  canceled_at = cancellation_date(family)
+  ordered = add_up(family, :order, none)
+  (delivered, returned) = (add_up(family, :delivery, none), add_up(family, :goods_return, none))
+  delivered_then = add_up(family, :delivery, canceled_at)
+  returned_then = add_up(family, :goods_return, canceled_at)
+
+  var lines = Map<Product, Figures>()
+  for product in products_of(family) {
+    held_then = (delivered_then.get(product) else 0) - (returned_then.get(product) else 0)
+    lines[product] = match_line(
+      ordered.get(product) else 0,
+      delivered.get(product) else 0,
+      returned.get(product) else 0,
+      if canceled_at is none { none } else { some(held_then) },
+    )
+  }
+
+  lines
+}
+
+fn products_of(family: [Document]) -> Set<Product> {
+  claim every product: Product {
+    result.has(product)
+      == family.any(document => document.content.lines().any(line => line.product == product))
+  }
+
+  var products = Set<Product>()
+  for document in family {
+    for line in document.content.lines() { products.add(line.product) }
+  }
+
+  products
+}
+
+pub proof fn arrival_order_is_ignored(a: [Document], b: [Document], product: Product) {
+  require is_permutation(a, b)
+  claim match_order(a).get(product) == match_order(b).get(product)
+}
