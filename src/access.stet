@@ -66,3 +66,13 @@ pub fn documents() -> sql.Rows<Documents> { Documents.rows().read_only() }
 pub fn own_documents(device: Device) -> sql.Writable<Documents, sql.Everyone> {
   Documents.rows().restrict_to("device = {device.name}")
 }
+
+pub type Orders {}
+Orders is tables.Shared { name = "sales_order" }
+
+pub type OrderLines {}
+OrderLines is tables.Shared { name = "order_line" }
+
+// Every driver may deliver any order, so all devices share these.
+pub fn orders() -> sql.Writable<Orders, sql.Everyone> { Orders.rows() }
+pub fn order_lines() -> sql.Writable<OrderLines, sql.Everyone> { OrderLines.rows() }

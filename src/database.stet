@@ -36,5 +36,32 @@ pub Migrations is db.Schema {
     ),
     db_rules.on_update("document_is_never_changed", "document", "false"),
     db_rules.on_delete("document_is_never_deleted", "document", "false"),
+    // These two follow from the documents, and are rewritten in the transaction that adds one.
+    db.step(
+      "create_sales_order",
+      """
+        create table sales_order (
+          id text primary key references document,
+          customer text not null,
+          written_at timestamptz not null,
+          canceled_at timestamptz,
+          is_open boolean not null);
+        create index open_orders on sales_order (written_at, id) where is_open;
+        create table order_line (
+          order_id text not null references sales_order,
+          product text not null,
+          ordered bigint not null,
+          delivered bigint not null,
+          returned bigint not null,
+          matched bigint not null,
+          excess bigint not null,
+          open bigint not null,
+          canceled bigint not null,
+          over_returned bigint not null,
+          primary key (order_id, product),
+          check (matched + excess + returned - over_returned = delivered),
+          check (matched + open + canceled = ordered))
+        """,
+    ),
   ]
 }

@@ -11,6 +11,7 @@ import server/http
 import ./access { Role }
 import ./database
 import ./devices
+import ./orders
 import ./register
 import ./uploads
 
@@ -18,6 +19,7 @@ fn add_routes(edit router: http.Router<Text>) {
   devices.add_routes(edit router)
   uploads.add_routes(edit router)
   register.add_routes(edit router)
+  orders.add_routes(edit router)
   router.health("/healthz", () => true)
 }
 
@@ -31,7 +33,7 @@ fn main() {
     fail config.invalid("OFFICE_TOKEN", "it's under 16 bytes, so it could be guessed")
   }
 
-  http_config = http.Config { max_body: 65_536, staff_role: Int(Role.office) }
+  http_config = http.Config { max_body: 65_536, cpu: 5s, staff_role: Int(Role.office) }
 
   // Check the settings first, since a migration can't be undone.
   http_config.validate(host)

@@ -59,6 +59,12 @@ pub fn find_all(edit tx: Tx, wanted: [DocumentId]) -> List<Document> {
   tx.all<Stored>("select * from {access.documents()} where id = any({wanted})").map(Stored.document)
 }
 
+// Returns the documents that name one of these as their source.
+pub fn find_followers(edit tx: Tx, sources: [DocumentId]) -> List<Document> {
+  tx.all<Stored>("select * from {access.documents()} where source = any({sources})")
+    .map(Stored.document)
+}
+
 data DocumentView is Json {
   id: DocumentId,
   at: Moment,

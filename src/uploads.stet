@@ -5,12 +5,14 @@ import server/http
 import server/verbs { Verbs }
 import ./access { Device }
 import ./documents { Document, Upload }
+import ./families
 import ./ids { DocumentId, Number }
+import ./orders
 import ./register
 
 pub fn add_routes(edit router: http.Router<Text>) {
   // A document's number does the job of an idempotency key, and never expires.
-  router.with(http.Options { max_body: 2_000_000, cpu: 5s }, group => {
+  router.with(http.Options { max_body: 2_000_000 }, group => {
     group.change("POST /documents", upload, key: :ignored)
   })
 }
@@ -39,6 +41,8 @@ fn upload(device: Device, edit tx: Tx, batch: Batch) -> http.Response {
   }
 
   register.add(edit tx, device, new)
+  touched = families.load(edit tx, new)
+  orders.rematch(edit tx, touched)
   http.json(200, json.encode(Receipt { stored: new.size, repeated: sent.size - new.size }))
 }
 

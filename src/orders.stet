@@ -1,0 +1,100 @@
+// Keeps each order's figures up to date, and shows the open orders.
+import error
+import format { Flat }
+import json { Json }
+import sql { Row }
+import server/db { Page, Tx }
+import server/http { SignedIn }
+import server/owned
+import server/verbs { Verbs }
+import ./access
+import ./documents { Product }
+import ./families { Family }
+import ./ids { DocumentId }
+import ./matching { Figures }
+
+pub fn add_routes(edit router: http.Router<Text>) {
+  router.query("GET /orders", list_open_orders)
+  router.query("GET /orders/:id", show_order)
+}
+
+data OrderRow is Row {
+  id: DocumentId,
+  customer: Text,
+  written_at: Moment,
+  canceled_at: Moment?,
+  is_open: Bool,
+}
+
+data LineRow is Row { order_id: DocumentId, product: Product, figures: Figures }
+
+// A family only grows, so no line ever has to be removed.
+pub fn rematch(edit tx: Tx, families: [Family]) {
+  var orders = List<OrderRow>(), lines = List<LineRow>()
+  for family in families {
+    :order(order) = family.order.content else panic("a family's order is an order")
+    matched = matching.match_order(family.members)
+    orders.push(OrderRow {
+      id: family.order.id,
+      customer: order.customer,
+      written_at: family.order.at,
+      canceled_at: matching.cancellation_date(family.members),
+      is_open: matched.any((_, figures) => figures.open > 0),
+    })
+
+    for product, figures in matched {
+      lines.push(LineRow { order_id: family.order.id, product, figures })
+    }
+  }
+
+  _ = tx.insert_all(access.orders(), orders, on_conflict: """
+    (id) do update set canceled_at = excluded.canceled_at, is_open = excluded.is_open
+    """)
+  _ = tx.insert_all(access.order_lines(), lines, on_conflict: """
+    (order_id, product) do update set
+      delivered = excluded.delivered, returned = excluded.returned, matched = excluded.matched,
+      excess = excluded.excess, open = excluded.open, canceled = excluded.canceled,
+      over_returned = excluded.over_returned
+    """)
+}
+
+data LineView is Json { product: Product, figures: Flat<Figures> }
+
+data OrderView is Json {
+  id: DocumentId,
+  customer: Text,
+  at: Moment,
+  canceled_at: Moment?,
+  is_open: Bool,
+  lines: List<LineView>,
+}
+
+fn with_lines(edit tx: Tx, orders: [OrderRow]) -> List<OrderView> {
+  lines = tx.all<LineRow>("""
+    select * from {access.order_lines()} where order_id = any({orders.map(order => order.id)})
+    order by product
+    """)
+    .group_by(line => line.order_id)
+
+  orders.map(order => OrderView {
+    id: order.id,
+    customer: order.customer,
+    at: order.written_at,
+    canceled_at: order.canceled_at,
+    is_open: order.is_open,
+    lines: lines[order.id].map(line => LineView {
+      product: line.product,
+      figures: Flat(line.figures),
+    }),
+  })
+}
+
+fn list_open_orders(_: SignedIn<Text>, edit tx: Tx, paging: owned.Wanted<100>) -> Page<OrderView> {
+  page = tx.page<OrderRow>(access.orders().where("is_open"), "written_at, id", paging.page())
+  Page { items: with_lines(edit tx, page.items), next: page.next }
+}
+
+fn show_order(_: SignedIn<Text>, edit tx: Tx, id: DocumentId) -> OrderView {
+  order = error.found(tx.find<OrderRow>(access.orders(), id))
+  with_lines(edit tx, [order])[0]
+}
