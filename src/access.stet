@@ -76,3 +76,9 @@ OrderLines is tables.Shared { name = "order_line" }
 // Every driver may deliver any order, so all devices share these.
 pub fn orders() -> sql.Writable<Orders, sql.Everyone> { Orders.rows() }
 pub fn order_lines() -> sql.Writable<OrderLines, sql.Everyone> { OrderLines.rows() }
+
+pub type Held {}
+Held is tables.Shared { name = "held" }
+
+// One device's upload can release another's document.
+pub fn held() -> sql.Writable<Held, sql.Everyone> { Held.rows() }

@@ -63,5 +63,6 @@ pub Migrations is db.Schema {
           check (matched + open + canceled = ordered))
         """,
     ),
+    db.step("create_held", "create table held (id text primary key references document)"),
   ]
 }

@@ -34,6 +34,7 @@ pub Content is Json {
 }
 
 pub type Kind = order | cancellation | delivery | goods_return | void
+pub Kind is Json { goods_return as "return" }
 pub Kind is Row { goods_return as "return" }
 
 // A document as it's uploaded. The device is whoever sends it, and `at` is by that device's clock.

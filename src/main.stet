@@ -11,6 +11,7 @@ import server/http
 import ./access { Role }
 import ./database
 import ./devices
+import ./held
 import ./orders
 import ./register
 import ./uploads
@@ -20,6 +21,7 @@ fn add_routes(edit router: http.Router<Text>) {
   uploads.add_routes(edit router)
   register.add_routes(edit router)
   orders.add_routes(edit router)
+  held.add_routes(edit router)
   router.health("/healthz", () => true)
 }
 

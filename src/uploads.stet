@@ -6,6 +6,7 @@ import server/verbs { Verbs }
 import ./access { Device }
 import ./documents { Document, Upload }
 import ./families
+import ./held
 import ./ids { DocumentId, Number }
 import ./orders
 import ./register
@@ -20,7 +21,8 @@ pub fn add_routes(edit router: http.Router<Text>) {
 type Uploads = List<Upload> where it.size <= 1000
 data Batch is Json { documents: Uploads }
 
-data Receipt is Json { stored: Int, repeated: Int }
+// `held` counts those of the stored documents that are waiting for a source.
+data Receipt is Json { stored: Int, repeated: Int, held: Int }
 data Reused is Json { error: Text, code: Text, numbers: List<Number> }
 
 // A batch is stored whole or not at all, so after a 200 the device knows that all of it is safe.
@@ -43,7 +45,12 @@ fn upload(device: Device, edit tx: Tx, batch: Batch) -> http.Response {
   register.add(edit tx, device, new)
   touched = families.load(edit tx, new)
   orders.rematch(edit tx, touched)
-  http.json(200, json.encode(Receipt { stored: new.size, repeated: sent.size - new.size }))
+  waiting = held.update(edit tx, new, touched)
+  http.json(200, json.encode(Receipt {
+    stored: new.size,
+    repeated: sent.size - new.size,
+    held: waiting,
+  }))
 }
 
 // Returns the documents that are seen for the first time, and the numbers of any that differ from

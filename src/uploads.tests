@@ -12,8 +12,9 @@ test "a document is stored once, however often it's sent" {
   with_server(() => {
     van = add_device("van1")
     note = delivery("van1-2", 3, "desk-1", rice(4))
-    expect scenes.upload(van, [note, note]).body == `{"stored":1,"repeated":1}`
-    expect scenes.upload(van, [void("van1-1", 2), note]).body == `{"stored":1,"repeated":1}`
+    expect scenes.upload(van, [note, note]).body == `{"stored":1,"repeated":1,"held":1}`
+    expect scenes.upload(van, [void("van1-1", 2), note]).body
+      == `{"stored":1,"repeated":1,"held":0}`
 
     shown = office().get("/documents/van1-2")
     expect shown.text_at("signed_by") == "Yanet" and shown.int_at("lines.0.quantity") == 4
