@@ -58,6 +58,8 @@ pub Migrations is db.Schema {
           open bigint not null,
           canceled bigint not null,
           over_returned bigint not null,
+          cause text,
+          shares jsonb not null,
           primary key (order_id, product),
           check (matched + excess + returned - over_returned = delivered),
           check (matched + open + canceled = ordered))

@@ -11,6 +11,7 @@ import server/http
 import ./access { Role }
 import ./database
 import ./devices
+import ./excess
 import ./held
 import ./orders
 import ./register
@@ -22,6 +23,7 @@ fn add_routes(edit router: http.Router<Text>) {
   register.add_routes(edit router)
   orders.add_routes(edit router)
   held.add_routes(edit router)
+  excess.add_routes(edit router)
   router.health("/healthz", () => true)
 }
 

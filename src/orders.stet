@@ -12,6 +12,7 @@ import ./documents { Product }
 import ./families { Family }
 import ./ids { DocumentId }
 import ./matching { Figures }
+import ./shares { Cause, Share }
 
 pub fn add_routes(edit router: http.Router<Text>) {
   router.query("GET /orders", list_open_orders)
@@ -28,23 +29,39 @@ data OrderRow is Row {
 
 data LineRow is Row { order_id: DocumentId, product: Product, figures: Figures }
 
+data NewLine is Row { line: LineRow, cause: Cause?, shares: json.AsText<List<Share>> }
+
+fn rows_of(family: Family) -> (OrderRow, List<NewLine>) {
+  :order(order) = family.order.content else panic("a family's order is an order")
+  matched = matching.match_order(family.members)
+  shared_out = shares.share_out(family.members, matched)
+  row = OrderRow {
+    id: family.order.id,
+    customer: order.customer,
+    written_at: family.order.at,
+    canceled_at: matching.cancellation_date(family.members),
+    is_open: matched.any((_, figures) => figures.open > 0),
+  }
+
+  lines = matched.map((product, figures) => {
+    deliveries: List<Share> = shared_out.get(product) else []
+    NewLine {
+      line: LineRow { order_id: family.order.id, product, figures },
+      cause: shares.cause(figures, deliveries),
+      shares: json.AsText(deliveries),
+    }
+  })
+
+  (row, lines)
+}
+
 // A family only grows, so no line ever has to be removed.
 pub fn rematch(edit tx: Tx, families: [Family]) {
-  var orders = List<OrderRow>(), lines = List<LineRow>()
+  var orders = List<OrderRow>(), lines = List<NewLine>()
   for family in families {
-    :order(order) = family.order.content else panic("a family's order is an order")
-    matched = matching.match_order(family.members)
-    orders.push(OrderRow {
-      id: family.order.id,
-      customer: order.customer,
-      written_at: family.order.at,
-      canceled_at: matching.cancellation_date(family.members),
-      is_open: matched.any((_, figures) => figures.open > 0),
-    })
-
-    for product, figures in matched {
-      lines.push(LineRow { order_id: family.order.id, product, figures })
-    }
+    (order, own_lines) = rows_of(family)
+    orders.push(order)
+    lines.append(own_lines)
   }
 
   _ = tx.insert_all(access.orders(), orders, on_conflict: """
@@ -54,7 +71,7 @@ pub fn rematch(edit tx: Tx, families: [Family]) {
     (order_id, product) do update set
       delivered = excluded.delivered, returned = excluded.returned, matched = excluded.matched,
       excess = excluded.excess, open = excluded.open, canceled = excluded.canceled,
-      over_returned = excluded.over_returned
+      over_returned = excluded.over_returned, cause = excluded.cause, shares = excluded.shares
     """)
 }
 

@@ -1,0 +1,54 @@
+// Shows the office each line on which a customer holds more than their order covers.
+import format { Flat }
+import json { Json }
+import sql { Row }
+import server/db { Page }
+import server/http
+import server/owned
+import server/verbs { Verbs }
+import ./access { Office }
+import ./documents { Product }
+import ./ids { DocumentId }
+import ./matching { Figures }
+import ./shares { Cause, Share }
+
+pub fn add_routes(edit router: http.Router<Text>) { router.read("GET /excess", list_excess) }
+
+data ExcessRow is Row {
+  order_id: DocumentId,
+  customer: Text,
+  product: Product,
+  figures: Figures,
+  cause: Cause?,
+  shares: json.AsText<List<Share>>,
+}
+
+data ExcessView is Json {
+  order: DocumentId,
+  customer: Text,
+  product: Product,
+  cause: Cause?,
+  figures: Flat<Figures>,
+  deliveries: List<Share>,
+}
+
+fn ExcessRow.view(self) -> ExcessView {
+  ExcessView {
+    order: @order_id,
+    customer: @customer,
+    product: @product,
+    cause: @cause,
+    figures: Flat(@figures),
+    deliveries: @shares.value,
+  }
+}
+
+fn list_excess(_: Office, paging: owned.Wanted<100>) -> Page<ExcessView> {
+  rows: sql.Rows<ExcessRow> = """
+    select order_line.*, sales_order.customer
+    from {access.order_lines()} join {access.orders()} on sales_order.id = order_line.order_id
+    where excess <> over_returned
+    """
+  page = db.page<ExcessRow>(rows, "order_id, product", paging.page())
+  Page { items: page.items.map(ExcessRow.view), next: page.next }
+}
