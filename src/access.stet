@@ -82,3 +82,8 @@ Held is tables.Shared { name = "held" }
 
 // One device's upload can release another's document.
 pub fn held() -> sql.Writable<Held, sql.Everyone> { Held.rows() }
+
+pub type Decisions {}
+Decisions is tables.Shared { name = "decision" }
+
+pub fn decisions(_: Office) -> sql.Writable<Decisions, sql.Everyone> { Decisions.rows() }

@@ -36,7 +36,7 @@ pub Migrations is db.Schema {
     ),
     db_rules.on_update("document_is_never_changed", "document", "false"),
     db_rules.on_delete("document_is_never_deleted", "document", "false"),
-    // These two follow from the documents, and are rewritten in the transaction that adds one.
+    // The figures follow from the documents, and are rewritten in the transaction that adds one.
     db.step(
       "create_sales_order",
       """
@@ -66,5 +66,24 @@ pub Migrations is db.Schema {
         """,
     ),
     db.step("create_held", "create table held (id text primary key references document)"),
+    db.step(
+      "create_decision",
+      """
+        alter table order_line
+          add billed bigint not null default 0,
+          add collect_until bigint not null default 0;
+        create index unsettled_lines on order_line (order_id, product)
+          where excess - over_returned <> billed;
+        create table decision (
+          id bigserial primary key,
+          order_id text not null,
+          product text not null,
+          action text not null,
+          quantity bigint not null check (quantity >= 1),
+          decided_at timestamptz not null default now(),
+          foreign key (order_id, product) references order_line);
+        create index decision_by_order on decision (order_id, id)
+        """,
+    ),
   ]
 }

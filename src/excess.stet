@@ -1,4 +1,4 @@
-// Shows the office each line on which a customer holds more than their order covers.
+// Shows the office each line whose excess isn't settled.
 import format { Flat }
 import json { Json }
 import sql { Row }
@@ -10,6 +10,7 @@ import ./access { Office }
 import ./documents { Product }
 import ./ids { DocumentId }
 import ./matching { Figures }
+import ./settling { Decided, Standing }
 import ./shares { Cause, Share }
 
 pub fn add_routes(edit router: http.Router<Text>) { router.read("GET /excess", list_excess) }
@@ -19,6 +20,7 @@ data ExcessRow is Row {
   customer: Text,
   product: Product,
   figures: Figures,
+  decided: Decided,
   cause: Cause?,
   shares: json.AsText<List<Share>>,
 }
@@ -29,6 +31,7 @@ data ExcessView is Json {
   product: Product,
   cause: Cause?,
   figures: Flat<Figures>,
+  standing: Flat<Standing>,
   deliveries: List<Share>,
 }
 
@@ -39,15 +42,17 @@ fn ExcessRow.view(self) -> ExcessView {
     product: @product,
     cause: @cause,
     figures: Flat(@figures),
+    standing: Flat(settling.standing(@figures, @decided)),
     deliveries: @shares.value,
   }
 }
 
+// A line is settled when all of its excess is billed, and no more than that.
 fn list_excess(_: Office, paging: owned.Wanted<100>) -> Page<ExcessView> {
   rows: sql.Rows<ExcessRow> = """
     select order_line.*, sales_order.customer
     from {access.order_lines()} join {access.orders()} on sales_order.id = order_line.order_id
-    where excess <> over_returned
+    where excess - over_returned <> billed
     """
   page = db.page<ExcessRow>(rows, "order_id, product", paging.page())
   Page { items: page.items.map(ExcessRow.view), next: page.next }

@@ -10,6 +10,7 @@ import server/db { Db, Tx }
 import server/http
 import ./access { Role }
 import ./database
+import ./decisions
 import ./devices
 import ./excess
 import ./held
@@ -24,6 +25,7 @@ fn add_routes(edit router: http.Router<Text>) {
   orders.add_routes(edit router)
   held.add_routes(edit router)
   excess.add_routes(edit router)
+  decisions.add_routes(edit router)
   router.health("/healthz", () => true)
 }
 

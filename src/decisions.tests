@@ -1,0 +1,70 @@
+import keys
+import tasks
+import server/scenarios { Reply, TestClient }
+import ./main { with_server }
+import ./samples { delivery, goods_return, order, rice }
+import ./scenes { add_device, office, test_keys, upload }
+
+with scenarios
+with Keys, keys.KeyChecks = test_keys()
+
+// Leaves 5 of rice in excess on the order van1-1.
+fn van_with_excess() -> TestClient {
+  van = add_device("van1")
+  _ = upload(van, [order("van1-1", 1, rice(10)), delivery("van1-2", 2, "van1-1", rice(15))])
+  van
+}
+
+fn send(client: TestClient, key: Str, action: Action, quantity: Int) -> Reply {
+  body = json.encode(NewDecision { order: samples.id("van1-1"), product: "rice", action, quantity })
+  client.with_header("idempotency-key", key).post("/decisions", body)
+}
+
+test "a line leaves the list once its excess is billed or has come back" {
+  with_server(() => {
+    van = van_with_excess()
+    expect send(van, "a", :bill, 2).status() == 403
+    expect send(office(), "a", :bill, 2).int_at("undecided") == 3
+    expect send(office(), "b", :collect, 4).text_at("error")
+      == "The most that there is to collect is 3."
+    expect send(office(), "c", :collect, 3).status() == 201
+    expect office().get("/excess").int_at("items.0.to_collect") == 3
+
+    _ = upload(van, [goods_return("van1-3", 3, "van1-2", rice(3))])
+    expect office().get("/excess").int_at("items.size") == 0
+    expect office().get("/decisions?order=van1-1").text_at("items.1.action") == "collect"
+    expect office().get("/decisions?order=van1-2").int_at("items.size") == 0
+  })
+}
+
+test "a return that turns up after the bill puts the line back on the list" {
+  with_server(() => {
+    van = van_with_excess()
+    _ = send(office(), "a", :bill, 5)
+    _ = upload(van, [goods_return("van1-3", 3, "van1-2", rice(7))])
+    expect office().get("/excess").int_at("items.0.to_credit") == 5
+    expect send(office(), "b", :credit, 5).int_at("billed") == 0
+    expect office().get("/excess").int_at("items.size") == 0
+  })
+}
+
+test "when two clerks bill one excess at once, only one of them does" {
+  with_server(() => {
+    _ = van_with_excess()
+    statuses = tasks.map_index(2, i => send(office(), "key{i}", :bill, 4).status())
+    expect statuses.sorted() == [201, 409]
+    expect office().get("/decisions").int_at("items.size") == 1
+  })
+}
+
+test "a retry doesn't bill twice, even if a reply is lost" {
+  with_server(() => {
+    _ = van_with_excess()
+    _ = simulate(only: [:lost_reply], () => send(office(), "a", :bill, 2))
+    expect send(office(), "a", :bill, 2).status() == 201
+    expect office().get("/excess").int_at("items.0.billed") == 2
+
+    unkeyed = `{"order":"van1-1","product":"rice","action":"bill","quantity":1}`
+    expect office().post("/decisions", unkeyed).status() == 400
+  })
+}
