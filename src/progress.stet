@@ -1,0 +1,85 @@
+// How far a device has reported, and which of its numbers are missing.
+import json { Json }
+import sql { Row }
+import ./ids { Number, max_number }
+
+// A device's highest number, or 0 before its first.
+pub type Count = Int where 0 <= it <= max_number
+
+pub data Progress is Json, Row {
+  reported_at: Moment? = none,  // The date of its latest report.
+  is_retired: Bool = false,     // That report was final, and no higher number has turned up.
+  last_number: Count = 0,       // The highest that it has uploaded or reported.
+  complete_through: Count = 0,  // All the numbers up to this one have arrived.
+}
+
+// "By my clock it's `at`, and I've used no number above `last_number`." A final report adds "and I
+// never will".
+pub data Report is Json { at: Moment, last_number: Count, is_final: Bool = false }
+
+// A device whose clock is further ahead than this is told so.
+pub const max_clock_lead = 5m
+
+fn Progress.note_number(edit self, number: Count) {
+  if number > @last_number {
+    @last_number = number
+    @is_retired = false
+  }
+}
+
+// Returns false, and changes nothing, if the report's date is too far in the future.
+pub fn Progress.note_report(edit self, report: Report, now: Moment) -> Bool {
+  claim result == (report.at <= now + max_clock_lead)
+  claim result or self == old self
+  claim @complete_through == old @complete_through
+
+  // No report can make a missing number be forgotten.
+  claim if result { @last_number == max(old @last_number, report.last_number) }
+
+  // A device never counts as having reported for a time that it didn't name, or that's yet to come.
+  claim @reported_at == old @reported_at
+    or (@reported_at is some(at) and at <= report.at and at <= now)
+  claim if @is_retired and not old @is_retired {
+    report.is_final and report.last_number == @last_number
+  }
+
+  if report.at > now + max_clock_lead { return false }
+
+  @note_number(report.last_number)
+  at = min(report.at, now)
+  if @reported_at is some(latest) and at < latest { return true }  // It was overtaken on the way.
+
+  @reported_at = at
+  @is_retired = report.is_final and report.last_number == @last_number
+  true
+}
+
+// `arrived` has each number above `complete_through` that has been uploaded.
+pub fn Progress.note_arrivals(edit self, arrived: Set<Number>) {
+  claim @complete_through >= old @complete_through and @last_number >= old @last_number
+  claim every number: Number {
+    if old @complete_through < number <= @complete_through { arrived.has(number) }
+  }
+
+  claim every number in arrived { number <= @last_number and number != @complete_through + 1 }
+
+  for number in arrived { @note_number(number) }
+  while Number.of(@complete_through + 1) is some(next) and arrived.has(next) {
+    @complete_through = next
+  }
+}
+
+// The numbers from `from` to `to`, including both.
+pub data Gap is Json { from: Int, to: Int }
+
+// `arrived` is as for `note_arrivals`.
+pub fn Progress.gaps(self, arrived: Set<Number>) -> List<Gap> {
+  var gaps = List<Gap>(), next = @complete_through + 1
+  for number in arrived.keys().sorted() {
+    if number > next { gaps.push(Gap { from: next, to: number - 1 }) }
+    next = number + 1
+  }
+
+  if next <= @last_number { gaps.push(Gap { from: next, to: @last_number }) }
+  gaps
+}
