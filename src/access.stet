@@ -57,6 +57,10 @@ Devices is tables.Shared { name = "device" }
 
 pub fn devices(_: Office) -> sql.Writable<Devices, sql.Everyone> { Devices.rows() }
 
+pub fn own_device(device: Device) -> sql.Writable<Devices, sql.Everyone> {
+  Devices.rows().restrict_to("name = {device.name}")
+}
+
 pub type Documents {}
 Documents is tables.Shared { name = "document" }
 

@@ -85,5 +85,16 @@ pub Migrations is db.Schema {
         create index decision_by_order on decision (order_id, id)
         """,
     ),
+    db.step(
+      "add_device_progress",
+      """
+        alter table device
+          add reported_at timestamptz,
+          add is_retired boolean not null default false,
+          add last_number bigint not null default 0,
+          add complete_through bigint not null default 0,
+          add check (complete_through <= last_number)
+        """,
+    ),
   ]
 }

@@ -11,6 +11,7 @@ import ./ids { DeviceName }
 pub fn add_routes(edit router: http.Router<Text>) {
   // A token is never stored, so a retry can't be sent the same one.
   router.change("POST /devices", add_device, key: :ignored)
+  router.change("POST /devices/:name/token", replace_token, key: :ignored)
 }
 
 data NewDevice is Json { name: DeviceName }
@@ -25,5 +26,14 @@ fn add_device(office: Office, edit tx: Tx, new: NewDevice) -> http.Response {
     fail error.conflict("A device already has that name.", code: "name_taken")
   }
 
+  http.json_with_token(201, "token", token)
+}
+
+// For a device that's lost or replaced. Its last token stops working.
+fn replace_token(office: Office, edit tx: Tx, name: DeviceName) -> http.Response {
+  token = auth.new_token()
+  tx.must_change(
+    "update {access.devices(office)} set token_hash = {token.hash} where name = {name}"
+  )
   http.json_with_token(201, "token", token)
 }

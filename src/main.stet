@@ -16,6 +16,7 @@ import ./excess
 import ./held
 import ./orders
 import ./register
+import ./reports
 import ./uploads
 
 fn add_routes(edit router: http.Router<Text>) {
@@ -26,6 +27,7 @@ fn add_routes(edit router: http.Router<Text>) {
   held.add_routes(edit router)
   excess.add_routes(edit router)
   decisions.add_routes(edit router)
+  reports.add_routes(edit router)
   router.health("/healthz", () => true)
 }
 

@@ -4,6 +4,7 @@ import json
 import keys { FakeKeys }
 import server/scenarios { Reply, TestClient, as_user }
 import ./documents { Document, Upload }
+import ./progress { Report }
 
 const office_token: Str = "the office's token for tests"
 
@@ -28,4 +29,8 @@ pub fn upload(device: TestClient, batch: [Document]) -> Reply {
   uploads =
     batch.map(sent => Upload { number: sent.id.number, at: sent.at, content: Flat(sent.content) })
   device.post("/documents", json.object().put("documents", uploads).finish())
+}
+
+pub fn report(device: TestClient, at: Moment, last_number: Int, is_final: Bool = false) -> Reply {
+  device.post("/reports", json.encode(Report { at, last_number, is_final }))
 }

@@ -10,6 +10,7 @@ import ./held
 import ./ids { DocumentId, Number }
 import ./orders
 import ./register
+import ./reports
 
 pub fn add_routes(edit router: http.Router<Text>) {
   // A document's number does the job of an idempotency key, and never expires.
@@ -43,6 +44,7 @@ fn upload(device: Device, edit tx: Tx, batch: Batch) -> http.Response {
   }
 
   register.add(edit tx, device, new)
+  reports.note_upload(edit tx, device)
   touched = families.load(edit tx, new)
   orders.rematch(edit tx, touched)
   waiting = held.update(edit tx, new, touched)

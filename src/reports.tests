@@ -1,0 +1,43 @@
+import keys
+import server/scenarios
+import ./main { with_server }
+import ./samples { on_day, void }
+import ./scenes { add_device, office, report, test_keys, upload, with_token }
+
+with scenarios
+with Keys, keys.KeyChecks = test_keys()
+
+test "a report is answered with the numbers that are missing, including the last ones" {
+  with_server(() => {
+    van = add_device("van1")
+    _ = upload(van, [void("van1-4", 1), void("van1-1", 1)])
+    expect report(van, on_day(2), 6).json_at("missing") == `[{"from":2,"to":3},{"from":5,"to":6}]`
+
+    _ = upload(van, [void("van1-3", 1), void("van1-2", 1), void("van1-5", 1)])
+    listed = office().get("/devices")
+    expect listed.int_at("items.0.complete_through") == 5
+    expect listed.json_at("items.0.missing") == `[{"from":6,"to":6}]`
+    expect van.get("/devices").status() == 403
+  })
+}
+
+test "a report from a clock that's far ahead is refused" {
+  with_server(() => {
+    van = add_device("van1")
+    expect report(van, Clock.now() + 1h, 3).text_at("code") == "clock_ahead"
+    expect office().get("/devices").int_at("items.0.last_number") == 0
+  })
+}
+
+test "a new token ends the last one, and carries on the device's series" {
+  with_server(() => {
+    lost = add_device("van1")
+    _ = upload(lost, [void("van1-1", 1)])
+    expect lost.post("/devices/van1/token", "").status() == 403
+    expect office().post("/devices/van2/token", "").status() == 404
+
+    spare = with_token("spare", office().post("/devices/van1/token", "").text_at("token"))
+    expect report(lost, on_day(2), 1).status() == 401
+    expect report(spare, on_day(2), 2).json_at("missing") == `[{"from":2,"to":2}]`
+  })
+}
