@@ -91,3 +91,9 @@ pub type Decisions {}
 Decisions is tables.Shared { name = "decision" }
 
 pub fn decisions(_: Office) -> sql.Writable<Decisions, sql.Everyone> { Decisions.rows() }
+
+pub type Periods {}
+Periods is tables.Shared { name = "period" }
+
+pub fn periods() -> sql.Rows<Periods> { Periods.rows().read_only() }
+pub fn periods_to_close(_: Office) -> sql.Writable<Periods, sql.Everyone> { Periods.rows() }

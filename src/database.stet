@@ -96,5 +96,30 @@ pub Migrations is db.Schema {
           add check (complete_through <= last_number)
         """,
     ),
+    db.step(
+      "create_period",
+      """
+        create table period (
+          id bigint primary key,
+          starts_at timestamptz unique references period (ends_at),
+          ends_at timestamptz not null unique,
+          closed_at timestamptz not null default now(),
+          check (starts_at < ends_at),
+          check ((starts_at is null) = (id = 1)))
+        """,
+    ),
+    // This counts the documents themselves, so it doesn't rely on `complete_through`.
+    db_rules.on_insert(
+      "period_waits_for_every_device",
+      "period",
+      """
+        not exists (
+          select 1 from device
+          where (device.is_retired or device.reported_at >= new.ends_at) is not true
+            or device.last_number <> (select count(*) from document where document.device = device.name))
+        """,
+    ),
+    db_rules.on_update("period_is_never_changed", "period", "false"),
+    db_rules.on_delete("period_is_never_reopened", "period", "false"),
   ]
 }

@@ -15,6 +15,7 @@ import ./devices
 import ./excess
 import ./held
 import ./orders
+import ./periods
 import ./register
 import ./reports
 import ./uploads
@@ -28,6 +29,7 @@ fn add_routes(edit router: http.Router<Text>) {
   excess.add_routes(edit router)
   decisions.add_routes(edit router)
   reports.add_routes(edit router)
+  periods.add_routes(edit router)
   router.health("/healthz", () => true)
 }
 

@@ -83,3 +83,12 @@ pub fn Progress.gaps(self, arrived: Set<Number>) -> List<Gap> {
   if next <= @last_number { gaps.push(Gap { from: next, to: @last_number }) }
   gaps
 }
+
+// A period doesn't include the instant at which it ends, so a report of that instant covers it.
+pub fn Progress.has_reported_past(self, end: Moment) -> Bool {
+  @is_retired or (@reported_at is some(at) and at >= end)
+}
+
+pub fn Progress.blocks_close(self, end: Moment) -> Bool {
+  not @has_reported_past(end) or @complete_through < @last_number
+}

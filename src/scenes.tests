@@ -5,6 +5,7 @@ import keys { FakeKeys }
 import server/scenarios { Reply, TestClient, as_user }
 import ./documents { Document, Upload }
 import ./progress { Report }
+import ./samples { on_day }
 
 const office_token: Str = "the office's token for tests"
 
@@ -33,4 +34,9 @@ pub fn upload(device: TestClient, batch: [Document]) -> Reply {
 
 pub fn report(device: TestClient, at: Moment, last_number: Int, is_final: Bool = false) -> Reply {
   device.post("/reports", json.encode(Report { at, last_number, is_final }))
+}
+
+// Closes the period that ends as this day begins.
+pub fn close_on(day: Int) -> Reply {
+  office().post("/periods", json.object().put("ends_at", on_day(day)).finish())
 }
