@@ -16,7 +16,8 @@ pub Migrations is db.Schema {
       "create_device",
       "create table device (name text primary key, token_hash bytea not null unique)",
     ),
-    // `source` has no foreign key, since a document may arrive before it.
+    // `source` has no foreign key, since a document may arrive before it. `booked_at` says which
+    // period it's in.
     db.step(
       "create_document",
       """
@@ -27,6 +28,7 @@ pub Migrations is db.Schema {
           kind text not null,
           source text,
           written_at timestamptz not null,
+          booked_at timestamptz not null check (booked_at >= written_at),
           content jsonb not null,
           received_at timestamptz not null default now(),
           unique (device, number),
@@ -121,5 +123,10 @@ pub Migrations is db.Schema {
     ),
     db_rules.on_update("period_is_never_changed", "period", "false"),
     db_rules.on_delete("period_is_never_reopened", "period", "false"),
+    db_rules.on_insert(
+      "closed_period_gets_no_document",
+      "document",
+      "not exists (select 1 from period where period.ends_at > new.booked_at)",
+    ),
   ]
 }

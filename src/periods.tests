@@ -3,8 +3,9 @@ import tasks
 import server/db { Db }
 import server/scenarios
 import server/test_db
+import ./documents
 import ./main { with_server }
-import ./samples { delivery, on_day, rice, void }
+import ./samples { delivery, on_day, order, rice, void }
 import ./scenes { add_device, close_on, office, report, test_keys, upload }
 
 with scenarios
@@ -76,4 +77,69 @@ test "the database refuses a close by its own count, whatever a device's row say
       expect db.execute("insert into period (id, ends_at) values (1, {end})") == 1
     }
   })
+}
+
+fn ids_in(query: Str) -> List<Text> {
+  reply = office().get("/documents?{query}")
+  List.filled_by(reply.int_at("items.size"), i => reply.text_at("items.{i}.id"))
+}
+
+test "a delivery that's dated in a closed period counts, but goes in the next period" {
+  with_server(() => {
+    van = add_device("van1")
+    _ = upload(van, [order("van1-1", 9, rice(5)), void("van1-2", 10)])
+    _ = report(van, on_day(11), 2)
+    expect close_on(10).status() == 201
+
+    expect upload(van, [delivery("van1-3", 9, "van1-1", rice(2))]).status() == 200
+    expect van.get("/orders/van1-1").int_at("lines.0.open") == 3
+    expect ids_in("period=1") == ["van1-1"] and ids_in("late=true") == ["van1-3"]
+    expect office().get("/documents/van1-3").json_at("is_late") == "true"
+    expect office().get("/documents?period=2").status() == 404
+
+    _ = report(van, on_day(20), 3)
+    expect close_on(20).status() == 201
+    expect ids_in("period=1") == ["van1-1"] and ids_in("period=2") == ["van1-2", "van1-3"]
+  })
+}
+
+test "an upload that races a close either blocks it or is late" {
+  with_server(() => {
+    van = add_device("van1")
+    _ = report(van, on_day(11), 0)
+    statuses = simulate(only: [], () => {
+      tasks.map_index(2, i => {
+        reply = if i == 0 { close_on(10) } else { upload(van, [void("van1-2", 5)]) }
+        reply.status()
+      })
+    })
+
+    // Number 1 never arrives, so a close that came after the upload would have been wrong.
+    expect statuses[1] == 200
+    expect statuses[0] == if ids_in("late=true").is_empty() { 409 } else { 201 }
+  })
+}
+
+test "the database refuses to change a document or a closed period" {
+  with_server(() => {
+    van = add_device("van1")
+    _ = upload(van, [void("van1-1", 5)])
+    _ = report(van, on_day(11), 1)
+    _ = close_on(10)
+    with db.Pool = db.new_pool(), Db = test_db.of_scene() {
+      expect db.execute("update document set kind = 'order'") fails error.Error { .. }
+      expect db.execute("delete from document") fails error.Error { .. }
+      expect db.execute("update period set ends_at = {on_day(9)}") fails error.Error { .. }
+      expect db.execute("delete from period") fails error.Error { .. }
+      expect insert_void_on(9) fails error.Error { .. }
+      expect insert_void_on(10) == 1
+    }
+  })
+}
+
+fn insert_void_on(day: Int) -> Int {
+  db.execute("""
+    insert into document (id, device, number, kind, written_at, booked_at, content)
+    values ('van1-2', 'van1', 2, 'void', {on_day(day)}, {on_day(day)}, {json.AsText(documents.Content.void)})
+    """)
 }

@@ -12,7 +12,7 @@ import ./documents { Content, Document, Kind }
 import ./ids { DeviceName, DocumentId, Number }
 
 pub fn add_routes(edit router: http.Router<Text>) {
-  router.read("GET /documents", list_documents)
+  router.query("GET /documents", list_documents)
   router.read("GET /documents/:id", show_document)
 }
 
@@ -23,10 +23,17 @@ data NewRow is Row {
   kind: Kind,
   source: DocumentId?,
   written_at: Moment,
+  booked_at: Moment,
   content: json.AsText<Content>,
 }
 
+// A document that's dated in a closed period is late. It's kept, and goes in the open period.
+fn booking_date(written_at: Moment, closed_until: Moment?) -> Moment {
+  if closed_until is some(end) { max(written_at, end) } else { written_at }
+}
+
 pub fn add(edit tx: Tx, device: Device, new: [Document]) {
+  closed_until = tx.one<Moment>("select ends_at from {access.periods()} order by id desc limit 1")
   _ = tx.insert_all(
     access.own_documents(device),
     new.map(document => NewRow {
@@ -36,6 +43,7 @@ pub fn add(edit tx: Tx, device: Device, new: [Document]) {
       kind: document.content.kind(),
       source: document.content.source(),
       written_at: document.at,
+      booked_at: booking_date(document.at, closed_until),
       content: json.AsText(document.content),
     }),
   )
@@ -46,6 +54,7 @@ data Stored is Row {
   device: DeviceName,
   number: Number,
   written_at: Moment,
+  booked_at: Moment,
   content: json.AsText<Content>,
   received_at: Moment,
 }
@@ -70,6 +79,7 @@ data DocumentView is Json {
   at: Moment,
   content: Flat<Content>,
   received_at: Moment,
+  is_late: Bool,
 }
 
 fn Stored.view(self) -> DocumentView {
@@ -78,6 +88,7 @@ fn Stored.view(self) -> DocumentView {
     at: @written_at,
     content: Flat(@content.value),
     received_at: @received_at,
+    is_late: @booked_at > @written_at,
   }
 }
 
@@ -85,11 +96,24 @@ fn show_document(_: Office, id: DocumentId) -> DocumentView {
   error.found(db.find<Stored>(access.documents(), id)).view()
 }
 
-data Filter is http.Query { device: DeviceName? = none }
+data Filter is http.Query { device: DeviceName? = none, period: Int? = none, late: Bool = false }
+data Span is Row { id: Int, starts_at: Moment?, ends_at: Moment }
 
-fn list_documents(_: Office, filter: Filter, paging: owned.Wanted<100>) -> Page<DocumentView> {
+fn list_documents(
+  _: Office,
+  edit tx: Tx,
+  filter: Filter,
+  paging: owned.Wanted<100>,
+) -> Page<DocumentView> {
   var rows = access.documents()
   if filter.device is some(device) { rows = rows.where("device = {device}") }
-  page = db.page<Stored>(rows, "device, number", paging.page())
+  if filter.late { rows = rows.where("booked_at > written_at") }
+  if filter.period is some(id) {
+    period = error.found(tx.find<Span>(access.periods(), id))
+    rows = rows.where("booked_at < {period.ends_at}")
+    if period.starts_at is some(start) { rows = rows.where("booked_at >= {start}") }
+  }
+
+  page = tx.page<Stored>(rows, "device, number", paging.page())
   Page { items: page.items.map(Stored.view), next: page.next }
 }
