@@ -1,0 +1,84 @@
+// A slow, plain model of the matching rules, with generated paperwork to try them on. It calls
+// nothing of the server's, so that a slip there can't change both.
+import random
+
+pub type PaperKind = order | cancellation | delivery | goods_return
+
+// `source` is another paper's position. `units` has a quantity, which may be 0, for each product.
+pub data Paper { kind: PaperKind, source: Int, day: Int, units: [Int; 2] }
+
+pub const products: List<Text> = ["oil", "rice"]
+pub const devices: List<Text> = ["van1", "van2", "van3"]
+
+pub fn id_at(position: Int) -> Text { "{devices[position % 3]}-{position / 3 + 1}" }
+
+// The dates are few and unrelated to the sources, so there are ties and clocks that are wrong. One
+// source in eight is any paper at all, or one that doesn't exist.
+pub fn random_papers(edit rng: random.Rng, count: Int) -> List<Paper> {
+  mix: List<PaperKind> = [
+    :order,
+    :cancellation,
+    :delivery,
+    :delivery,
+    :delivery,
+    :goods_return,
+    :goods_return,
+  ]
+  kinds: List<PaperKind> =
+    List.filled_by(count, i => if i < 2 { :order } else { mix[rng.below(mix.size)] })
+  List.filled_by(count, i => {
+    wanted: PaperKind = if kinds[i] == :goods_return { :delivery } else { :order }
+    fitting = List.filled_by(count, other => other).filter(other => kinds[other] == wanted)
+    is_astray = fitting.is_empty() or rng.below(8) == 0
+    Paper {
+      kind: kinds[i],
+      source: if is_astray { rng.below(count + 2) } else { fitting[rng.below(fitting.size)] },
+      day: 1 + rng.below(5),
+      units: [rng.below(4), 1 + rng.below(if kinds[i] == :order { 12 } else { 6 })],
+    }
+  })
+}
+
+// The position of the paper's order, if all that leads to it has arrived.
+pub fn order_for(arrived: Map<Int, Paper>, position: Int) -> Int? {
+  paper = arrived[position]
+  if paper.kind == :order { return position }
+
+  source = try arrived.get(paper.source)
+  if paper.kind != :goods_return {
+    return if source.kind == :order { paper.source } else { none }
+  }
+
+  if source.kind == :delivery { order_for(arrived, paper.source) } else { none }
+}
+
+pub data Outcome { open: Int, excess: Int, over_returned: Int }
+
+// Walks through the days, keeping what the customer has and what they've agreed to take.
+pub fn outcome(arrived: Map<Int, Paper>, order: Int, product: Int) -> Outcome {
+  own = arrived.filter_map((position, paper) => if order_for(arrived, position) == order {
+    some(paper)
+  } else {
+    none
+  })
+
+  var agreed = arrived[order].units[product], stock = 0, is_canceled = false
+  for day in 1..=5 {
+    today = own.filter(paper => paper.day == day)
+    for paper in today {
+      if paper.kind == :delivery { stock += paper.units[product] }
+      if paper.kind == :goods_return { stock -= paper.units[product] }
+    }
+
+    if not is_canceled and today.any(paper => paper.kind == :cancellation) {
+      is_canceled = true
+      agreed = stock.clamp(0, agreed)
+    }
+  }
+
+  Outcome {
+    open: if is_canceled { 0 } else { (agreed - stock).clamp(0, agreed) },
+    excess: max(stock - agreed, 0),
+    over_returned: max(-stock, 0),
+  }
+}
