@@ -2,12 +2,13 @@
 import json
 import random
 import tasks
+import server/access_test { Customer }
 import server/db { Schema }
 import server/scenarios { Reply, anonymous, kill, start }
 import server/test_db
 import ./documents { Document, Line }
 import ./model { Paper, id_at }
-import ./samples { cancellation, delivery, goods_return, on_day, order, rice }
+import ./samples { cancellation, delivery, goods_return, oil, on_day, order, rice }
 import ./scenes { add_device, close_on, office, report, test_keys, upload }
 
 with scenarios
@@ -108,4 +109,83 @@ test "the server agrees with the model after each upload, in any order" (seed: u
       expect shown() == expected(arrived)
     }
   })
+}
+
+// ## Failures
+
+test "whatever fails, an accepted upload is kept, and a repeated one counts once" {
+  set_time_limit(120s)
+  with_server(() => {
+    vans = [add_device("van1"), add_device("van2")]
+    batches: List<List<Document>> = [
+      [order("van1-1", 1, rice(10)), delivery("van1-2", 2, "van1-1", rice(10))],
+      [delivery("van2-1", 3, "van1-1", rice(6)), goods_return("van2-2", 4, "van1-2", rice(1))],
+    ]
+    accepted =
+      simulate(() => tasks.map_index(2, i => upload(vans[i], batches[i]).end is :status(200)))
+
+    for i, van in vans {
+      repeated = upload(van, batches[i]).int_at("repeated")
+      expect repeated == 2 or (repeated == 0 and not accepted[i])
+      expect report(van, on_day(10), 2).json_at("missing") == "[]"
+    }
+
+    expect shown() == ["van1-1 rice: 5 excess, 0 over-returned"]
+    expect close_on(10).status() == 201
+  })
+}
+
+// ## Who may call what
+
+fn with_closed_period(scene: fn()) {
+  with_server(() => {
+    _ = close_on(1)
+    scene()
+  })
+}
+
+fn set_up_device(name: Str) -> Customer {
+  (van, staff) = (add_device(name), office())
+  _ = upload(van, [
+    order("{name}-1", 1, rice(5) + oil(5)),
+    order("{name}-2", 0, rice(5)),
+    delivery("{name}-3", 2, "{name}-1", rice(90)),
+    delivery("{name}-4", 2, "{name}-99", rice(1)),
+    delivery("{name}-5", 2, "{name}-2", rice(1)),
+    goods_return("{name}-6", 3, "{name}-5", rice(9)),
+    cancellation("{name}-7", 4, "{name}-2"),
+    samples.void("{name}-8", 4),
+  ])
+  _ = report(van, on_day(20), 8)
+  _ = staff.get("/documents?period=1")
+  for (number, action) in [(1, "bill"), (1, "collect"), (2, "credit")] {
+    body =
+      json.object().put("order", "{name}-{number}").put("product", "rice").put("action", action)
+    _ = staff.with_header("idempotency-key", "{name} {action}")
+      .post("/decisions", body.put("quantity", 1).finish())
+  }
+
+  _ = staff.get("/decisions?order={name}-1")
+  _ = van.get("/orders/{name}-1")
+  Customer {
+    people: [van],
+    staff: [staff],
+    staff_only: [
+      "/devices/*", "/held", "/excess", "/decisions", "/blockers", "/periods", "GET /documents/*",
+    ],
+  }
+}
+
+// This finds each route by itself, including any that's added later.
+test "each route keeps devices apart, and out of the office's work" {
+  set_time_limit(5m)
+  access_test.run(with_closed_period, set_up_device, [
+    // Any device may read, deliver or cancel any order, and so release another's held document.
+    :shared("/orders/*"),
+    :shared_input("POST /documents", "order"),
+    :shared_input("POST /documents", "delivery"),
+    :shared_table("sales_order"),
+    :shared_table("order_line"),
+    :shared_table("held"),
+  ])
 }
