@@ -97,3 +97,8 @@ Periods is tables.Shared { name = "period" }
 
 pub fn periods() -> sql.Rows<Periods> { Periods.rows().read_only() }
 pub fn periods_to_close(_: Office) -> sql.Writable<Periods, sql.Everyone> { Periods.rows() }
+
+pub type WriteTurn {}
+WriteTurn is tables.Shared { name = "write_turn" }
+
+pub fn write_turn() -> sql.Writable<WriteTurn, sql.Everyone> { WriteTurn.rows() }

@@ -128,5 +128,10 @@ pub Migrations is db.Schema {
       "document",
       "not exists (select 1 from period where period.ends_at > new.booked_at)",
     ),
+    // Its one row is the lock that every write takes.
+    db.step(
+      "create_write_turn",
+      "create table write_turn (id bigint primary key); insert into write_turn values (1)",
+    ),
   ]
 }

@@ -11,6 +11,7 @@ import ./documents { Product, Quantity }
 import ./ids { DocumentId }
 import ./matching { Figures }
 import ./settling { Action, Decided, Standing }
+import ./turns
 
 pub fn add_routes(edit router: http.Router<Text>) {
   // Without a key, a retry after a lost reply could bill part of an excess a second time.
@@ -22,6 +23,7 @@ data NewDecision is Json { order: DocumentId, product: Product, action: Action, 
 data LineState is Row { figures: Figures, decided: Decided }
 
 fn add_decision(office: Office, edit tx: Tx, new: NewDecision) -> Created<Standing> {
+  turns.wait_for_turn(edit tx)
   lines = access.order_lines().where("order_id = {new.order} and product = {new.product}")
   line = error.found(tx.one<LineState>("select * from {lines}"))
   decided = settling.decide(line.figures, line.decided, new.action, new.quantity) else {

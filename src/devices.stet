@@ -7,6 +7,7 @@ import server/http
 import server/verbs { Verbs }
 import ./access { Office }
 import ./ids { DeviceName }
+import ./turns
 
 pub fn add_routes(edit router: http.Router<Text>) {
   // A token is never stored, so a retry can't be sent the same one.
@@ -17,6 +18,7 @@ pub fn add_routes(edit router: http.Router<Text>) {
 data NewDevice is Json { name: DeviceName }
 
 fn add_device(office: Office, edit tx: Tx, new: NewDevice) -> http.Response {
+  turns.wait_for_turn(edit tx)
   token = auth.new_token()
   added = tx.execute_and_count("""
     insert into {access.devices(office)} (name, token_hash) values ({new.name}, {token.hash})
@@ -31,6 +33,7 @@ fn add_device(office: Office, edit tx: Tx, new: NewDevice) -> http.Response {
 
 // For a device that's lost or replaced. Its last token stops working.
 fn replace_token(office: Office, edit tx: Tx, name: DeviceName) -> http.Response {
+  turns.wait_for_turn(edit tx)
   token = auth.new_token()
   tx.must_change(
     "update {access.devices(office)} set token_hash = {token.hash} where name = {name}"

@@ -18,7 +18,16 @@ import ./orders
 import ./periods
 import ./register
 import ./reports
+import ./turns
 import ./uploads
+
+// Nothing is written unless its transaction has taken its turn.
+claim before Tx.execute inside db.change { turns.wait_for_turn returned _ }
+claim before Tx.execute_one inside db.change { turns.wait_for_turn returned _ }
+claim before Tx.execute_and_count inside db.change { turns.wait_for_turn returned _ }
+claim before Tx.must_change inside db.change { turns.wait_for_turn returned _ }
+claim before Tx.insert_all inside db.change { turns.wait_for_turn returned _ }
+claim before Tx.save inside db.change { turns.wait_for_turn returned _ }
 
 fn add_routes(edit router: http.Router<Text>) {
   devices.add_routes(edit router)
@@ -48,9 +57,8 @@ fn main() {
   // Check the settings first, since a migration can't be undone.
   http_config.validate(host)
 
-  // Transactions behave as if they ran one at a time, across all copies of the server. So what a
-  // handler has checked is still true when it commits.
-  var opened = db.open_from_settings(db.all_serializable())
+  // Every change begins with `turns.wait_for_turn`, which is what makes this level safe.
+  var opened = db.open_from_settings(db.all_read_committed())
   opened.migrate<database.Migrations>()
 
   // Up to four cores serve requests. They share what's created above, and the database's

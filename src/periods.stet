@@ -10,6 +10,7 @@ import server/row
 import server/verbs { Verbs }
 import ./access { Office }
 import ./reports { DeviceRow, Status }
+import ./turns
 
 pub fn add_routes(edit router: http.Router<Text>) {
   router.query("GET /blockers", list_blockers)
@@ -67,6 +68,7 @@ fn close(office: Office, edit tx: Tx, new: NewPeriod) -> http.Response {
     }
   }
 
+  turns.wait_for_turn(edit tx)
   previous = tx.one<Period>("select * from {access.periods()} order by id desc limit 1")
   if previous is some(period) and new.ends_at <= period.ends_at {
     fail error.conflict("That time is in a closed period.", code: "already_closed")

@@ -10,6 +10,7 @@ import server/verbs { Verbs }
 import ./access { Device, Office }
 import ./ids { DeviceName, Number }
 import ./progress { Gap, Progress, Report }
+import ./turns
 
 pub fn add_routes(edit router: http.Router<Text>) {
   // A report that's sent again says nothing new, so it needs no key.
@@ -53,6 +54,7 @@ pub fn note_upload(edit tx: Tx, device: Device) {
 
 // The reply tells the device which numbers to send again.
 fn add_report(device: Device, edit tx: Tx, report: Report) -> http.Response {
+  turns.wait_for_turn(edit tx)
   before = own_row(edit tx, device)
   var after = copy before
   if not after.progress.note_report(report, Clock.now()) {

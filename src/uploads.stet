@@ -11,6 +11,7 @@ import ./ids { DocumentId, Number }
 import ./orders
 import ./register
 import ./reports
+import ./turns
 
 pub fn add_routes(edit router: http.Router<Text>) {
   // A document's number does the job of an idempotency key, and never expires.
@@ -28,6 +29,7 @@ data Reused is Json { error: Text, code: Text, numbers: List<Number> }
 
 // A batch is stored whole or not at all, so after a 200 the device knows that all of it is safe.
 fn upload(device: Device, edit tx: Tx, batch: Batch) -> http.Response {
+  turns.wait_for_turn(edit tx)
   sent = batch.documents.map(each => Document {
     id: DocumentId { device: device.name, number: each.number },
     at: each.at,

@@ -6,7 +6,7 @@ from concurrent.futures import ThreadPoolExecutor
 
 OFFICE = "the-office-token-for-this-script"
 PORTS = [int(os.environ["PORT"]), int(os.environ["PORT"]) + 1]
-VANS, ORDERS, BATCH = 20, 1500, 25
+VANS, ORDERS, BATCH = 20, 10_000, 1000
 END = "2025-02-01T00:00:00Z"
 
 
@@ -80,8 +80,10 @@ def whole_fleet():
     def sync(van):
         own = random.Random(van.name)
         backlog = own.sample(van.written, len(van.written))
-        for start in range(0, len(backlog), BATCH):
-            van.upload(backlog[start:start + BATCH], own.choice(PORTS))
+        while backlog:
+            size = own.choice([1, 25, BATCH])
+            van.upload(backlog[:size], own.choice(PORTS))
+            backlog = backlog[size:]
         assert van.report()["missing"] == []
 
     assert len(expect(409, OFFICE, "POST", "/periods", {"ends_at": END})["blockers"]) == VANS
