@@ -25,7 +25,7 @@ pub Device is verbs.Caller<Text> {
 
   fn admit(take by: SignedIn<Text>, _: (), edit _tx: verbs.NoDatabase) -> Device {
     if by.role != Int(Role.device) { fail error.forbidden("Only a device may do that.") }
-    Device { name: by.id }
+    Device { name: by.id }  // allow(slow-guard): a name has at most 40 bytes.
   }
 }
 

@@ -36,6 +36,10 @@ pub fn Progress.note_report(edit self, report: Report, now: Moment) -> Bool {
   // No report can make a missing number be forgotten.
   claim if result { @last_number == max(old @last_number, report.last_number) }
 
+  // Nor is a report ignored, or undone by an older one.
+  claim if result { @reported_at is some(at) and at >= min(report.at, now) }
+  claim if old @reported_at is some(before) { @reported_at is some(at) and at >= before }
+
   // A device never counts as having reported for a time that it didn't name, or that's yet to come.
   claim @reported_at == old @reported_at
     or (@reported_at is some(at) and at <= report.at and at <= now)
@@ -61,6 +65,7 @@ pub fn Progress.note_arrivals(edit self, arrived: Set<Number>) {
     if old @complete_through < number <= @complete_through { arrived.has(number) }
   }
 
+  claim @reported_at == old @reported_at and (old @is_retired or not @is_retired)
   claim every number in arrived { number <= @last_number and number != @complete_through + 1 }
 
   for number in arrived { @note_number(number) }

@@ -78,3 +78,10 @@ test "a device writes only under its own name, and the office under none" {
     expect scenes.upload(anonymous(), [void("van1-1", 1)]).status() == 401
   })
 }
+
+test "an upload may take minutes on a slow link" {
+  with_server(() => {
+    van = add_device("van1").with_slow_body(3m).with_timeout(10m)
+    expect scenes.upload(van, [order("van1-1", 1, rice(4))]).status() == 200
+  })
+}
