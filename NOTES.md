@@ -5,13 +5,14 @@ The spec is silent on each of these. What the service does today follows the que
 
 - **Does a return reopen an order?** Yes, unless the order is canceled. It comes off any excess first, whichever of the order's deliveries it names.
 - **Which deliveries does a cancellation affect?** Those dated after it, by the devices' own clocks, and never by when they were uploaded. One dated at the same instant still fills the order.
-- **Does a missing number that's dated after a period hold up its close?** Yes, since nobody knows the date of a document that hasn't arrived. The office can't override that, so a device that skips numbers has to upload a `void` for each.
+- **Does a missing number that's dated after a period hold up its close?** Yes, since nobody knows the date of a document that hasn't arrived. The office can't override that, so a device that skips numbers, or reports too high a one, has to upload a `void` for each.
+- **What about a device that's out of use?** Its final report counts as past every period's end, though its numbers still have to be complete. A later report or a higher number puts it back in use.
 - **Does a held document hold up a close?** No. Its source may never exist, and the spec names only reports and numbers.
 - **May the office correct a document that names the wrong source?** No. It stays in the held list, where the office can read it, and a device writes a new one.
 
 ## Rules that must always hold
 1. The same documents give the same open quantities and the same excess, in whatever order they arrive.
-2. A signed delivery is never discarded because it exceeds an order. Every unit that a customer holds is either matched to the order or shown as excess.
+2. A signed delivery is never discarded because it exceeds an order. Until its order arrives it's shown as held, and then every unit that the customer has kept is either matched or shown as excess.
 3. A document that was accepted is never lost, changed or counted twice, however often it's uploaded.
 4. A period closes only when every device has reported past its end with no missing numbers.
 5. The documents of a closed period never change.
@@ -19,3 +20,17 @@ The spec is silent on each of these. What the service does today follows the que
 7. A device writes only under its own name, and only the office bills, collects or closes.
 
 ## Other rules
+- There's one wholesaler. Any device may read, deliver or cancel any order, and take back any delivery.
+- The office writes no documents under its own token. It registers a device for its desk, which has to report like the others.
+- For a lost device, the office replaces the token, uploads the paper copies or voids under it, and sends its final report.
+- Lines are matched by product, spelled exactly alike. A product's lines on one document add up.
+- A cancellation is for the whole order, and shrinks it to what the customer held at that time. If there are several, the earliest counts.
+- An excess is put on the latest deliveries, less what came back from each. A tie goes by the device's name and then the number.
+- A line is `double_filled` if the customer holds more than was ordered, from the deliveries of two or more devices.
+- What comes back beyond all that was delivered is `over_returned`, and is due for credit.
+- A decision never changes a line's figures. A collection is done by the returns that are matched after it, and goods that are to be collected may be billed instead.
+- A decision's idempotency key lasts a day.
+- A period includes its start and not its end, so a report dated exactly at the end is enough. It can't end in the future, or be reopened.
+- Every registered device has to report, even one that has written nothing or was registered after the period's end.
+- A report that's dated over five minutes ahead of the server's clock gets 409 `clock_ahead`. One that's less far ahead counts as made now.
+- A document is accepted whatever its date. One that's dated in a closed period counts in its order's figures, is marked `is_late`, and goes in the next period to close.
