@@ -29,6 +29,15 @@ claim before Tx.must_change inside db.change { turns.wait_for_turn returned _ }
 claim before Tx.insert_all inside db.change { turns.wait_for_turn returned _ }
 claim before Tx.save inside db.change { turns.wait_for_turn returned _ }
 
+claim never uses Db.write except [
+  Tx.execute,
+  Tx.execute_one,
+  Tx.execute_and_count,
+  Tx.must_change,
+  Tx.insert_all,
+  Tx.save,
+]
+
 fn add_routes(edit router: http.Router<Text>) {
   devices.add_routes(edit router)
   uploads.add_routes(edit router)
