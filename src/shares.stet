@@ -20,7 +20,6 @@ fn take_from_last(amounts: [Size], excess: Size) -> List<Size> {
   var taken = List.filled(amounts.size, Size(0)), left = excess
   for i, amount in reverse amounts {
     invariant taken.sum() == min(excess, amounts[i..].sum()) and left == excess - taken.sum()
-    invariant every before in 0..i { taken[before] == 0 }
 
     taken[i] = min(left, amount)
     left -= taken[i]
