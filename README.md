@@ -79,7 +79,7 @@ NOTES.md has the finer rules, and the questions that the spec left open.
 - A bill or a collection never takes the total of the two above the line's excess, and excess that hasn't been billed always can be. Whatever has been billed beyond the excess is shown as due for credit.
 - A device's complete run of numbers only grows over numbers that have arrived. No report lowers its highest number, or counts for a time that's still to come.
 - The route that closes a period does so only if each device that it read is complete, and has reported past the end or retired.
-- Each of the service's own writes comes after its transaction has taken the lock that they all share.
+- Each of the service's own writes comes after its transaction has taken the lock that they all share, and that transaction reads nothing before it asks for the lock.
 
 **Checked by the database on every write:** a document or a closed period is never changed or deleted, and no document is added to a closed period. A period closes only if each device has reported and has as many documents as its highest number.
 

@@ -8,6 +8,7 @@ import system
 import server/config
 import server/db { Db, Tx }
 import server/http
+import server/verbs { Verbs }
 import ./access { Role }
 import ./database
 import ./decisions
@@ -37,6 +38,21 @@ claim never uses Db.write except [
   Tx.insert_all,
   Tx.save,
 ]
+
+// Nor is anything read before that, since it might change during the wait. The first condition is
+// for a transaction that's run again, which sees the calls of its earlier try.
+claim before turns.wait_for_turn inside db.change {
+  turns.wait_for_turn called
+    or (Tx.one never called
+      and Tx.all never called
+      and Tx.find never called
+      and Tx.page never called)
+}
+
+claim never uses Db.read except [Tx.one, Tx.all, Tx.find, Tx.page, db.find, db.page, access.sign_in]
+
+// Other kinds of route could read first, and start their transaction afterward.
+claim never uses db.change except [Verbs.change]
 
 fn add_routes(edit router: http.Router<Text>) {
   devices.add_routes(edit router)
