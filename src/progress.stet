@@ -65,8 +65,14 @@ pub fn Progress.note_arrivals(edit self, arrived: Set<Number>) {
     if old @complete_through < number <= @complete_through { arrived.has(number) }
   }
 
-  claim @reported_at == old @reported_at and (old @is_retired or not @is_retired)
+  claim @reported_at == old @reported_at
   claim every number in arrived { number <= @last_number and number != @complete_through + 1 }
+
+  // The device is never asked for a number above all that it has named.
+  claim @last_number == old @last_number or any number in arrived { number == @last_number }
+
+  // A higher number puts a retired device back in use, and its backlog doesn't.
+  claim @is_retired == (old @is_retired and @last_number == old @last_number)
 
   for number in arrived { @note_number(number) }
   while Number.of(@complete_through + 1) is some(next) and arrived.has(next) {
@@ -79,8 +85,23 @@ pub data Gap is Json { from: Int, to: Int }
 
 // `arrived` is as for `note_arrivals`.
 pub fn Progress.gaps(self, arrived: Set<Number>) -> List<Gap> {
+  require arrived.all(number => @complete_through < number <= @last_number)
+
+  // The device is asked for each number that's missing, and for no other.
+  claim every number: Number {
+    result.any(gap => gap.from <= number <= gap.to)
+      == (@complete_through < number <= @last_number and not arrived.has(number))
+  }
+
   var gaps = List<Gap>(), next = @complete_through + 1
-  for number in arrived.keys().sorted() {
+  numbers = arrived.keys().sorted()
+  for i, number in numbers {
+    invariant next == 1 + if i == 0 { @complete_through } else { numbers[i - 1] }
+    invariant every each: Number {
+      gaps.any(gap => gap.from <= each <= gap.to)
+        == (@complete_through < each < next and not arrived.has(each))
+    }
+
     if number > next { gaps.push(Gap { from: next, to: number - 1 }) }
     next = number + 1
   }
