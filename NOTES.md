@@ -33,4 +33,5 @@ The spec is silent on each of these. What the service does today follows the que
 - A period includes its start and not its end, so a report dated exactly at the end is enough. It can't end in the future, or be reopened.
 - Every registered device has to report, even one that has written nothing or was registered after the period's end.
 - A report that's dated over five minutes ahead of the server's clock gets 409 `clock_ahead`. One that's less far ahead counts as made now.
+- A final report retires a device only if it's the latest both by its date and by the time that it counts for. Any other report that's the latest by either puts the device back in use. Of two with the same date, the last to arrive counts.
 - A document is accepted whatever its date. One that's dated in a closed period counts in its order's figures, is marked `is_late`, and goes in the next period to close.

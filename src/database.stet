@@ -133,5 +133,9 @@ pub Migrations is db.Schema {
       "create_write_turn",
       "create table write_turn (id bigint primary key); insert into write_turn values (1)",
     ),
+    db.step(
+      "add_device_latest_date",
+      "alter table device add latest_date timestamptz; update device set latest_date = reported_at",
+    ),
   ]
 }

@@ -6,12 +6,15 @@ import ./ids { Number, max_number }
 // A device's highest number, or 0 before its first.
 pub type Count = Int where 0 <= it <= max_number
 
-pub data Progress is Json, Row {
-  reported_at: Moment? = none,  // The date of its latest report.
+pub data Progress is Row {
+  reported_at: Moment? = none,  // The date of its latest report, but never after that arrived.
+  latest_date: Moment? = none,  // That date by the device's own clock, which may be a little fast.
   is_retired: Bool = false,     // That report was final, and no higher number has turned up.
   last_number: Count = 0,       // The highest that it has uploaded or reported.
   complete_through: Count = 0,  // All the numbers up to this one have arrived.
 }
+
+pub Progress is Json { skip latest_date }
 
 // "By my clock it's `at`, and I've used no number above `last_number`." A final report adds "and I
 // never will".
@@ -25,6 +28,26 @@ fn Progress.note_number(edit self, number: Count) {
     @last_number = number
     @is_retired = false
   }
+}
+
+// Moves `latest` up to `at`. Returns false if it's already later.
+fn advance(edit latest: Moment?, at: Moment) -> Bool {
+  if latest is some(before) and at < before { return false }
+  latest = at
+  true
+}
+
+// A report can be placed among the others by its own date, or by the time that it counts for.
+spec fn is_newest(progress: Progress, report: Report, now: Moment) -> Bool {
+  report.at >= (progress.latest_date else report.at)
+    and min(report.at, now) >= (progress.reported_at else min(report.at, now))
+}
+
+spec fn is_overtaken(progress: Progress, report: Report, now: Moment) -> Bool {
+  progress.latest_date is some(date)
+    and report.at < date
+    and progress.reported_at is some(at)
+    and min(report.at, now) < at
 }
 
 // Returns false, and changes nothing, if the report's date is too far in the future.
@@ -43,18 +66,44 @@ pub fn Progress.note_report(edit self, report: Report, now: Moment) -> Bool {
   // A device never counts as having reported for a time that it didn't name, or that's yet to come.
   claim @reported_at == old @reported_at
     or (@reported_at is some(at) and at <= report.at and at <= now)
-  claim if @is_retired and not old @is_retired {
-    report.is_final and report.last_number == @last_number
+  claim if result {
+    @latest_date == max(report.at, old @latest_date else report.at)
+  }
+
+  // A device is only retired by a final report that has its highest number, and that no other is
+  // known to have followed. Such a report always retires it.
+  claim if result and is_newest(old self, report, now) {
+    @is_retired == (report.is_final and report.last_number >= old @last_number)
+  }
+
+  claim if not is_newest(old self, report, now) and @is_retired {
+    old @is_retired and @last_number == old @last_number
+  }
+
+  // It's back in use after an ordinary report, unless that's older by both clocks.
+  claim if result and not report.is_final and not is_overtaken(old self, report, now) {
+    not @is_retired
+  }
+
+  // One that is older, and has no higher number, changes nothing.
+  claim if is_overtaken(old self, report, now) and report.last_number <= old @last_number {
+    self == old self
   }
 
   if report.at > now + max_clock_lead { return false }
 
   @note_number(report.last_number)
   at = min(report.at, now)
-  if @reported_at is some(latest) and at < latest { return true }  // It was overtaken on the way.
+  (counts_as_latest, is_dated_latest) =
+    (advance(edit @reported_at, at), advance(edit @latest_date, report.at))
 
-  @reported_at = at
-  @is_retired = report.is_final and report.last_number == @last_number
+  // Where the clocks disagree on which report came last, it's safer to keep waiting for the device.
+  if report.is_final and report.last_number == @last_number {
+    if counts_as_latest and is_dated_latest { @is_retired = true }
+  } else if counts_as_latest or is_dated_latest {
+    @is_retired = false
+  }
+
   true
 }
 
@@ -65,7 +114,7 @@ pub fn Progress.note_arrivals(edit self, arrived: Set<Number>) {
     if old @complete_through < number <= @complete_through { arrived.has(number) }
   }
 
-  claim @reported_at == old @reported_at
+  claim @reported_at == old @reported_at and @latest_date == old @latest_date
   claim every number in arrived { number <= @last_number and number != @complete_through + 1 }
 
   // The device is never asked for a number above all that it has named.

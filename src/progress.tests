@@ -32,7 +32,8 @@ fn after_reports(reports: [Report]) -> Progress {
 test "an old report that arrives late takes nothing back" {
   (early, late) =
     (Report { at: on_day(1), last_number: 2 }, Report { at: on_day(5), last_number: 7 })
-  expect after_reports([late, early]) == Progress { reported_at: on_day(5), last_number: 7 }
+  expect after_reports([late, early])
+    == Progress { reported_at: on_day(5), latest_date: on_day(5), last_number: 7 }
 }
 
 test "a clock that's a little fast counts only up to now, and one that's far ahead is refused" {
@@ -51,5 +52,30 @@ test "a device is retired by a final report, until it shows that it's in use" {
   progress.note_arrivals(Set.of([Number(3)]))
   expect progress.is_retired
   progress.note_arrivals(Set.of([Number(3), Number(4)]))
+  expect not progress.is_retired
+}
+
+test "a final report that's sent again doesn't undo a later one, though the clock is fast" {
+  (start, lead) = (on_day(5), 4m)
+  final = Report { at: start + lead, last_number: 3, is_final: true }
+  var progress = Progress {}
+  expect progress.note_report(final, start) and progress.is_retired
+  expect progress.note_report(Report { at: start + 1m + lead, last_number: 3 }, start + 1m)
+  expect progress.note_report(final, start + each(2m, 48h)) and not progress.is_retired
+}
+
+test "a later report ends a retirement, even if it reaches a server whose clock is behind" {
+  var progress = Progress {}
+  final = Report { at: on_day(5), last_number: 3, is_final: true }
+  expect progress.note_report(final, on_day(5))
+  expect progress.note_report(Report { at: on_day(5) + 1s, last_number: 3 }, on_day(5) - 1s)
+  expect not progress.is_retired
+}
+
+test "a report ends a retirement, even if the device's clock was put right in between" {
+  var progress = Progress {}
+  final = Report { at: on_day(5) + 4m, last_number: 3, is_final: true }
+  expect progress.note_report(final, on_day(5))
+  expect progress.note_report(Report { at: on_day(5) + 1m, last_number: 3 }, on_day(5) + 1m)
   expect not progress.is_retired
 }

@@ -1,5 +1,5 @@
 import keys
-import server/scenarios
+import server/scenarios { wait }
 import ./main { with_server }
 import ./samples { on_day, void }
 import ./scenes { add_device, office, report, test_keys, upload, with_token }
@@ -26,6 +26,17 @@ test "a report from a clock that's far ahead is refused" {
     van = add_device("van1")
     expect report(van, Clock.now() + 1h, 3).text_at("code") == "clock_ahead"
     expect office().get("/devices").int_at("items.0.last_number") == 0
+  })
+}
+
+test "a delayed copy of a final report doesn't retire a device that has reported since" {
+  with_server(() => {
+    (van, fast_clock) = (add_device("van1"), Clock.now() + 4m)
+    expect report(van, fast_clock, 0, is_final: true).json_at("is_retired") == "true"
+    expect report(van, fast_clock + 1s, 0).json_at("is_retired") == "false"
+
+    wait(1h)
+    expect report(van, fast_clock, 0, is_final: true).json_at("is_retired") == "false"
   })
 }
 
