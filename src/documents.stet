@@ -42,6 +42,13 @@ pub data Upload is Json { number: Number, at: Moment, content: Flat<Content> }
 
 pub data Document { id: DocumentId, at: Moment, content: Content }
 
+// This is true of any documents that are read from the register, where the id is the key.
+pub spec fn have_distinct_ids(documents: [Document]) -> Bool {
+  every j in 0..documents.size {
+    every i in 0..j { documents[i].id != documents[j].id }
+  }
+}
+
 pub fn Content.kind(self) -> Kind {
   match self {
     :order(_) => :order

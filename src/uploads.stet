@@ -4,7 +4,7 @@ import server/db { Tx }
 import server/http
 import server/verbs { Verbs }
 import ./access { Device }
-import ./documents { Document, Upload }
+import ./documents { Document, Upload, have_distinct_ids }
 import ./families
 import ./held
 import ./ids { DocumentId, Number }
@@ -29,6 +29,20 @@ data Reused is Json { error: Text, code: Text, numbers: List<Number> }
 
 // A batch is stored whole or not at all, so after a 200 the device knows that all of it is safe.
 fn upload(device: Device, edit tx: Tx, batch: Batch) -> http.Response {
+  // It stores just what's new, and only if no number was reused.
+  claim before register.add(_, _, added) {
+    any find_new(_, _) returned found { found.0 == added and found.1.is_empty() }
+  }
+
+  // It only answers 200 once it has, and a reused number is its only reason to answer otherwise.
+  claim before http.json(status, _) {
+    if status == 200 {
+      register.add returned _
+    } else {
+      any find_new(_, _) returned found { not found.1.is_empty() }
+    }
+  }
+
   turns.wait_for_turn(edit tx)
   sent = batch.documents.map(each => Document {
     id: DocumentId { device: device.name, number: each.number },
@@ -57,12 +71,63 @@ fn upload(device: Device, edit tx: Tx, batch: Batch) -> http.Response {
   }))
 }
 
+// Whether a different document has this one's id.
+spec fn clashes(document: Document, others: [Document]) -> Bool {
+  any other in others { other.id == document.id and other != document }
+}
+
 // Returns the documents that are seen for the first time, and the numbers of any that differ from
 // an earlier one with the same id.
 fn find_new(sent: [Document], stored: [Document]) -> (List<Document>, List<Number>) {
+  // Nothing is lost: each document is stored already, or is about to be, or is refused.
+  claim every document in sent {
+    stored.has(document) or result.0.has(document) or result.1.has(document.id.number)
+  }
+
+  // Nothing is made up, replaced or stored twice.
+  claim every document in result.0 {
+    sent.has(document) and stored.all(other => other.id != document.id)
+  }
+
+  claim have_distinct_ids(result.0)
+
+  // A number is refused just when two different documents have it, so a repeat never is.
+  claim every number in result.1 {
+    any document in sent {
+      document.id.number == number and (clashes(document, stored) or clashes(document, sent))
+    }
+  }
+
+  claim if have_distinct_ids(stored) {
+    every document in sent {
+      if clashes(document, stored) or clashes(document, sent) { result.1.has(document.id.number) }
+    }
+  }
+
   var seen = Map.of(stored, document => (document.id, document))
   var new = List<Document>(), reused = List<Number>()
-  for document in sent {
+  for i, document in sent {
+    invariant every id, known in seen { known.id == id and (stored.has(known) or new.has(known)) }
+    invariant every each in stored { seen.has(each.id) }
+    invariant every each in new {
+      seen.get(each.id) == each and sent.has(each) and stored.all(other => other.id != each.id)
+    }
+
+    invariant every each in sent[..i] {
+      seen.has(each.id) and (seen.get(each.id) == each or reused.has(each.id.number))
+    }
+
+    invariant if have_distinct_ids(stored) {
+      every each in stored { seen.get(each.id) == each }
+    }
+
+    invariant have_distinct_ids(new)
+    invariant every number in reused {
+      any each in sent {
+        each.id.number == number and (clashes(each, stored) or clashes(each, sent))
+      }
+    }
+
     if seen.get(document.id) is some(earlier) {
       if earlier != document { reused.push_unique(document.id.number) }
     } else {
