@@ -29,10 +29,32 @@ data NewRow is Row {
 
 // A document that's dated in a closed period is late. It's kept, and goes in the open period.
 fn booking_date(written_at: Moment, closed_until: Moment?) -> Moment {
+  // No closed period gains a document.
+  claim if closed_until is some(end) { result >= end }
+
+  // A late one goes in the next period to close, however short, and any other keeps its own date.
+  claim if closed_until is some(end) and written_at < end {
+    result == end
+  } else {
+    result == written_at
+  }
+
   if closed_until is some(end) { max(written_at, end) } else { written_at }
 }
 
 pub fn add(edit tx: Tx, device: Device, new: [Document]) {
+  // Each document is inserted as it was written, and booked by the end of the period that was read.
+  claim before Tx.insert_all<access.Documents, sql.Everyone, NewRow>(_, _, items, _) {
+    any Tx.one<Moment>(_, _) returned end {
+      items.size == new.size and every i, row in items {
+        Document { id: row.id, at: row.written_at, content: row.content.value } == new[i]
+          and row.booked_at == booking_date(new[i].at, end)
+      }
+    }
+  }
+
+  claim if succeeds { Tx.insert_all returned _ }
+
   closed_until = tx.one<Moment>("select ends_at from {access.periods()} order by id desc limit 1")
   _ = tx.insert_all(
     access.own_documents(device),
