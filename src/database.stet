@@ -137,5 +137,34 @@ pub Migrations is db.Schema {
       "add_device_latest_date",
       "alter table device add latest_date timestamptz; update device set latest_date = reported_at",
     ),
+    // A line's `billed` is its bills less its credits. A bill may take it up to the excess and a
+    // credit down to that, but neither any further. These are plain triggers, since a rule from
+    // db_rules would also run for each line that an upload writes.
+    db.step(
+      "billed_follows_the_decisions",
+      """
+        create index decision_by_line on decision (order_id, product);
+        create function check_billed() returns trigger language plpgsql as $$
+        begin
+          if (select billed from order_line where order_id = new.order_id and product = new.product) <> (
+            select coalesce(sum(case action when 'bill' then quantity when 'credit' then -quantity end), 0)
+            from decision where order_id = new.order_id and product = new.product)
+          then raise 'a line''s billed has to be the sum of its decisions';
+          end if;
+          if tg_table_name = 'order_line' then
+            if new.billed not between symmetric old.billed and new.excess - new.over_returned
+            then raise 'a line''s billed may only move toward its excess';
+            end if;
+          end if;
+          return null;
+        end $$;
+        create constraint trigger decision_is_counted after insert on decision
+          initially deferred for each row execute function check_billed();
+        create constraint trigger billed_is_decided after update of billed on order_line
+          initially deferred for each row execute function check_billed()
+        """,
+    ),
+    db_rules.on_update("decision_is_never_changed", "decision", "false"),
+    db_rules.on_delete("decision_is_never_deleted", "decision", "false"),
   ]
 }

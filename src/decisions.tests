@@ -1,6 +1,8 @@
 import keys
 import tasks
+import server/db { Db }
 import server/scenarios { Reply, TestClient }
+import server/test_db
 import ./main { with_server }
 import ./samples { delivery, goods_return, order, rice }
 import ./scenes { add_device, office, test_keys, upload }
@@ -66,5 +68,44 @@ test "a retry doesn't bill twice, even if a reply is lost" {
 
     unkeyed = `{"order":"van1-1","product":"rice","action":"bill","quantity":1}`
     expect office().post("/decisions", unkeyed).status() == 400
+  })
+}
+
+// Writes as a faulty route might, with any quantity and any total.
+fn record(action: Action, quantity: Int, billed: Int) {
+  db.transaction(tx => {
+    tx.execute("""
+      insert into decision (order_id, product, action, quantity)
+      values ('van1-1', 'rice', {action}, {quantity})
+      """)
+    tx.execute("update order_line set billed = {billed}")
+  })
+}
+
+test "the database keeps what's billed equal to the decisions, and within the excess" {
+  with_server(() => {
+    van = van_with_excess()
+    with db.Pool = db.new_pool(), Db = test_db.of_scene() {
+      expect db.execute("update order_line set billed = 2") fails error.Error { .. }
+      expect record(:bill, 2, billed: 0) fails error.Error { .. }
+      expect record(:collect, 2, billed: 2) fails error.Error { .. }
+      expect record(:bill, 6, billed: 6) fails error.Error { .. }
+      expect record(:bill, 5, billed: 5) succeeds
+
+      _ = upload(van, [goods_return("van1-3", 3, "van1-2", rice(2))])
+      expect record(:credit, 3, billed: 2) fails error.Error { .. }
+      expect record(:credit, 2, billed: 3) succeeds
+    }
+  })
+}
+
+test "the database refuses to change or delete a decision" {
+  with_server(() => {
+    _ = van_with_excess()
+    expect send(office(), "a", :collect, 2).status() == 201
+    with db.Pool = db.new_pool(), Db = test_db.of_scene() {
+      expect db.execute("update decision set quantity = 1") fails error.Error { .. }
+      expect db.execute("delete from decision") fails error.Error { .. }
+    }
   })
 }

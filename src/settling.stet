@@ -26,6 +26,10 @@ pub fn standing(figures: Figures, decided: Decided) -> Standing {
   claim result.to_collect >= 0 and result.undecided >= 0 and result.to_credit >= 0
   claim result.to_credit == 0 or result.to_collect + result.undecided == 0
 
+  // `GET /excess` picks its lines by the test on the right.
+  claim (result.undecided > 0 or result.to_collect > 0 or result.to_credit > 0)
+    == (figures.excess - figures.over_returned != decided.billed)
+
   // No driver is sent for goods that the order covers.
   claim result.to_collect <= max(figures.excess, 0)
 
@@ -75,6 +79,12 @@ pub fn decide(figures: Figures, decided: Decided, action: Action, quantity: Quan
 
   // Excess that hasn't been billed always can be.
   claim if action == :bill and decided.billed + quantity <= figures.excess - figures.over_returned {
+    result is not none
+  }
+
+  // And whatever was billed beyond it can always be credited.
+  claim if action == :credit
+      and decided.billed - quantity >= figures.excess - figures.over_returned {
     result is not none
   }
 
