@@ -49,6 +49,24 @@ pub spec fn have_distinct_ids(documents: [Document]) -> Bool {
   }
 }
 
+// The id settles a tie, so that the order of arrival never does.
+pub spec fn is_earlier(a: Document, b: Document) -> Bool {
+  if a.at != b.at { return a.at < b.at }
+  if a.id.device != b.id.device { return a.id.device < b.id.device }
+  a.id.number < b.id.number
+}
+
+pub fn oldest_first(documents: [Document]) -> List<Document> {
+  claim is_permutation(result, documents) and result.sorted(is_earlier)
+
+  documents.sorted_by(each => (each.at, each.id.device[..], each.id.number))
+}
+
+pub proof fn have_one_sorted_order(a: [Document], b: [Document]) {
+  require is_permutation(a, b), have_distinct_ids(b)
+  claim identical(oldest_first(a), oldest_first(b))
+}
+
 pub fn Content.kind(self) -> Kind {
   match self {
     :order(_) => :order

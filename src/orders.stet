@@ -8,7 +8,7 @@ import server/http { SignedIn }
 import server/owned
 import server/verbs { Verbs }
 import ./access
-import ./documents { Product }
+import ./documents { Document, Product }
 import ./families { Family }
 import ./ids { DocumentId }
 import ./matching { Figures }
@@ -32,21 +32,36 @@ data LineRow is Row { order_id: DocumentId, product: Product, figures: Figures }
 data NewLine is Row { line: LineRow, cause: Cause?, shares: json.AsText<List<Share>> }
 
 fn rows_of(family: Family) -> (OrderRow, List<NewLine>) {
-  :order(order) = family.order.content else panic("a family's order is an order")
-  matched = matching.match_order(family.members)
-  shared_out = shares.share_out(family.members, matched)
+  rows_from(family.order, documents.oldest_first(family.members))
+}
+
+// All that's stored of an order is the same, including each line's cause and its notes' excess.
+pub proof fn arrival_order_changes_no_row(a: Family, b: Family) {
+  require identical(a.order, b.order), is_permutation(a.members, b.members)
+  require documents.have_distinct_ids(b.members)
+  claim if rows_of(a) returns rows and rows_of(b) returns others { identical(rows, others) }
+
+  documents.have_one_sorted_order(a.members, b.members)
+}
+
+fn rows_from(document: Document, members: [Document]) -> (OrderRow, List<NewLine>) {
+  proved require members.sorted(documents.is_earlier)
+
+  :order(order) = document.content else panic("a family's order is an order")
+  matched = matching.match_order(members)
+  shared_out = shares.share_out(members, matched)
   row = OrderRow {
-    id: family.order.id,
+    id: document.id,
     customer: order.customer,
-    written_at: family.order.at,
-    canceled_at: matching.cancellation_date(family.members),
+    written_at: document.at,
+    canceled_at: matching.cancellation_date(members),
     is_open: matched.any((_, figures) => figures.open > 0),
   }
 
   lines = matched.map((product, figures) => {
     deliveries: List<Share> = shared_out.get(product) else []
     NewLine {
-      line: LineRow { order_id: family.order.id, product, figures },
+      line: LineRow { order_id: document.id, product, figures },
       cause: shares.cause(figures, deliveries),
       shares: json.AsText(deliveries),
     }

@@ -30,7 +30,9 @@ fn take_from_last(amounts: [Size], excess: Size) -> List<Size> {
 
 // Returns each delivered product's shares, oldest first. The latest deliveries carry the excess.
 pub fn share_out(family: [Document], lines: Map<Product, Figures>) -> Map<Product, List<Share>> {
-  var shares = shares_by_date(family)
+  proved require family.sorted(documents.is_earlier)
+
+  var shares = shares_of(family)
   for product, edit of_product in shares {
     taken = take_from_last(of_product.map(Share.kept), lines[product].excess)
     for i, edit share in of_product { share.excess = taken[i] }
@@ -39,7 +41,7 @@ pub fn share_out(family: [Document], lines: Map<Product, Figures>) -> Map<Produc
   shares
 }
 
-fn shares_by_date(family: [Document]) -> Map<Product, List<Share>> {
+fn shares_of(family: [Document]) -> Map<Product, List<Share>> {
   var returned = Map<(DocumentId, Product), Int>()
   for document in family {
     :goods_return(goods_return) = document.content else continue
@@ -48,9 +50,8 @@ fn shares_by_date(family: [Document]) -> Map<Product, List<Share>> {
     }
   }
 
-  // The id settles a tie, so that the order of arrival never does.
   var shares = Map<Product, List<Share>>()
-  for document in family.sorted_by(each => (each.at, each.id.device[..], each.id.number)) {
+  for document in family {
     :delivery(delivery) = document.content else continue
     for product, lines in delivery.lines.group_by(line => line.product) {
       shares.get_or_insert(product, []).push(Share {

@@ -2,7 +2,7 @@ import ./samples { cancellation, delivery, goods_return, oil, order, rice }
 
 // Describes the excess of a product, on an order for 10 of rice with these other documents.
 fn explained(product: Str, others: List<Document>) -> Text {
-  family = [order("desk-1", 1, rice(10))] + others
+  family = documents.oldest_first([order("desk-1", 1, rice(10))] + others)
   lines = matching.match_order(family)
   shares = share_out(family, lines)[product]
   why = cause(lines[product], shares)?.name else "none"
