@@ -19,7 +19,7 @@ pub data Figures is Json, Row {
 
 // ## What the figures have to be
 
-spec fn units_on(lines: [Line], product: Str) -> Int {
+pub spec fn units_on(lines: [Line], product: Str) -> Int {
   lines.sum(line => if line.product == product { line.quantity } else { 0 })
 }
 
@@ -81,7 +81,7 @@ pub fn cancellation_date(family: [Document]) -> Moment? {
   family.filter(document => document.content is :cancellation(_)).map(document => document.at).min()
 }
 
-fn add_lines(edit totals: Map<Product, Int>, lines: [Line]) {
+pub fn add_lines(edit totals: Map<Product, Int>, lines: [Line]) {
   claim every product: Product {
     (totals.get(product) else 0) == ((old totals).get(product) else 0) + units_on(lines, product)
   }

@@ -47,6 +47,27 @@ pub proof fn arrival_order_changes_no_row(a: Family, b: Family) {
 fn rows_from(document: Document, members: [Document]) -> (OrderRow, List<NewLine>) {
   proved require members.sorted(documents.is_earlier)
 
+  // Each product that a document names has a line, and each line has what was worked out for it.
+  claim every product: Product {
+    result.1.any(row => row.line.product == product)
+      == members.any(member => member.content.lines().any(line => line.product == product))
+  }
+
+  claim every row in result.1 {
+    (product, figures, notes) = (row.line.product, row.line.figures, row.shares.value)
+    row.line.order_id == document.id
+      and matching.is_right(figures, members, product, matching.cancellation_date(members))
+      and shares.lists_notes(notes, members, product)
+      and shares.is_on_latest(notes)
+      and (not documents.have_distinct_ids(members)
+        or notes.sum(note => note.excess) == figures.excess)
+      and row.cause == shares.cause(figures, notes)
+  }
+
+  // No customer who is still owed something drops off the list of open orders.
+  claim result.0.id == document.id
+    and result.0.is_open == result.1.any(row => row.line.figures.open > 0)
+
   :order(order) = document.content else panic("a family's order is an order")
   matched = matching.match_order(members)
   shared_out = shares.share_out(members, matched)
