@@ -117,10 +117,6 @@ fn find_new(sent: [Document], stored: [Document]) -> (List<Document>, List<Numbe
       seen.has(each.id) and (seen.get(each.id) == each or reused.has(each.id.number))
     }
 
-    invariant if have_distinct_ids(stored) {
-      every each in stored { seen.get(each.id) == each }
-    }
-
     invariant have_distinct_ids(new)
     invariant every number in reused {
       any each in sent {

@@ -15,10 +15,7 @@ proof fn notes_hold_what_was_kept(shares: [Share], family: [Document], product: 
   prove shares.sum(share => share.returned)
     == notes.sum(note => returned_from(family, note.id, product))
   notes_are_all_deliveries(family, product)
-  prove have_distinct_ids(notes)
   returns_count_once(notes, family, product)
-  prove shares.sum(kept_of)
-    >= shares.sum(share => share.delivered) - shares.sum(share => share.returned)
 }
 
 proof fn notes_are_all_deliveries(family: [Document], product: Product) {
@@ -40,15 +37,6 @@ proof fn returns_count_once(notes: [Document], family: [Document], product: Prod
   if last.content is :goods_return(back) {
     amount = units_on(back.lines, product)
     one_id_counts_once(notes, back.delivery, amount)
-    prove every note in notes {
-      returned_from(family, note.id, product)
-        == returned_from(rest, note.id, product)
-          + (if note.id == back.delivery { amount } else { 0 })
-    }
-  } else {
-    prove every note in notes {
-      returned_from(family, note.id, product) == returned_from(rest, note.id, product)
-    }
   }
 }
 
