@@ -47,7 +47,10 @@ fn document_for(paper: Paper, position: Int) -> Document {
 fn expected(arrived: Map<Int, Paper>) -> List<Text> {
   var facts = List<Text>()
   for position, paper in arrived {
-    if model.order_for(arrived, position) is none { facts.push("{id_at(position)} is held") }
+    if model.order_for(arrived, position) is none {
+      facts.push("{id_at(position)} is held: {model.reason(arrived, position)}")
+    }
+
     if paper.kind != :order { continue }
 
     for index, product in model.products {
@@ -55,6 +58,11 @@ fn expected(arrived: Map<Int, Paper>) -> List<Text> {
       if outcome.open > 0 { facts.push("{line}: {outcome.open} open") }
       if outcome.excess + outcome.over_returned > 0 {
         facts.push("{line}: {outcome.excess} excess, {outcome.over_returned} over-returned")
+        notes = model.notes(arrived, position, index).map(note => {
+          "{id_at(note.position)} {note.delivered}-{note.returned} carries {note.excess}"
+        })
+
+        facts.push("{line}: cause {model.cause(arrived, position, index)}; {notes.join(", ")}")
       }
     }
   }
@@ -66,7 +74,10 @@ fn shown() -> List<Text> {
   var facts = List<Text>()
   (held, orders) =
     (json.parse(office().get("/held").body), json.parse(office().get("/orders").body))
-  for item in held.at("items").items() { facts.push("{item.at("id").text()} is held") }
+  for item in held.at("items").items() {
+    facts.push("{item.at("id").text()} is held: {item.at("reason").text()}")
+  }
+
   for item in orders.at("items").items() {
     for line in item.at("lines").items() {
       open = line.at("open").int()
@@ -82,9 +93,16 @@ fn shown() -> List<Text> {
     line = "{item.at("order").text()} {item.at("product").text()}"
     facts.push("{line}: {excess} excess, {over_returned} over-returned")
 
-    var on_notes = 0
-    for share in item.at("deliveries").items() { on_notes += share.at("excess").int() }
+    var notes = List<Text>(), on_notes = 0
+    for share in item.at("deliveries").items() {
+      (delivered, returned) = (share.at("delivered").int(), share.at("returned").int())
+      carried = share.at("excess").int()
+      notes.push("{share.at("delivery").text()} {delivered}-{returned} carries {carried}")
+      on_notes += carried
+    }
+
     expect on_notes == excess
+    facts.push("{line}: cause {item.at("cause").opt_text() else "none"}; {notes.join(", ")}")
   }
 
   facts.sorted()
@@ -130,7 +148,10 @@ test "whatever fails, an accepted upload is kept, and a repeated one counts once
       expect report(van, on_day(10), 2).json_at("missing") == "[]"
     }
 
-    expect shown() == ["van1-1 rice: 5 excess, 0 over-returned"]
+    expect shown() == [
+      "van1-1 rice: 5 excess, 0 over-returned",
+      "van1-1 rice: cause double_filled; van1-2 10-1 carries 0, van2-1 6-0 carries 5",
+    ]
     expect close_on(10).status() == 201
   })
 }

@@ -52,7 +52,18 @@ pub fn order_for(arrived: Map<Int, Paper>, position: Int) -> Int? {
   if source.kind == :delivery { order_for(arrived, paper.source) } else { none }
 }
 
-pub data Outcome { open: Int, excess: Int, over_returned: Int }
+// Why a paper that has no order is held.
+pub fn reason(arrived: Map<Int, Paper>, position: Int) -> Str {
+  paper = arrived[position]
+  source = arrived.get(paper.source) else return "source_missing"
+  if paper.kind == :goods_return and source.kind == :delivery {
+    "source_held"
+  } else {
+    "wrong_source"
+  }
+}
+
+pub data Outcome { open: Int, excess: Int, over_returned: Int, returned: Int }
 
 // Walks through the days, keeping what the customer has and what they've agreed to take.
 pub fn outcome(arrived: Map<Int, Paper>, order: Int, product: Int) -> Outcome {
@@ -80,5 +91,45 @@ pub fn outcome(arrived: Map<Int, Paper>, order: Int, product: Int) -> Outcome {
     open: if is_canceled { 0 } else { (agreed - stock).clamp(0, agreed) },
     excess: max(stock - agreed, 0),
     over_returned: max(-stock, 0),
+    returned: own.filter(paper => paper.kind == :goods_return).sum(paper => paper.units[product]),
+  }
+}
+
+pub data Note { position: Int, delivered: Int, returned: Int, excess: Int }
+
+// Stacks up the units that the customer kept, note by note, and lifts the excess off the top.
+pub fn notes(arrived: Map<Int, Paper>, order: Int, product: Int) -> List<Note> {
+  var notes = List<Note>(), stack = List<Int>()
+  for position in arrived.keys().sorted_by(each => (arrived[each].day, each % 3, each)) {
+    paper = arrived[position]
+    if paper.kind != :delivery or paper.source != order or paper.units[product] == 0 { continue }
+
+    returned = arrived.values()
+      .filter(other => other.kind == :goods_return and other.source == position)
+      .sum(other => other.units[product])
+    for _ in returned..paper.units[product] { stack.push(notes.size) }
+    notes.push(Note { position, delivered: paper.units[product], returned, excess: 0 })
+  }
+
+  for index in stack.last_items(outcome(arrived, order, product).excess) {
+    notes[index].excess += 1
+  }
+
+  notes
+}
+
+pub fn cause(arrived: Map<Int, Paper>, order: Int, product: Int) -> Str {
+  if outcome(arrived, order, product).excess == 0 { return "none" }
+  if arrived[order].units[product] == 0 { return "not_ordered" }
+
+  var uncanceled = copy arrived
+  uncanceled.retain((_, paper) => paper.kind != :cancellation)
+  if outcome(uncanceled, order, product).excess == 0 { return "after_cancellation" }
+
+  kept = notes(arrived, order, product).filter(note => note.delivered > note.returned)
+  if kept.all(note => note.position % 3 == kept[0].position % 3) {
+    "over_delivered"
+  } else {
+    "double_filled"
   }
 }
