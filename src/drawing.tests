@@ -1,0 +1,183 @@
+// Draws a run of uploads, decisions, reports and closes. It looks at the books as it goes, since
+// steps that were drawn blindly would nearly all be refused.
+import random { Rng }
+import ./books { Action, Batch, Books, Decision, Line, Report, Step, number_at, today }
+import ./model { Paper }
+
+const papers_each = 8
+
+pub fn random_steps(seed: u64, count: Int) -> List<Step> {
+  var rng = random.new(seed), books = Books {}, steps = List<Step>()
+  papers = model.random_papers(edit rng, 3 * papers_each)
+  while steps.size < count {
+    next: List<Step> = match rng.below(15) {
+      0..=3 => [random_upload(edit rng, books, papers)]
+      4..=8 => random_decisions(edit rng, books)
+      9..=10 => [random_report(edit rng, books)]
+      11..=13 => take_goods_back(edit rng, books, papers)
+      else => try_to_close(edit rng, books, papers)
+    }
+
+    for step in next { _ = books.apply(step) }
+    steps.append(next)
+  }
+
+  steps.truncate(count)
+  steps
+}
+
+fn batch_of(device: Int, numbers: [Int], papers: [Paper]) -> Batch {
+  positions = numbers.map(number => device + 3 * (number - 1))
+  Batch { device, papers: positions.map(position => (position, papers[position])) }
+}
+
+// It may repeat numbers or skip some. One in eight also has a number on a paper of another date.
+fn random_upload(edit rng: Rng, books: Books, papers: [Paper]) -> Step {
+  device = rng.below(3)
+  reach = min(books.highest(device) + 3, papers_each)
+  var batch = batch_of(device, List.filled_by(1 + rng.below(4), _ => 1 + rng.below(reach)), papers)
+  if rng.below(8) == 0 {
+    (position, paper) = batch.papers[0]
+    changed = (position, Paper { ..paper, day: paper.day % 5 + 1 })
+    if books.arrived.has(position) { batch.papers[0] = changed } else { batch.papers.push(changed) }
+  }
+
+  :upload(batch)
+}
+
+// Most are about a line that's unsettled, and for about as much as there is to decide.
+fn random_decisions(edit rng: Rng, books: Books) -> List<Step> {
+  if rng.below(10) == 0 {
+    line = Line { order: rng.below(4), product: rng.below(2) }
+    return [:decide(Decision { line, action: Action.all[rng.below(3)], quantity: 1 })]
+  }
+
+  unsettled = books.lines().filter(line => not books.standing(line).is_settled())
+  line = rng.choice(unsettled) else return []
+  now = books.standing(line)
+  fitting: Action = if now.to_credit > 0 {
+    :credit
+  } else if rng.below(5) < 2 {
+    :bill
+  } else {
+    :collect
+  }
+
+  action = if rng.below(8) == 0 { Action.all[rng.below(3)] } else { fitting }
+  quantity = 1 + rng.below(now.undecided + now.to_collect + now.to_credit + 1)
+  [:decide(Decision { line, action, quantity })]
+}
+
+// Uploads a return for an order that the office has decided something about.
+fn take_goods_back(edit rng: Rng, books: Books, papers: [Paper]) -> List<Step> {
+  unsent = List.filled_by(papers.size, i => i).filter(position => {
+    papers[position].kind == :goods_return
+      and not books.arrived.has(position)
+      and books.arrived.get(papers[position].source) is some(source)
+      and books.decisions.any(decision => decision.line.order == source.source)
+  })
+
+  position = rng.choice(unsent) else return []
+  [:upload(batch_of(position % 3, [number_at(position)], papers))]
+}
+
+fn random_day(edit rng: Rng) -> Int {
+  if rng.below(10) == 0 { today + 1 } else { 1 + rng.below(7) }
+}
+
+fn random_report(edit rng: Rng, books: Books) -> Step {
+  device = rng.below(3)
+  last_number = (books.highest(device) + rng.below(3) - 1).clamp(0, papers_each)
+  :report(Report { device, day: random_day(edit rng), last_number, is_final: rng.below(2) == 0 })
+}
+
+// The office asks the devices that are in the way for what it needs, and gets most of it.
+fn try_to_close(edit rng: Rng, books: Books, papers: [Paper]) -> List<Step> {
+  closed_until = books.periods.last()?.end_day else 1
+  day = if rng.below(4) == 0 { random_day(edit rng) } else { closed_until + 1 + rng.below(2) }
+  var steps = List<Step>()
+  for device in books.blockers(day) {
+    if books.needs_report(device, day) and rng.below(10) > 0 {
+      steps.push(:report(Report {
+        device,
+        day,
+        last_number: books.highest(device),
+        is_final: false,
+      }))
+    }
+
+    if not books.missing(device).is_empty() and rng.below(10) > 0 {
+      steps.push(:upload(batch_of(device, books.missing(device), papers)))
+    }
+  }
+
+  steps + [:close(day)]
+}
+
+// The cases that a step has brought about, beyond what its reply says.
+fn events(before: Books, step: Step, after: Books) -> List<Text> {
+  var events = List<Text>()
+  if after.decisions.size > before.decisions.size and step is :decide(decision) {
+    events.push(decision.action.name)
+  }
+
+  if after.periods.size > before.periods.size and after.periods.last() is some(period) {
+    if period.positions.any(position => after.late.has(position)) {
+      events.push("late paper closed")
+    }
+
+    if [0, 1, 2].any(device => after.is_retired(device)) {
+      events.push("closed with a retired device")
+    }
+  }
+
+  if [0, 1, 2].any(device => before.is_retired(device) and not after.is_retired(device)) {
+    events.push(if step is :upload(_) { "back by a number" } else { "back by a report" })
+  }
+
+  for line in before.lines() {
+    (was, now) = (before.standing(line), after.standing(line))
+    if step is :upload(_) and now.to_collect < was.to_collect { events.push("collected") }
+    if was.billed > 0 and now.to_credit > was.to_credit { events.push("billed too much") }
+    events.push(model.cause(after.arrived, line.order, line.product))
+  }
+
+  events
+}
+
+test "twenty drawn runs reach every refusal, and each case that's hard to come by" {
+  var reached = List<Text>()
+  for seed in 0..20 {
+    var books = Books {}
+    for step in random_steps(u64(seed), 40) {
+      before = copy books
+      reached.push(books.apply(step))
+      reached.append(events(before, step, books))
+    }
+  }
+
+  wanted = [
+    "404",
+    "409 number_reused",
+    "409 too_much",
+    "409 clock_ahead",
+    "409 already_closed",
+    "409 not_ended",
+    "409 blocked",
+    "201 period 3",
+    "bill",
+    "collect",
+    "credit",
+    "collected",
+    "billed too much",
+    "late paper closed",
+    "closed with a retired device",
+    "back by a number",
+    "back by a report",
+    "not_ordered",
+    "after_cancellation",
+    "double_filled",
+    "over_delivered",
+  ]
+  expect wanted.filter(each => not reached.any(text => text.starts_with(each))) == []
+}
