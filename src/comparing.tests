@@ -1,0 +1,263 @@
+// Takes drawn steps on both the real server and the model, and compares all that they show.
+import json { Node }
+import keys
+import random
+import time
+import server/scenarios { TestClient }
+import ./books { Books, Line, Standing, Step }
+import ./documents { Document }
+import ./drawing
+import ./main { with_server }
+import ./model { Paper, id_at }
+import ./samples { cancellation, delivery, goods_return, on_day, order }
+import ./scenes { add_device, close_on, office, report, test_keys, upload }
+
+with scenarios
+with Keys, keys.KeyChecks = test_keys()
+
+// ## Taking a step
+
+fn document_for(paper: Paper, position: Int) -> Document {
+  (own, source) = (id_at(position), id_at(paper.source))
+  var lines = List<documents.Line>()
+  for index, product in model.products {
+    if paper.units[index] > 0 {
+      lines.push(documents.Line { product, quantity: paper.units[index] })
+    }
+  }
+
+  match paper.kind {
+    :order => order(own, paper.day, lines)
+    :cancellation => cancellation(own, paper.day, source)
+    :delivery => delivery(own, paper.day, source, lines)
+    :goods_return => goods_return(own, paper.day, source, lines)
+  }
+}
+
+// Sends the step, and describes its reply as the model does. A decision's `key` has to be new.
+fn send(clients: [TestClient], step: Step, key: Int) -> Text {
+  reply = match step {
+    :upload(batch) => upload(
+      clients[batch.device],
+      batch.papers.map(((position, paper)) => document_for(paper, position)),
+    )
+    :decide(decision) => {
+      body = json.object()
+        .put("order", id_at(decision.line.order))
+        .put("product", model.products[decision.line.product])
+        .put("action", decision.action.name)
+        .put("quantity", decision.quantity)
+      office().with_header("idempotency-key", "key{key}").post("/decisions", body.finish())
+    }
+    :report(sent) => report(clients[sent.device], on_day(sent.day), sent.last_number, sent.is_final)
+    :close(day) => close_on(day)
+  }
+
+  (status, document) = (reply.status(), json.parse(reply.body))
+  body = document.root()
+  if status == 409 { return "409 {refusal_in(body)}" }
+  if status >= 300 { return "{status}" }
+
+  match step {
+    :upload(_) => {
+      (stored, repeated) = (body.at("stored").int(), body.at("repeated").int())
+      "{status} stored {stored}, repeated {repeated}, held {body.at("held").int()}"
+    }
+    :decide(_) => "{status} {standing_in(body)}"
+    :report(_) => "{status} missing {missing_in(body)}"
+    :close(_) => "{status} period {body.at("id").int()}"
+  }
+}
+
+fn refusal_in(body: Node) -> Text {
+  match body.at("code").text() {
+    "number_reused" => "number_reused {body.at("numbers").items().map(number => number.int())}"
+    "blocked" =>
+      "blocked {body.at("blockers").items().map(each => each.at("name").text()).join(" ")}"
+    code => code
+  }
+}
+
+fn standing_in(line: Node) -> Text {
+  Standing {
+    billed: line.at("billed").int(),
+    to_collect: line.at("to_collect").int(),
+    undecided: line.at("undecided").int(),
+    to_credit: line.at("to_credit").int(),
+  }.text()
+}
+
+fn missing_in(device: Node) -> List<Int> {
+  var numbers = List<Int>()
+  for gap in device.at("missing").items() {
+    for number in gap.at("from").int()..=gap.at("to").int() { numbers.push(number) }
+  }
+
+  numbers
+}
+
+// ## What each of them shows
+
+// Each of these describes the open lines, the excess and the held documents, as sorted sentences.
+fn expected_orders(books: Books) -> List<Text> {
+  arrived = books.arrived
+  var facts = List<Text>()
+  for position, paper in arrived {
+    if model.order_for(arrived, position) is none {
+      facts.push("{id_at(position)} is held: {model.reason(arrived, position)}")
+    }
+
+    if paper.kind != :order { continue }
+
+    for index, product in model.products {
+      (line, outcome) = ("{id_at(position)} {product}", model.outcome(arrived, position, index))
+      if outcome.open > 0 { facts.push("{line}: {outcome.open} open") }
+      standing = books.standing(Line { order: position, product: index })
+      if not standing.is_settled() {
+        facts.push("{line}: {standing.text()}")
+        facts.push("{line}: {outcome.excess} excess, {outcome.over_returned} over-returned")
+        notes = model.notes(arrived, position, index).map(note => {
+          "{id_at(note.position)} {note.delivered}-{note.returned} carries {note.excess}"
+        })
+
+        facts.push("{line}: cause {model.cause(arrived, position, index)}; {notes.join(", ")}")
+      }
+    }
+  }
+
+  facts.sorted()
+}
+
+pub fn shown_orders() -> List<Text> {
+  var facts = List<Text>()
+  (held, orders) =
+    (json.parse(office().get("/held").body), json.parse(office().get("/orders").body))
+  for item in held.at("items").items() {
+    facts.push("{item.at("id").text()} is held: {item.at("reason").text()}")
+  }
+
+  for item in orders.at("items").items() {
+    for line in item.at("lines").items() {
+      open = line.at("open").int()
+      if open > 0 {
+        facts.push("{item.at("id").text()} {line.at("product").text()}: {open} open")
+      }
+    }
+  }
+
+  excesses = json.parse(office().get("/excess").body)
+  for item in excesses.at("items").items() {
+    (excess, over_returned) = (item.at("excess").int(), item.at("over_returned").int())
+    line = "{item.at("order").text()} {item.at("product").text()}"
+    facts.push("{line}: {excess} excess, {over_returned} over-returned")
+    facts.push("{line}: {standing_in(item)}")
+
+    var notes = List<Text>(), on_notes = 0
+    for share in item.at("deliveries").items() {
+      (delivered, returned) = (share.at("delivered").int(), share.at("returned").int())
+      carried = share.at("excess").int()
+      notes.push("{share.at("delivery").text()} {delivered}-{returned} carries {carried}")
+      on_notes += carried
+    }
+
+    expect on_notes == excess
+    facts.push("{line}: cause {item.at("cause").opt_text() else "none"}; {notes.join(", ")}")
+  }
+
+  facts.sorted()
+}
+
+// Each of these describes the decisions, the devices, the periods and the late documents.
+fn expected_accounts(books: Books) -> List<Text> {
+  var facts = books.decisions.map(each => {
+    "{id_at(each.line.order)} {model.products[each.line.product]}: {each.action.name} {each.quantity}"
+  })
+
+  for device, name in model.devices {
+    facts.push(
+      "{name}: up to {books.highest(device)}, missing {books.missing(device)}, retired {books.is_retired(device)}"
+    )
+  }
+
+  next_end = (books.periods.last()?.end_day else 1) + 1
+  for device in books.blockers(next_end) {
+    facts.push(
+      "{model.devices[device]} blocks, needing a report: {books.needs_report(device, next_end)}"
+    )
+  }
+
+  for period in books.periods {
+    facts.push("until {on_day(period.end_day)}: {period.positions.map(id_at).sorted()}")
+  }
+
+  facts + ["late: {books.late.keys().map(id_at).sorted()}"]
+}
+
+fn shown_accounts() -> List<Text> {
+  var facts = listed("/decisions", "items", each => {
+    (line, action) =
+      ("{each.at("order").text()} {each.at("product").text()}", each.at("action").text())
+    "{line}: {action} {each.at("quantity").int()}"
+  })
+
+  facts += listed("/devices", "items", device => {
+    (name, highest) = (device.at("name").text(), device.at("last_number").int())
+    "{name}: up to {highest}, missing {missing_in(device)}, retired {device.at("is_retired").bool()}"
+  })
+
+  ends = listed("/periods", "items", period => period.at("ends_at").text())
+    .map(text => time.parse(text) else panic("it's a time"))
+  facts += listed("/blockers?ends_at={(ends.last() else on_day(1)) + 24h}", "blockers", device => {
+    "{device.at("name").text()} blocks, needing a report: {device.at("needs_report").bool()}"
+  })
+
+  for i, end in ends { facts.push("until {end}: {ids_in("period={i + 1}")}") }
+  facts + ["late: {ids_in("late=true")}"]
+}
+
+fn listed(path: Str, field: Str, describe: fn(Node) -> Text fails json.Error) -> List<Text> {
+  body = json.parse(office().get(path).body)
+  body.at(field).items().map(describe)
+}
+
+fn ids_in(query: Str) -> List<Text> {
+  listed("/documents?{query}", "items", each => each.at("id").text()).sorted()
+}
+
+// ## The tests
+
+test "the server agrees with the model after each upload, in any order" (seed: u64) {
+  set_time_limit(120s)
+  with_server(() => {
+    var rng = random.new(seed)
+    clients = model.devices.map(name => add_device(name))
+    papers = model.random_papers(edit rng, 18)
+    var books = Books {}
+    while books.arrived.size < papers.size {
+      // A batch has up to three of one device's papers, some of which it may have sent before.
+      device = rng.below(3)
+      batch = List.filled_by(1 + rng.below(3), _ => device + 3 * rng.below(6))
+      if batch.all(position => books.arrived.has(position)) { continue }
+
+      sent = batch.map(position => document_for(papers[position], position))
+      expect upload(clients[device], sent).status() == 200
+      for position in batch { books.arrived[position] = papers[position] }
+      expect shown_orders() == expected_orders(books)
+    }
+  })
+}
+
+test "the server agrees with the model through decisions, reports, closes and late papers" (
+  seed: u64,
+) {
+  set_time_limit(120s)
+  with_server(() => {
+    clients = model.devices.map(name => add_device(name))
+    var books = Books {}
+    for i, step in drawing.random_steps(seed, 40) {
+      expect send(clients, step, i) == books.apply(step)
+      expect shown_orders() == expected_orders(books)
+      expect shown_accounts() == expected_accounts(books)
+    }
+  })
+}
