@@ -2,6 +2,7 @@
 import json { Node }
 import keys
 import random
+import tasks
 import time
 import server/scenarios { TestClient }
 import ./books { Books, Line, Standing, Step }
@@ -259,5 +260,36 @@ test "the server agrees with the model through decisions, reports, closes and la
       expect shown_orders() == expected_orders(books)
       expect shown_accounts() == expected_accounts(books)
     }
+  })
+}
+
+// Whether taking the steps one at a time, in some order, gives their replies and what's shown.
+fn is_explained(books: Books, calls: [(Step, Text)], shown: [Text]) -> Bool {
+  if calls.is_empty() {
+    return shown == expected_orders(books) + expected_accounts(books)
+  }
+
+  for i, (step, reply) in calls {
+    var after = copy books
+    if after.apply(step) == reply and is_explained(after, calls[..i] + calls[i + 1..], shown) {
+      return true
+    }
+  }
+
+  false
+}
+
+test "steps that are sent at once behave as if they took turns" (seed: u64) {
+  set_time_limit(120s)
+  with_server(() => {
+    clients = model.devices.map(name => add_device(name))
+    start = 4 + Int(seed % 20)
+    steps = drawing.random_steps(seed, start + 5)
+    var books = Books {}
+    for i, step in steps[..start] { expect send(clients, step, i) == books.apply(step) }
+
+    racing = steps[start..]
+    calls = tasks.map_index(racing.size, i => (racing[i], send(clients, racing[i], start + i)))
+    expect is_explained(books, calls, shown_orders() + shown_accounts())
   })
 }
