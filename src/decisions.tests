@@ -71,6 +71,19 @@ test "a retry doesn't bill twice, even if a reply is lost" {
   })
 }
 
+test "whatever fails, a bill that's sent again is made once" {
+  set_time_limit(120s)
+  with_server(() => {
+    _ = van_with_excess()
+    is_accepted = simulate(() => send(office(), "a", :bill, 2).end is :status(201))
+    if is_accepted { expect office().get("/decisions").int_at("items.size") == 1 }
+
+    expect send(office(), "a", :bill, 2).int_at("billed") == 2
+    expect office().get("/decisions").int_at("items.size") == 1
+    expect office().get("/excess").int_at("items.0.undecided") == 3
+  })
+}
+
 // Writes as a faulty route might, with any quantity and any total.
 fn record(action: Action, quantity: Int, billed: Int) {
   db.transaction(tx => {

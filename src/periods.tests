@@ -120,6 +120,26 @@ test "an upload that races a close either blocks it or is late" {
   })
 }
 
+test "whatever fails, a close that was confirmed stands, and its documents stay as they were" {
+  set_time_limit(120s)
+  with_server(() => {
+    van = add_device("van1")
+    _ = upload(van, [void("van1-1", 5)])
+    _ = report(van, on_day(11), 1)
+    is_confirmed = simulate(() => close_on(10).end is :status(201))
+
+    again = close_on(10)
+    expect if again.status() == 201 {
+      not is_confirmed
+    } else {
+      again.text_at("code") == "already_closed"
+    }
+
+    expect upload(van, [void("van1-2", 5)]).status() == 200
+    expect ids_in("period=1") == ["van1-1"] and ids_in("late=true") == ["van1-2"]
+  })
+}
+
 test "the database refuses to change a document or a closed period" {
   with_server(() => {
     van = add_device("van1")
