@@ -1,8 +1,9 @@
 import keys
 import tasks
 import server/db { Db }
-import server/scenarios { Reply, TestClient }
+import server/scenarios { Reply, TestClient, anonymous }
 import server/test_db
+import server/two_worlds
 import ./main { with_server }
 import ./samples { delivery, goods_return, order, rice }
 import ./scenes { add_device, office, test_keys, upload }
@@ -81,6 +82,22 @@ test "whatever fails, a bill that's sent again is made once" {
     expect send(office(), "a", :bill, 2).int_at("billed") == 2
     expect office().get("/decisions").int_at("items.size") == 1
     expect office().get("/excess").int_at("items.0.undecided") == 3
+  })
+}
+
+test "a device can't tell what the office has billed" {
+  set_time_limit(120s)
+  two_worlds.run(with_server, worlds => {
+    van = van_with_excess()
+    _ = worlds.secretly(
+      owner: office(),
+      outsiders: [van, anonymous()],
+      () => send(office(), "a", :bill, 2),
+    )
+    expect van.get("/orders/van1-1").int_at("lines.0.excess") == 5
+
+    closing = json.object().put("ends_at", samples.on_day(3)).finish()
+    expect [van, anonymous()].map(each => each.post("/periods", closing).status()) == [403, 401]
   })
 }
 

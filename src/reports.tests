@@ -1,5 +1,9 @@
+import codec
 import keys
+import sha256
+import tasks
 import server/scenarios { wait }
+import server/test_db
 import ./main { with_server }
 import ./samples { on_day, void }
 import ./scenes { add_device, office, report, test_keys, upload, with_token }
@@ -50,5 +54,30 @@ test "a new token ends the last one, and carries on the device's series" {
     spare = with_token("spare", office().post("/devices/van1/token", "").text_at("token"))
     expect report(lost, on_day(2), 1).status() == 401
     expect report(spare, on_day(2), 2).json_at("missing") == `[{"from":2,"to":2}]`
+  })
+}
+
+test "a token is shown once, and the database doesn't have it" {
+  with_server(() => {
+    token = office().post("/devices", `{"name":"van1"}`).text_at("token")
+    status = `{"name":"van1","is_retired":false,"last_number":0,"complete_through":0,"missing":[]}`
+    expect office().get("/devices").json_at("items") == "[{status}]"
+    expect test_db.rows("select encode(token_hash, 'hex') from device")
+      == [[codec.hex(sha256.sha256(token.bytes))]]
+    expect test_db.rows("select device::text from device")[0][0] is some(row)
+      and not row.contains(token)
+  })
+}
+
+test "an upload that's still on its way when the token is replaced is refused" {
+  with_server(() => {
+    lost = add_device("van1").with_slow_body(3m).with_timeout(10m)
+    statuses = tasks.map_index(2, i => {
+      if i == 0 { return upload(lost, [void("van1-1", 1)]).status() }
+      wait(1m)
+      office().post("/devices/van1/token", "").status()
+    })
+
+    expect statuses == [401, 201] and office().get("/documents").int_at("items.size") == 0
   })
 }
