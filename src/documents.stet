@@ -93,16 +93,48 @@ pub table may_follow(kind: Kind, source: Kind) -> Bool {
   _                          | _         => false
 }
 
+spec fn known_order(known: Map<DocumentId, Document>, id: DocumentId) -> DocumentId? {
+  if known.get(id) is some(document) and document.content is :order(_) {
+    some(document.id)
+  } else {
+    none
+  }
+}
+
+// Only a source can hold a document back. Its date and its quantities never do.
+pub spec fn leads_to(document: Document, known: Map<DocumentId, Document>) -> DocumentId? {
+  match document.content {
+    :order(_) => some(document.id)
+    :cancellation(cancellation) => known_order(known, cancellation.order)
+    :delivery(delivery) => known_order(known, delivery.order)
+    :goods_return(back) => {
+      source = try known.get(back.delivery)
+      :delivery(delivery) = source.content else return none
+      known_order(known, delivery.order)
+    }
+    :void => none
+  }
+}
+
 // Follows a document's sources back to its order. Returns none if one of them isn't in `known`, or
 // is of the wrong kind. The loop ends, since only a delivery both has a source and can be one.
 pub fn order_of(document: Document, known: Map<DocumentId, Document>) -> DocumentId? {
+  claim result == leads_to(document, known)
+
   var id = document.id, kind = document.content.kind(), source_id = document.content.source()
+  spec var current = document
   while kind != :order {
+    invariant id == current.id
+      and kind == current.content.kind()
+      and source_id == current.content.source()
+    invariant leads_to(current, known) == leads_to(document, known)
+
     source = try known.get(try source_id)
     if not may_follow(kind, source.content.kind()) { return none }
     id = source.id
     kind = source.content.kind()
     source_id = source.content.source()
+    spec current = source
   }
 
   id

@@ -1,6 +1,6 @@
 // Finds the orders that new documents belong to, each with all of its other documents.
 import server/db { Tx }
-import ./documents { Document, order_of }
+import ./documents { Document, leads_to, order_of }
 import ./ids { DocumentId }
 import ./register
 
@@ -32,8 +32,34 @@ pub fn load(edit tx: Tx, new: [Document]) -> List<Family> {
 
 // Leaves out any document that doesn't lead back to an order.
 fn group(known: Map<DocumentId, Document>) -> List<Family> {
+  // Every document that leads back to an order is in that order's family, and in no other.
+  claim every _, document in known {
+    if leads_to(document, known) is some(id) {
+      any family in result {
+        known.get(id) == family.order and family.members.has(document)
+      }
+    }
+  }
+
+  claim every family in result {
+    every member in family.members {
+      leads_to(member, known) is some(id) and known.get(id) == family.order
+    }
+  }
+
   var families = Map<DocumentId, Family>()
   for _, document in known {
+    invariant every key, done in known {
+      if not _rest.has(key) and leads_to(done, known) is some(id) {
+        families.get(id) is some(family) and family.members.has(done)
+      }
+    }
+
+    invariant every id, family in families {
+      known.get(id) == family.order
+        and every member in family.members { leads_to(member, known) == id }
+    }
+
     id = order_of(document, known) else continue
     families
       .get_or_insert_by(id, () => Family { order: known[id], members: [] }).members
