@@ -29,6 +29,15 @@ data Reused is Json { error: Text, code: Text, numbers: List<Number> }
 
 // A batch is stored whole or not at all, so after a 200 the device knows that all of it is safe.
 fn upload(device: Device, edit tx: Tx, batch: Batch) -> http.Response {
+  // Each document is taken as it was sent, under the caller's own name.
+  claim before find_new(taken, _) {
+    taken.size == batch.documents.size and every i, each in batch.documents {
+      taken[i].id == DocumentId { device: device.name, number: each.number }
+        and taken[i].at == each.at
+        and taken[i].content == each.content.value
+    }
+  }
+
   // It stores just what's new, and only if no number was reused.
   claim before register.add(_, _, added) {
     any find_new(_, _) returned found { found.0 == added and found.1.is_empty() }

@@ -79,6 +79,18 @@ test "a device writes only under its own name, and the office under none" {
   })
 }
 
+test "a batch with a NUL character, which Postgres can't store, is refused whole" {
+  with_server(() => {
+    van = add_device("van1")
+    batch = [
+      void("van1-1", 1),
+      order("van1-2", 1, [documents.Line { product: "rice\0", quantity: 1 }]),
+    ]
+    expect scenes.upload(van, batch).status() == 400
+    expect office().get("/documents").int_at("items.size") == 0
+  })
+}
+
 test "an upload may take minutes on a slow link" {
   with_server(() => {
     van = add_device("van1").with_slow_body(3m).with_timeout(10m)
