@@ -74,15 +74,46 @@ Every caller sends a bearer token. A list comes as `items`. If it has a `next`, 
 NOTES.md has the finer rules, and the questions that the spec left open.
 
 ## What's proved, and what's tested
-**Proved,** for all inputs, of the calculations:
-- An order's documents give the same figures in whatever order they're listed. Every delivered unit is counted as matched, excess or returned, every ordered unit as matched, open or canceled, and no line is both open and in excess.
-- A bill or a collection never takes the total of the two above the line's excess, and excess that hasn't been billed always can be. Whatever has been billed beyond the excess is shown as due for credit.
-- A device's complete run of numbers only grows over numbers that have arrived. No report lowers its highest number, or counts for a time that's still to come.
-- The route that closes a period does so only if each device that it read is complete, and has reported past the end or retired.
-- Each of the service's own writes comes after its transaction has taken the lock that they all share, and that transaction reads nothing before it asks for the lock.
+The numbers are those of the rules in NOTES.md. A proof covers every input of a call that returns. It knows which statements are sent, but not what they do, so the SQL and the JSON are only tested.
 
-**Checked by the database on every write:** a document or a closed period is never changed or deleted, and no document is added to a closed period. A period closes only if each device has reported and has as many documents as its highest number.
+**1. Arrival order**
+- *Proved:* an order's documents give the same figures, the same cause and the same excess on each note, in whatever order they're listed. That takes their ids to be different, which is the table's key.
+- *Only tested:* fetching all of an order's documents, and saving the result.
 
-**Only tested:** finding an order's documents and holding the rest (against a plain model, with generated documents in random order), the excess's cause and which notes carry it, the ranges of missing numbers, repeated uploads, who may call each route, the SQL and the JSON, and what happens in races, crashes and lost replies. test/fleet.py runs two real servers with twenty devices uploading at once, and the largest requests.
+**2. No delivery is discarded**
+- *Proved:* of the documents that were fetched, each counts in its order unless a source is missing or of the wrong kind. Every delivered unit is counted as matched, excess or returned, every ordered unit as matched, open or canceled, and no line is both open and in excess. An order is marked open just when one of its lines is.
+- *Proved:* a line lists every note that has its product. All of its excess is on the latest of them, none carries more than was kept of it, and the cause fits the figures and the notes.
+- *Only tested:* the list of held documents, and its reasons.
+
+**3. Nothing is lost, changed or counted twice**
+- *Proved:* given the stored documents that it looked up, an upload gets `number_reused` just when two different documents have one number. It answers 200 only after inserting each new document once, as it was sent.
+- *Checked by the database:* a document is never changed or deleted, and no two have one id.
+- *Only tested:* that lookup, and that a document reads back as it was written.
+
+**4. When a period closes**
+- *Proved:* the route closes a period only if each device that it read is complete, and has reported past the end or retired. A device's complete run only grows over numbers that have arrived, and its `missing` ranges have just the others, up to its highest. No report lowers that highest number, or counts for a time that's still to come.
+- *Proved:* only a final report that's the latest, and has the device's highest number, retires it. A higher number or a later ordinary report puts it back in use.
+- *Checked by the database:* a period closes only if each device has reported past the end or retired, and has as many documents as its highest number.
+- *Only tested:* loading and saving a device's progress, the list of blockers, and that a period which is ready does close.
+
+**5. Closed periods**
+- *Proved:* a document that's dated before the closing time that the upload read is booked at that time, which begins the next period. Any other is booked at its own date.
+- *Checked by the database:* a closed period is never changed or deleted, and no document is added to one.
+- *Only tested:* reading the latest period, and listing a period's documents.
+
+**6. Decisions**
+- *Proved,* of one decision on the line that was read: a bill or a collection never takes the total of the two above the line's excess, and excess that hasn't been billed always can be. Whatever has been billed beyond the excess is shown as due for credit, and can be credited.
+- *Checked by the database:* a line's `billed` is its recorded bills less its credits, and only ever moves toward its excess. A decision is never changed or deleted.
+- *Only tested:* that returns complete a collection, that `GET /excess` lists just the unsettled lines, and that a retry bills once.
+
+**7. Who may do what**
+- *Proved:* an upload's documents get the name of the device that was signed in.
+- *Only tested:* signing in, who may call each route, that only a token's hash is stored, and that a device can't tell what the office has billed.
+
+**Requests at the same time**
+- *Proved:* each of the service's own writes comes after its transaction has taken the lock that they all share, and that transaction reads nothing before it asks for the lock. The caller's token and idempotency key are looked up before that, so a request that's already waiting for the lock goes through even if its token is replaced meanwhile.
+- *Only tested:* that the lock holds the others off, and what happens in crashes and lost replies.
+
+**The tests.** src/comparing.tests draws runs of uploads, decisions, reports, closes and late documents. After each step it compares the reply, and the lists that the office sees, with a plain model. It also sends five steps at once, and looks for an order of them that explains the outcome. An upload, a bill and a close are each tried under simulated faults. test/fleet.py runs two real servers with twenty devices uploading at once, and the largest requests.
 
 **Size.** On four cores, twenty devices uploaded 200,000 documents, which were then read back, in under 40 seconds. An upload works out each order that it touches from all of that order's documents, which took 3 seconds for one with 800,000 delivered lines. A request may compute for 5 seconds, so a device whose batch fails with a 5xx should try again with smaller ones.
