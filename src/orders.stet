@@ -32,6 +32,11 @@ data LineRow is Row { order_id: DocumentId, product: Product, figures: Figures }
 data NewLine is Row { line: LineRow, cause: Cause?, shares: json.AsText<List<Share>> }
 
 fn rows_of(family: Family) -> (OrderRow, List<NewLine>) {
+  // The whole family is counted.
+  claim before rows_from(order, members) {
+    order == family.order and is_permutation(members, family.members)
+  }
+
   rows_from(family.order, documents.oldest_first(family.members))
 }
 
