@@ -35,3 +35,12 @@ test "two drivers who share an order between them cause no excess" {
 test "a product that isn't on the order is told apart" {
   expect explained("oil", [delivery("van1-1", 2, "desk-1", oil(3))]) == "not_ordered: van1-1=3"
 }
+
+test "a late delivery that came back leaves no excess, even if the return's clock was slow" {
+  expect explained("rice", [
+    delivery("van1-1", 2, "desk-1", rice(6)),
+    cancellation("desk-2", 4, "desk-1"),
+    delivery("van2-1", 5, "desk-1", rice(4)),
+    goods_return("van3-1", 3, "van2-1", rice(4)),
+  ]) == "none: van1-1=0 van2-1=0"
+}
