@@ -25,7 +25,7 @@ The spec is silent on each of these. What the service does today follows the que
 - For a lost device, the office replaces the token, uploads the paper copies or voids under it, and sends its final report.
 - Lines are matched by product, spelled exactly alike. A product's lines on one document add up.
 - A batch that has a NUL character in a name or a product gets 400, since Postgres can't store one.
-- A cancellation is for the whole order, and shrinks it to what the customer held at that time. If there are several, the earliest counts.
+- A cancellation is for the whole order, and shrinks it to what the customer held at that time. If there are several, the earliest counts. A return counts as no earlier than the delivery that it names, whatever its own date.
 - An excess is put on the latest deliveries, less what came back from each. A tie goes by the device's name and then the number.
 - A line is `double_filled` if the customer holds more than was ordered, from the deliveries of two or more devices.
 - What comes back beyond all that was delivered is `over_returned`, and is due for credit.

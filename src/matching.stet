@@ -5,6 +5,7 @@
 import json { Json }
 import sql { Row }
 import ./documents { Document, Kind, Line, Product }
+import ./ids { DocumentId }
 
 pub data Figures is Json, Row {
   ordered: Int,
@@ -23,10 +24,28 @@ pub spec fn units_on(lines: [Line], product: Str) -> Int {
   lines.sum(line => if line.product == product { line.quantity } else { 0 })
 }
 
-// The product's units on the documents of one kind, leaving out any that are dated after `until`.
+// Goods can't come back before they're delivered, whatever the clock on the return says.
+spec fn comes_after(document: Document, end: Moment, family: [Document]) -> Bool {
+  document.at > end
+    or (document.content is :goods_return(back)
+      and family.any(note => note.id == back.delivery and note.at > end))
+}
+
+// The product's units on the documents of one kind, leaving out any that come after `until`.
 pub spec fn units(family: [Document], kind: Kind, product: Str, until: Moment?) -> Int {
-  family.sum(document => {
-    is_late = until is some(end) and document.at > end
+  units_among(family, family, kind, product, until)
+}
+
+// The same, on just some of the family's documents.
+spec fn units_among(
+  chosen: [Document],
+  family: [Document],
+  kind: Kind,
+  product: Str,
+  until: Moment?,
+) -> Int {
+  chosen.sum(document => {
+    is_late = until is some(end) and comes_after(document, end, family)
     if document.content.kind() == kind and not is_late {
       units_on(document.content.lines(), product)
     } else {
@@ -89,14 +108,33 @@ pub fn add_lines(edit totals: Map<Product, Int>, lines: [Line]) {
   for line in lines { totals.get_or_insert(line.product, 0) += line.quantity }
 }
 
+fn ids_after(family: [Document], end: Moment) -> Set<DocumentId> {
+  claim every id: DocumentId {
+    result.has(id) == family.any(document => document.id == id and document.at > end)
+  }
+
+  var ids = Set<DocumentId>()
+  for document in family {
+    if document.at > end { ids.add(document.id) }
+  }
+
+  ids
+}
+
 fn add_up(family: [Document], kind: Kind, until: Moment?) -> Map<Product, Int> {
   claim every product: Product {
     (result.get(product) else 0) == units(family, kind, product, until)
   }
 
+  later = if until is some(end) { ids_after(family, end) } else { Set<DocumentId>() }
   var totals = Map<Product, Int>()
-  for document in family {
+  for i, document in family {
+    invariant every product: Product {
+      (totals.get(product) else 0) == units_among(family[..i], family, kind, product, until)
+    }
+
     if until is some(end) and document.at > end { continue }
+    if document.content is :goods_return(back) and later.has(back.delivery) { continue }
     if document.content.kind() == kind { add_lines(edit totals, document.content.lines()) }
   }
 
@@ -183,4 +221,33 @@ fn products_of(family: [Document]) -> Set<Product> {
 pub proof fn arrival_order_is_ignored(a: [Document], b: [Document], product: Product) {
   require is_permutation(a, b)
   claim match_order(a).get(product) == match_order(b).get(product)
+
+  prove cancellation_date(a) == cancellation_date(b)
+  prove every kind: Kind {
+    every until: Moment? {
+      units(a, kind, product, until) == units(b, kind, product, until)
+    }
+  } by {
+    units_ignore_order(a, b, kind, product, until)
+  }
+}
+
+proof fn units_ignore_order(
+  a: [Document],
+  b: [Document],
+  kind: Kind,
+  product: Str,
+  until: Moment?,
+) {
+  require is_permutation(a, b)
+  claim units(a, kind, product, until) == units(b, kind, product, until)
+
+  prove every document: Document {
+    every end: Moment {
+      comes_after(document, end, a) == comes_after(document, end, b)
+    }
+  }
+
+  prove units_among(a, a, kind, product, until) == units_among(a, b, kind, product, until)
+  prove units_among(a, b, kind, product, until) == units_among(b, b, kind, product, until)
 }

@@ -65,6 +65,11 @@ pub fn reason(arrived: Map<Int, Paper>, position: Int) -> Str {
 
 pub data Outcome { open: Int, excess: Int, over_returned: Int, returned: Int }
 
+// A return waits for the day of its delivery.
+fn day_of(arrived: Map<Int, Paper>, paper: Paper) -> Int {
+  if paper.kind == :goods_return { max(paper.day, arrived[paper.source].day) } else { paper.day }
+}
+
 // Walks through the days, keeping what the customer has and what they've agreed to take.
 pub fn outcome(arrived: Map<Int, Paper>, order: Int, product: Int) -> Outcome {
   own = arrived.filter_map((position, paper) => if order_for(arrived, position) == order {
@@ -75,7 +80,7 @@ pub fn outcome(arrived: Map<Int, Paper>, order: Int, product: Int) -> Outcome {
 
   var agreed = arrived[order].units[product], stock = 0, is_canceled = false
   for day in 1..=5 {
-    today = own.filter(paper => paper.day == day)
+    today = own.filter(paper => day_of(arrived, paper) == day)
     for paper in today {
       if paper.kind == :delivery { stock += paper.units[product] }
       if paper.kind == :goods_return { stock -= paper.units[product] }
