@@ -5,7 +5,7 @@ import server/scenarios { Reply, TestClient, anonymous }
 import server/test_db
 import server/two_worlds
 import ./main { with_server }
-import ./samples { delivery, goods_return, order, rice }
+import ./samples { cancellation, delivery, goods_return, order, rice }
 import ./scenes { add_device, office, test_keys, upload }
 
 with scenarios
@@ -48,6 +48,52 @@ test "a return that turns up after the bill puts the line back on the list" {
     expect office().get("/excess").int_at("items.0.to_credit") == 5
     expect send(office(), "b", :credit, 5).int_at("billed") == 0
     expect office().get("/excess").int_at("items.size") == 0
+  })
+}
+
+test "a return that takes nothing off the excess doesn't finish its collection" {
+  with_server(() => {
+    van = add_device("van1")
+    _ = upload(van, [
+      order("van1-1", 1, rice(10)),
+      delivery("van1-2", 2, "van1-1", rice(7)),
+      cancellation("van1-3", 4, "van1-1"),
+      delivery("van1-4", 5, "van1-1", rice(5)),
+    ])
+    expect send(office(), "a", :collect, 5).status() == 201
+
+    // These were written before the cancellation, so van1-4 is still all excess.
+    _ = upload(van, [goods_return("van1-5", 3, "van1-2", rice(5))])
+    expect office().get("/excess").int_at("items.0.to_collect") == 5
+    _ = upload(van, [
+      delivery("van1-6", 3, "van1-1", rice(3)),
+      goods_return("van1-7", 3, "van1-6", rice(3)),
+    ])
+    expect send(office(), "b", :collect, 1).text_at("code") == "too_much"
+
+    _ = upload(van, [goods_return("van1-8", 6, "van1-4", rice(5))])
+    expect office().get("/excess").int_at("items.size") == 0
+  })
+}
+
+test "a collection whose excess has gone doesn't pass to the next excess" {
+  with_server(() => {
+    van = add_device("van1")
+    _ = upload(van, [
+      order("van1-1", 1, rice(10)),
+      delivery("van1-2", 1, "van1-1", rice(10)),
+      goods_return("van1-3", 3, "van1-2", rice(5)),
+      cancellation("van1-4", 4, "van1-1"),
+      delivery("van1-5", 5, "van1-1", rice(5)),
+    ])
+    expect send(office(), "a", :collect, 5).status() == 201
+
+    // The customer held all 10 at this earlier cancellation.
+    _ = upload(van, [cancellation("van1-6", 2, "van1-1")])
+    expect office().get("/excess").int_at("items.size") == 0
+
+    _ = upload(van, [delivery("van1-7", 9, "van1-1", rice(3))])
+    expect office().get("/excess").int_at("items.0.undecided") == 3
   })
 }
 
