@@ -1,4 +1,5 @@
 import keys
+import random
 import tasks
 import server/db { Db }
 import server/scenarios { Reply, TestClient, anonymous }
@@ -94,6 +95,45 @@ test "a collection whose excess has gone doesn't pass to the next excess" {
 
     _ = upload(van, [delivery("van1-7", 9, "van1-1", rice(3))])
     expect office().get("/excess").int_at("items.0.undecided") == 3
+  })
+}
+
+// The excess of the only line that there is, and how much of that is to be collected.
+fn excess_and_collection() -> (Int, Int) {
+  listed = office().get("/excess")
+  if listed.int_at("items.size") == 0 { return (0, 0) }
+  (listed.int_at("items.0.excess"), listed.int_at("items.0.to_collect"))
+}
+
+test "a document only shrinks a collection, and only as far as it ends the excess" (seed: u64) {
+  set_time_limit(120s)
+  with_server(() => {
+    var rng = random.new(seed), notes: List<Text> = ["van1-2"]
+    van = van_with_excess()
+    for number in 3..15 {
+      if rng.below(2) == 0 {
+        _ = send(office(), "key{number}", :collect, 1 + rng.below(3))
+      }
+
+      (own, day, lines) = ("van1-{number}", 1 + rng.below(6), rice(1 + rng.below(4)))
+      document = match rng.below(5) {
+        0 => cancellation(own, day, "van1-1")
+        1..=2 => goods_return(own, day, notes[rng.below(notes.size)], lines)
+        else => delivery(own, day, "van1-1", lines)
+      }
+
+      if document.content is :delivery(_) { notes.push(own) }
+
+      (excess_before, wanted) = excess_and_collection()
+      expect upload(van, [document]).status() == 200
+      (excess, still_wanted) = excess_and_collection()
+      expect still_wanted
+        == if document.content is :goods_return(_) {
+          max(wanted - (excess_before - excess), 0)
+        } else {
+          min(wanted, excess)
+        }
+    }
   })
 }
 
