@@ -29,7 +29,8 @@ The spec is silent on each of these. What the service does today follows the que
 - An excess is put on the latest deliveries, less what came back from each. A tie goes by the device's name and then the number.
 - A line is `double_filled` if the customer holds more than was ordered, from the deliveries of two or more devices.
 - What comes back beyond all that was delivered is `over_returned`, and is due for credit.
-- A decision never changes a line's figures. A collection is done by the returns that are matched after it, and goods that are to be collected may be billed instead.
+- A decision never changes a line's figures. Goods that are to be collected may be billed instead.
+- A collection is done by the returns that are matched after it, as far as they lower the line's excess. It's called off if that excess ends in another way.
 - A decision's idempotency key lasts a day.
 - A period includes its start and not its end, so a report dated exactly at the end is enough. It can't end in the future, or be reopened.
 - Every registered device has to report, even one that has written nothing or was registered after the period's end.

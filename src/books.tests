@@ -50,12 +50,18 @@ fn Books.upload(edit self, batch: Batch) -> Text {
 
   if not reused.is_empty() { return "409 number_reused {reused}" }
 
-  for line, edit units in @awaited {
-    (earlier, later) = (
-      model.outcome(@arrived, line.order, line.product),
-      model.outcome(after, line.order, line.product),
-    )
-    units = max(units - (later.returned - earlier.returned), 0)
+  // The other papers are filed first, and then the returns that didn't count before.
+  var unreturned = copy after
+  unreturned.retain((position, paper) => {
+    paper.kind != :goods_return
+      or (@arrived.has(position) and model.order_for(@arrived, position) is not none)
+  })
+
+  for line in @awaited.keys() {
+    fetched = model.outcome(unreturned, line.order, line.product).excess
+      - model.outcome(after, line.order, line.product).excess
+    wanted = Books { ..copy self, arrived: copy unreturned }.standing(line).to_collect
+    @awaited[line] = max(wanted - fetched, 0)
   }
 
   new = after.keys().filter(position => not @arrived.has(position))

@@ -77,6 +77,16 @@ test "a return that takes nothing off the excess doesn't finish its collection" 
   })
 }
 
+test "a return that was held counts toward a collection once its delivery arrives" {
+  with_server(() => {
+    van = van_with_excess()
+    _ = upload(van, [goods_return("van1-4", 4, "van1-3", rice(3))])
+    _ = send(office(), "a", :collect, 5)
+    _ = upload(van, [delivery("van1-3", 3, "van1-1", rice(1))])
+    expect excess_and_collection() == (3, 2)
+  })
+}
+
 test "a collection whose excess has gone doesn't pass to the next excess" {
   with_server(() => {
     van = add_device("van1")

@@ -63,7 +63,7 @@ pub fn reason(arrived: Map<Int, Paper>, position: Int) -> Str {
   }
 }
 
-pub data Outcome { open: Int, excess: Int, over_returned: Int, returned: Int }
+pub data Outcome { open: Int, excess: Int, over_returned: Int }
 
 // A return waits for the day of its delivery.
 fn day_of(arrived: Map<Int, Paper>, paper: Paper) -> Int {
@@ -96,7 +96,6 @@ pub fn outcome(arrived: Map<Int, Paper>, order: Int, product: Int) -> Outcome {
     open: if is_canceled { 0 } else { (agreed - stock).clamp(0, agreed) },
     excess: max(stock - agreed, 0),
     over_returned: max(-stock, 0),
-    returned: own.filter(paper => paper.kind == :goods_return).sum(paper => paper.units[product]),
   }
 }
 

@@ -13,7 +13,7 @@ pub Action is Row
 // The outcome of all the decisions on a line so far.
 pub data Decided is Row {
   billed: Int,         // Less what has been credited.
-  collect_until: Int,  // The collection is done when the line's `returned` reaches this.
+  collect_until: Int,  // The line's `returned`, plus what drivers have yet to fetch.
 }
 
 pub data Standing is Json { billed: Int, to_collect: Int, undecided: Int, to_credit: Int }
@@ -98,4 +98,29 @@ pub fn decide(figures: Figures, decided: Decided, action: Action, quantity: Quan
   }
 
   Decided { billed, collect_until: figures.returned + to_collect }
+}
+
+// Takes off a collection what an upload's returns took off the excess, and calls off any part whose
+// excess has gone. `unreturned` is what the figures would be without those returns.
+pub fn after_upload(unreturned: Figures, figures: Figures, decided: Decided) -> Decided {
+  claim result.billed == decided.billed
+
+  // Returns that leave the excess as it was leave its collection too.
+  claim if figures.excess == unreturned.excess
+      and figures.over_returned == unreturned.over_returned {
+    standing(figures, result).to_collect == standing(unreturned, decided).to_collect
+  }
+
+  // No driver is sent again for goods that have come back, however the excess grows later.
+  claim every later: Figures {
+    if standing(later, result) returns then {
+      later.returned < figures.returned
+        or then.to_collect
+          <= max(standing(unreturned, decided).to_collect - (unreturned.excess - figures.excess), 0)
+    }
+  }
+
+  fetched = unreturned.excess - figures.excess
+  to_collect = max(standing(unreturned, decided).to_collect - fetched, 0)
+  Decided { ..decided, collect_until: figures.returned + to_collect }
 }

@@ -4,6 +4,7 @@ import server/db { Tx }
 import server/http
 import server/verbs { Verbs }
 import ./access { Device }
+import ./collections
 import ./documents { Document, Upload, have_distinct_ids }
 import ./families
 import ./held
@@ -72,6 +73,7 @@ fn upload(device: Device, edit tx: Tx, batch: Batch) -> http.Response {
   reports.note_upload(edit tx, device)
   touched = families.load(edit tx, new)
   orders.rematch(edit tx, touched)
+  collections.update(edit tx, new, touched)
   waiting = held.update(edit tx, new, touched)
   http.json(200, json.encode(Receipt {
     stored: new.size,
