@@ -2,7 +2,7 @@ import codec
 import keys
 import sha256
 import tasks
-import server/scenarios { wait }
+import server/scenarios { set_peer, wait }
 import server/test_db
 import ./main { with_server }
 import ./samples { on_day, void }
@@ -79,5 +79,29 @@ test "an upload that's still on its way when the token is replaced is refused" {
     })
 
     expect statuses == [401, 201] and office().get("/documents").int_at("items.size") == 0
+  })
+}
+
+test "a write that's under way when its token is replaced comes first, or is refused" {
+  (is_upload, head_start) = (each(true, false), 50ms * each(-6..=6))
+  with_server(() => {
+    lost = add_device("van1")
+    set_peer("sql", :slow(100ms))
+    _ = tasks.map_index(8, _ => office().get("/devices").status())  // This opens spare connections.
+    [(replaced, replaced_at), (written, written_at)] = tasks.map_index(2, i => {
+      wait(1s + if i == 0 { head_start } else { 0s })
+      reply = match i {
+        0 => office().post("/devices/van1/token", "")
+        _ if is_upload => upload(lost, [void("van1-9", 1)])
+        else => report(lost, on_day(2), 9)
+      }
+
+      (reply.status(), Clock.now())
+    }) else panic("there are two")
+
+    expect replaced == 201
+    expect written == if written_at < replaced_at { 200 } else { 401 }
+    expect office().get("/devices").int_at("items.0.last_number")
+      == if written == 200 { 9 } else { 0 }
   })
 }
