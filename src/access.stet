@@ -5,6 +5,7 @@ import error
 import keys
 import sql { Row }
 import server/auth
+import server/db { Tx }
 import server/http { SignedIn, Staff }
 import server/tables
 import server/verbs
@@ -15,39 +16,59 @@ import ./ids { DeviceName }
 // In order of rank, since the library knows a role by its number.
 pub type Role = device | office
 
-pub type Office = Staff<Text>
+// Who signed in. A device also keeps its token's hash, since that may be replaced during a request.
+pub type Identity { name: Text, token_hash: [u8; 32]? = none }
+
+pub type Office = Staff<Identity>
 
 // The office isn't a device. To write documents, it registers one for its own desk.
-pub check Device { pub name: DeviceName }
+pub check Device { pub name: DeviceName, token_hash: [u8; 32] }
 
-pub Device is verbs.Caller<Text> {
+pub Device is verbs.Caller<Identity> {
   checks = ["device"]
 
-  fn admit(take by: SignedIn<Text>, _: (), edit _tx: verbs.NoDatabase) -> Device {
+  fn admit(take by: SignedIn<Identity>, _: (), edit _tx: verbs.NoDatabase) -> Device {
     if by.role != Int(Role.device) { fail error.forbidden("Only a device may do that.") }
-    Device { name: by.id }  // allow(slow-guard): a name has at most 40 bytes.
+    token_hash = by.id.token_hash else panic("a device signs in by its token")
+    Device { name: by.id.name, token_hash }  // allow(slow-guard): a name has at most 40 bytes.
   }
 }
 
-// A device's id is its name, and no name has an @.
+// Fails with 401 if the device's token has been replaced since it signed in.
+pub fn confirm_token(edit tx: Tx, device: Device) {
+  found = tx.one<Text>("""
+    select name from {Devices.rows()} where name = {device.name} and token_hash = {device.token_hash[..]}
+    """)
+  if found is none { fail error.new(401, "That token has been replaced.") }
+}
+
+// A device's account id is its name, and no name has an @.
 const office_id: Str = "@office"
 
 data TokenOwner is Row { name: Text }
 
 // The office's token is a setting. A device's is stored, as its hash.
-pub fn sign_in(request: http.SignInRequest, office_token: keys.Key) -> auth.SignIn<Text> {
+pub fn sign_in(request: http.SignInRequest, office_token: keys.Key) -> auth.SignIn<Identity> {
   proof = auth.verify_key("OFFICE_TOKEN", request.bearer(), office_token) catch e {
     return auth.key_unavailable(e)
   }
 
   if proof is not none {
-    return auth.by_proof_lookup(proof, _ => :found(copy office_id, Int(Role.office)))
+    return auth.by_proof_lookup_with_id(
+      proof,
+      _ => :found(Identity { name: office_id }, Int(Role.office)),
+      who => who.name,
+    )
   }
 
-  auth.by_hash(request.bearer(), hash => {
-    owner = Devices.whole().find_by_token<TokenOwner>("token_hash", hash) else return :unknown
-    :found(owner.name, Int(Role.device))
-  })
+  auth.by_hash_with_id(
+    request.bearer(),
+    hash => {
+      owner = Devices.whole().find_by_token<TokenOwner>("token_hash", hash) else return :unknown
+      :found(Identity { name: owner.name, token_hash: hash }, Int(Role.device))
+    },
+    who => who.name,
+  )
 }
 
 // ## Tables

@@ -13,7 +13,7 @@ import ./matching { Figures }
 import ./settling { Action, Decided, Standing }
 import ./turns
 
-pub fn add_routes(edit router: http.Router<Text>) {
+pub fn add_routes(edit router: http.Router<access.Identity>) {
   // Without a key, a retry after a lost reply could bill part of an excess a second time.
   router.change("POST /decisions", add_decision, key: :required)
   router.read("GET /decisions", list_decisions)

@@ -9,7 +9,7 @@ import ./access { Office }
 import ./ids { DeviceName }
 import ./turns
 
-pub fn add_routes(edit router: http.Router<Text>) {
+pub fn add_routes(edit router: http.Router<access.Identity>) {
   // A token is never stored, so a retry can't be sent the same one.
   router.change("POST /devices", add_device, key: :ignored)
   router.change("POST /devices/:name/token", replace_token, key: :ignored)

@@ -13,7 +13,9 @@ import ./matching { Figures }
 import ./settling { Decided, Standing }
 import ./shares { Cause, Share }
 
-pub fn add_routes(edit router: http.Router<Text>) { router.read("GET /excess", list_excess) }
+pub fn add_routes(edit router: http.Router<access.Identity>) {
+  router.read("GET /excess", list_excess)
+}
 
 data ExcessRow is Row {
   order_id: DocumentId,

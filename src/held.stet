@@ -10,7 +10,7 @@ import ./documents { Document, Kind, may_follow }
 import ./families { Family }
 import ./ids { DocumentId }
 
-pub fn add_routes(edit router: http.Router<Text>) { router.read("GET /held", list_held) }
+pub fn add_routes(edit router: http.Router<access.Identity>) { router.read("GET /held", list_held) }
 
 data NewRow is Row { id: DocumentId }
 

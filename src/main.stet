@@ -51,10 +51,19 @@ claim before turns.wait_for_turn inside db.change {
 
 claim never uses Db.read except [Tx.one, Tx.all, Tx.find, Tx.page, db.find, db.page, access.sign_in]
 
+// A device only reaches its own rows once its token has been looked up again, in its turn.
+claim before access.own_device(device) inside db.change {
+  access.confirm_token(_, device) returned _
+}
+
+claim before access.own_documents(device) inside db.change {
+  access.confirm_token(_, device) returned _
+}
+
 // Other kinds of route could read first, and start their transaction afterward.
 claim never uses db.change except [Verbs.change]
 
-fn add_routes(edit router: http.Router<Text>) {
+fn add_routes(edit router: http.Router<access.Identity>) {
   devices.add_routes(edit router)
   uploads.add_routes(edit router)
   register.add_routes(edit router)

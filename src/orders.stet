@@ -14,7 +14,7 @@ import ./ids { DocumentId }
 import ./matching { Figures }
 import ./shares { Cause, Share }
 
-pub fn add_routes(edit router: http.Router<Text>) {
+pub fn add_routes(edit router: http.Router<access.Identity>) {
   router.query("GET /orders", list_open_orders)
   router.query("GET /orders/:id", show_order)
 }
@@ -147,12 +147,16 @@ fn with_lines(edit tx: Tx, orders: [OrderRow]) -> List<OrderView> {
   })
 }
 
-fn list_open_orders(_: SignedIn<Text>, edit tx: Tx, paging: owned.Wanted<100>) -> Page<OrderView> {
+fn list_open_orders(
+  _: SignedIn<access.Identity>,
+  edit tx: Tx,
+  paging: owned.Wanted<100>,
+) -> Page<OrderView> {
   page = tx.page<OrderRow>(access.orders().where("is_open"), "written_at, id", paging.page())
   Page { items: with_lines(edit tx, page.items), next: page.next }
 }
 
-fn show_order(_: SignedIn<Text>, edit tx: Tx, id: DocumentId) -> OrderView {
+fn show_order(_: SignedIn<access.Identity>, edit tx: Tx, id: DocumentId) -> OrderView {
   order = error.found(tx.find<OrderRow>(access.orders(), id))
   with_lines(edit tx, [order])[0]
 }

@@ -12,7 +12,7 @@ import ./access { Office }
 import ./reports { DeviceRow, Status }
 import ./turns
 
-pub fn add_routes(edit router: http.Router<Text>) {
+pub fn add_routes(edit router: http.Router<access.Identity>) {
   router.query("GET /blockers", list_blockers)
   router.read("GET /periods", list_periods)
 

@@ -11,7 +11,7 @@ import ./access { Device, Office }
 import ./documents { Content, Document, Kind }
 import ./ids { DeviceName, DocumentId, Number }
 
-pub fn add_routes(edit router: http.Router<Text>) {
+pub fn add_routes(edit router: http.Router<access.Identity>) {
   router.query("GET /documents", list_documents)
   router.read("GET /documents/:id", show_document)
 }

@@ -12,7 +12,7 @@ import ./ids { DeviceName, Number }
 import ./progress { Gap, Progress, Report }
 import ./turns
 
-pub fn add_routes(edit router: http.Router<Text>) {
+pub fn add_routes(edit router: http.Router<access.Identity>) {
   // A report that's sent again says nothing new, so it needs no key.
   router.change("POST /reports", add_report, key: :ignored)
   router.query("GET /devices", list_devices)

@@ -14,7 +14,7 @@ import ./register
 import ./reports
 import ./turns
 
-pub fn add_routes(edit router: http.Router<Text>) {
+pub fn add_routes(edit router: http.Router<access.Identity>) {
   // A document's number does the job of an idempotency key, and never expires.
   router.with(http.Options { max_body: 2_000_000 }, group => {
     group.change("POST /documents", upload, key: :ignored)
