@@ -17,7 +17,7 @@ The spec is silent on each of these. What the service does today follows the que
 4. A period closes only when every device has reported past its end with no missing numbers.
 5. The documents of a closed period never change.
 6. The office never bills or collects the same excess twice, and is told when it has billed too much.
-7. A device writes only under its own name, and only the office bills, collects or closes.
+7. A device writes only under its own name and by its current token, and only the office bills, collects or closes.
 
 ## Other rules
 - There's one wholesaler. Any device may read, deliver or cancel any order, and take back any delivery.

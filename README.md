@@ -111,8 +111,8 @@ The numbers are those of the rules in NOTES.md. A proof covers every input of a 
 - *Only tested:* signing in, who may call each route, that only a token's hash is stored, and that a device can't tell what the office has billed.
 
 **Requests at the same time**
-- *Proved:* each of the service's own writes comes after its transaction has taken the lock that they all share, and that transaction reads nothing before it asks for the lock. The caller's token and idempotency key are looked up before that, so a request that's already waiting for the lock goes through even if its token is replaced meanwhile.
-- *Only tested:* that the lock holds the others off, and what happens in crashes and lost replies.
+- *Proved:* each of the service's own writes comes after its transaction has taken the lock that they all share, and that transaction reads nothing before it asks for the lock. Signing in and an idempotency key's lookup come earlier, but a device's token is looked up again under the lock, before it reaches its own documents or progress.
+- *Only tested:* that the lock holds the others off, that a replaced token fails that second lookup, and what happens in crashes and lost replies.
 
 **The tests.** src/comparing.tests draws runs of uploads, decisions, reports, closes and late documents. After each step it compares the reply, and the lists that the office sees, with a plain model. It also sends five steps at once, and looks for an order of them that explains the outcome. An upload, a bill and a close are each tried under simulated faults. test/fleet.py runs two real servers with twenty devices uploading at once, and the largest requests.
 

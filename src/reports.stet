@@ -55,6 +55,7 @@ pub fn note_upload(edit tx: Tx, device: Device) {
 // The reply tells the device which numbers to send again.
 fn add_report(device: Device, edit tx: Tx, report: Report) -> http.Response {
   turns.wait_for_turn(edit tx)
+  access.confirm_token(edit tx, device)
   before = own_row(edit tx, device)
   var after = copy before
   if not after.progress.note_report(report, Clock.now()) {

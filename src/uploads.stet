@@ -54,6 +54,7 @@ fn upload(device: Device, edit tx: Tx, batch: Batch) -> http.Response {
   }
 
   turns.wait_for_turn(edit tx)
+  access.confirm_token(edit tx, device)
   sent = batch.documents.map(each => Document {
     id: DocumentId { device: device.name, number: each.number },
     at: each.at,
