@@ -79,14 +79,20 @@ test "a device writes only under its own name, and the office under none" {
   })
 }
 
-test "a batch with a NUL character, which Postgres can't store, is refused whole" {
+test "a batch with a value that Postgres can't store is refused whole, and told which it is" {
+  (at, customer, product, field) = each(
+    ("2027", "Sol", `rice\u0000`, "lines[0].product"),
+    ("2027", `Sol\u0000`, "rice", "customer"),
+    ("-009000", "Sol", "rice", "at"),
+  )
   with_server(() => {
-    van = add_device("van1")
-    batch = [
-      void("van1-1", 1),
-      order("van1-2", 1, [documents.Line { product: "rice\0", quantity: 1 }]),
-    ]
-    expect scenes.upload(van, batch).status() == 400
+    good = `{"number":1,"at":"2027-02-01T00:00:00Z","kind":"void"}`
+    bad = `{"number":2,"at":"AT-02-01T00:00:00Z","kind":"order","customer":"WHO","lines":[{"product":"WHAT","quantity":1}]}`
+      .replace("AT-", "{at}-")
+      .replace("WHO", customer)
+      .replace("WHAT", product)
+    reply = add_device("van1").post("/documents", `{"documents":[` + "{good},{bad}" + "]}")
+    expect reply.status() == 400 and reply.text_at("field") == "documents[1].{field}"
     expect office().get("/documents").int_at("items.size") == 0
   })
 }
