@@ -97,6 +97,15 @@ test "a batch with a value that Postgres can't store is refused whole, and told 
   })
 }
 
+test "any document that an upload's types allow is stored, and reads back the same" (sent: Upload) {
+  set_time_limit(120s)
+  with_server(() => {
+    (van, body) = (add_device("van1"), json.encode(Batch { documents: [sent] }))
+    expect van.post("/documents", body).status() == 200
+    expect van.post("/documents", body).int_at("repeated") == 1
+  })
+}
+
 test "an upload may take minutes on a slow link" {
   with_server(() => {
     van = add_device("van1").with_slow_body(3m).with_timeout(10m)
