@@ -24,7 +24,7 @@ The spec is silent on each of these. What the service does today follows the que
 - The office writes no documents under its own token. It registers a device for its desk, which has to report like the others.
 - For a lost device, the office replaces the token, uploads the paper copies or voids under it, and sends its final report.
 - Lines are matched by product, spelled exactly alike. A product's lines on one document add up.
-- A batch that has a NUL character in a name or a product gets 400, since Postgres can't store one.
+- A batch that has a NUL character in a name or a product, or a date before 4714 BC, gets a 400 that names the document, since Postgres can't store those.
 - A cancellation is for the whole order, and shrinks it to what the customer held at that time. If there are several, the earliest counts. A return counts as no earlier than the delivery that it names, whatever its own date.
 - An excess is put on the latest deliveries, less what came back from each. A tie goes by the device's name and then the number.
 - A line is `double_filled` if the customer holds more than was ordered, from the deliveries of two or more devices.
@@ -36,4 +36,4 @@ The spec is silent on each of these. What the service does today follows the que
 - Every registered device has to report, even one that has written nothing or was registered after the period's end.
 - A report that's dated over five minutes ahead of the server's clock gets 409 `clock_ahead`. One that's less far ahead counts as made now.
 - A final report retires a device only if it's the latest both by its date and by the time that it counts for. Any other report that's the latest by either puts the device back in use. Of two with the same date, the last to arrive counts.
-- A document is accepted whatever its date. One that's dated in a closed period counts in its order's figures, is marked `is_late`, and goes in the next period to close.
+- A document that's dated in a closed period counts in its order's figures, is marked `is_late`, and goes in the next period to close.

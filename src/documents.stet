@@ -39,6 +39,22 @@ pub Kind is Row { goods_return as "return" }
 
 // A document as it's uploaded. The device is whoever sends it, and `at` is by that device's clock.
 pub data Upload is Json { number: Number, at: Moment, content: Flat<Content> }
+  where is_storable(@at, @content.value), "can't have a NUL character, or a date before 4714 BC"
+
+const earliest_in_postgres = Moment.from_seconds(-210_866_803_200)
+
+// Postgres would refuse the others too, but without saying which of a batch's documents it meant.
+fn is_storable(at: Moment, content: Content) -> Bool {
+  name: Str = match content {
+    :order(order) => order.customer
+    :delivery(delivery) => delivery.signed_by
+    :cancellation(_) | :goods_return(_) | :void => ""
+  }
+
+  at >= earliest_in_postgres
+    and not name.has(0)
+    and content.lines().all(line => not line.product.has(0))
+}
 
 pub data Document { id: DocumentId, at: Moment, content: Content }
 

@@ -80,11 +80,8 @@ test "a device writes only under its own name, and the office under none" {
 }
 
 test "a batch with a value that Postgres can't store is refused whole, and told which it is" {
-  (at, customer, product, field) = each(
-    ("2027", "Sol", `rice\u0000`, "lines[0].product"),
-    ("2027", `Sol\u0000`, "rice", "customer"),
-    ("-009000", "Sol", "rice", "at"),
-  )
+  (at, customer, product) =
+    each(("2027", "Sol", `rice\u0000`), ("2027", `Sol\u0000`, "rice"), ("-009000", "Sol", "rice"))
   with_server(() => {
     good = `{"number":1,"at":"2027-02-01T00:00:00Z","kind":"void"}`
     bad = `{"number":2,"at":"AT-02-01T00:00:00Z","kind":"order","customer":"WHO","lines":[{"product":"WHAT","quantity":1}]}`
@@ -92,17 +89,34 @@ test "a batch with a value that Postgres can't store is refused whole, and told 
       .replace("WHO", customer)
       .replace("WHAT", product)
     reply = add_device("van1").post("/documents", `{"documents":[` + "{good},{bad}" + "]}")
-    expect reply.status() == 400 and reply.text_at("field") == "documents[1].{field}"
+    expect reply.status() == 400 and reply.text_at("field") == "documents[1]"
     expect office().get("/documents").int_at("items.size") == 0
   })
 }
 
-test "any document that an upload's types allow is stored, and reads back the same" (sent: Upload) {
+test "any document that an upload's types allow is stored, and reads back the same" (
+  at: Moment,
+  in_name: Char,
+  in_product: Char,
+  is_order: Bool,
+) {
   set_time_limit(120s)
+  (name, line) = ("Sol{in_name}", documents.Line { product: "rice{in_product}", quantity: 1 })
+  common = json.object().put("number", 1).put("at", at).put("lines", List.filled(1, line))
+  sent = if is_order {
+    common.put("kind", "order").put("customer", name).finish()
+  } else {
+    common.put("kind", "delivery").put("order", "van1-9").put("signed_by", name).finish()
+  }
+
   with_server(() => {
-    (van, body) = (add_device("van1"), json.encode(Batch { documents: [sent] }))
-    expect van.post("/documents", body).status() == 200
-    expect van.post("/documents", body).int_at("repeated") == 1
+    (van, body) = (add_device("van1"), `{"documents":[` + sent + "]}")
+    reply = van.post("/documents", body)
+    if json.try_decode<Upload>(sent) is none {
+      expect reply.status() == 400 and reply.text_at("field") == "documents[0]"
+    } else {
+      expect reply.status() == 200 and van.post("/documents", body).int_at("repeated") == 1
+    }
   })
 }
 
