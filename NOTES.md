@@ -5,10 +5,12 @@ The spec is silent on each of these. What the service does today follows the que
 
 - **Does a return reopen an order?** Yes, unless the order is canceled. It comes off any excess first, whichever of the order's deliveries it names.
 - **Which deliveries does a cancellation affect?** Those dated after it, by the devices' own clocks, and never by when they were uploaded. One dated at the same instant still fills the order.
-- **Does a missing number that's dated after a period hold up its close?** Yes, since nobody knows the date of a document that hasn't arrived. The office can't override that, so a device that skips numbers, or reports too high a one, has to upload a `void` for each.
+- **May a delivery after a cancellation replace goods that came back after it?** Yes. If a customer gets 10, cancels, returns the 10 and is then brought 10 more, those are matched, and the office sees no excess. That suits an exchange of damaged goods, but hides a second driver's mistake. The alternative is that such a return shrinks the order further, unless it's of excess.
+- **Does a missing number that's dated after a period hold up its close?** Yes, since nobody knows the date of a document that hasn't arrived. The office can't override that, so a device that skips numbers, or reports too high a one, has to upload a `void` for each. One report or document with the number 1,000,000,000, as from a faulty or stolen device, then stops every close until a million batches of voids are in. The alternative is to let the office write off a range.
 - **What about a device that's out of use?** Its final report counts as past every period's end, though its numbers still have to be complete. A later report or a higher number puts it back in use.
 - **Does a held document hold up a close?** No. Its source may never exist, and the spec names only reports and numbers.
 - **May the office correct a document that names the wrong source?** No. It stays in the held list, where the office can read it, and a device writes a new one.
+- **How large may an order grow?** There's no limit. At about 350,000 different products, a large batch of its deliveries gets 500. If a page's orders have about 800,000 lines in all, `GET /orders` gets 507 for every caller until they pass a smaller `limit`. A faulty device can bring that about. The alternative is to hold the documents that go over a limit.
 
 ## Rules that must always hold
 1. The same documents give the same open quantities and the same excess, in whatever order they arrive.

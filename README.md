@@ -83,7 +83,7 @@ The numbers are those of the rules in NOTES.md. A proof covers every input of a 
 **2. No delivery is discarded**
 - *Proved:* of the documents that were fetched, each counts in its order unless a source is missing or of the wrong kind. Every delivered unit is counted as matched, excess or returned, every ordered unit as matched, open or canceled, and no line is both open and in excess. An order is marked open just when one of its lines is.
 - *Proved:* a line lists every note that has its product. All of its excess is on the latest of them, none carries more than was kept of it, and the cause fits the figures and the notes.
-- *Only tested:* the list of held documents, and its reasons.
+- *Only tested:* that each of those documents is counted just once and with all its lines, that a cancellation puts no excess on an earlier note, and the list of held documents with its reasons.
 
 **3. Nothing is lost, changed or counted twice**
 - *Proved:* given the stored documents that it looked up, an upload gets `number_reused` just when two different documents have one number. It answers 200 only after inserting each new document once, as it was sent.
@@ -103,8 +103,9 @@ The numbers are those of the rules in NOTES.md. A proof covers every input of a 
 
 **6. Decisions**
 - *Proved,* of one decision on the line that was read: a bill or a collection never takes the total of the two above the line's excess, and excess that hasn't been billed always can be. Whatever has been billed beyond the excess is shown as due for credit, and can be credited.
-- *Checked by the database:* a line's `billed` is its recorded bills less its credits, and only ever moves toward its excess. A decision is never changed or deleted.
-- *Only tested:* that returns complete a collection, that `GET /excess` lists just the unsettled lines, and that a retry bills once.
+- *Proved,* given a line's figures with and without an upload's returns: returns that leave the excess as it was leave its collection too, and what they take off the excess is no longer to be collected.
+- *Checked by the database,* at each decision: a line's `billed` is its recorded bills less its credits, and only moves toward its excess. A decision is never changed or deleted.
+- *Only tested:* finding an upload's returns and saving what's left to collect, that undecided excess can be collected, that `GET /excess` lists just the unsettled lines, and that a retry bills once.
 
 **7. Who may do what**
 - *Proved:* an upload's documents get the name of the device that was signed in.
