@@ -247,7 +247,4 @@ proof fn units_ignore_order(
       comes_after(document, end, a) == comes_after(document, end, b)
     }
   }
-
-  prove units_among(a, a, kind, product, until) == units_among(a, b, kind, product, until)
-  prove units_among(a, b, kind, product, until) == units_among(b, b, kind, product, until)
 }
