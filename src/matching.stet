@@ -184,6 +184,15 @@ pub fn match_order(family: [Document]) -> Map<Product, Figures> {
   // No driver is sent with more of a product that the customer already has too much of.
   claim every _, figures in result { figures.open == 0 or figures.excess == 0 }
 
+  // A canceled order never has more matched than the customer held at any time since.
+  claim every product, figures in result {
+    every at: Moment {
+      if cancellation_date(family) is some(canceled_at) and at >= canceled_at {
+        figures.matched <= max(held(family, product, at), 0)
+      }
+    }
+  }
+
   canceled_at = cancellation_date(family)
   ordered = add_up(family, :order, none)
   (delivered, returned) = (add_up(family, :delivery, none), add_up(family, :goods_return, none))
