@@ -5,7 +5,6 @@ The spec is silent on each of these. What the service does today follows the que
 
 - **Does a return reopen an order?** Yes, unless the order is canceled. It comes off any excess first, whichever of the order's deliveries it names.
 - **Which deliveries does a cancellation affect?** Those dated after it, by the devices' own clocks, and never by when they were uploaded. One dated at the same instant still fills the order.
-- **May a delivery after a cancellation replace goods that came back after it?** Yes. If a customer gets 10, cancels, returns the 10 and is then brought 10 more, those are matched, and the office sees no excess. That suits an exchange of damaged goods, but hides a second driver's mistake. The alternative is that such a return shrinks the order further, unless it's of excess.
 - **Does a missing number that's dated after a period hold up its close?** Yes, since nobody knows the date of a document that hasn't arrived. The office can't override that, so a device that skips numbers, or reports too high a one, has to upload a `void` for each. One report or document with the number 1,000,000,000, as from a faulty or stolen device, then stops every close until a million batches of voids are in. The alternative is to let the office write off a range.
 - **What about a device that's out of use?** Its final report counts as past every period's end, though its numbers still have to be complete. A later report or a higher number puts it back in use.
 - **Does a held document hold up a close?** No. Its source may never exist, and the spec names only reports and numbers.
@@ -20,6 +19,7 @@ The spec is silent on each of these. What the service does today follows the que
 5. The documents of a closed period never change.
 6. The office never bills or collects the same excess twice, and is told when it has billed too much.
 7. A device writes only under its own name and by its current token, and only the office bills, collects or closes.
+8. A canceled order never has more matched than the customer held at any time since the cancellation.
 
 ## Other rules
 - There's one wholesaler. Any device may read, deliver or cancel any order, and take back any delivery.
@@ -27,7 +27,9 @@ The spec is silent on each of these. What the service does today follows the que
 - For a lost device, the office replaces the token, uploads the paper copies or voids under it, and sends its final report.
 - Lines are matched by product, spelled exactly alike. A product's lines on one document add up.
 - A batch that has a NUL character in a name or a product, or a date before 4714 BC, gets a 400 that names the document, since Postgres can't store those.
-- A cancellation is for the whole order, and shrinks it to what the customer held at that time. If there are several, the earliest counts. A return counts as no earlier than the delivery that it names, whatever its own date.
+- A cancellation is for the whole order. If there are several, the earliest counts.
+- A canceled order covers only the least that the customer has held of each product from the cancellation on, and never more than was ordered or less than nothing. So a later return comes off any excess first, and the rest of it shrinks the order for good.
+- Documents with the same time count together, so an exchange on a canceled order makes no excess if it's written with one time, or with its delivery first. A return counts as no earlier than the delivery that it names, whatever its own date.
 - An excess is put on the latest deliveries, less what came back from each. A tie goes by the device's name and then the number.
 - A line is `double_filled` if the customer holds more than was ordered, from the deliveries of two or more devices.
 - What comes back beyond all that was delivered is `over_returned`, and is due for credit.

@@ -111,6 +111,9 @@ The numbers are those of the rules in NOTES.md. A proof covers every input of a 
 - *Proved:* an upload's documents get the name of the device that was signed in.
 - *Only tested:* signing in, who may call each route, that only a token's hash is stored, and that a device can't tell what the office has billed.
 
+**8. Canceled orders**
+- *Proved,* of the documents that were fetched: a canceled order's `matched` is the least that the customer has held at any time since, kept between nothing and what was ordered.
+
 **Requests at the same time**
 - *Proved:* each of the service's own writes comes after its transaction has taken the lock that they all share, and that transaction reads nothing before it asks for the lock. Signing in and an idempotency key's lookup come earlier, but a device's token is looked up again under the lock, before it reaches its own documents or progress.
 - *Only tested:* that the lock holds the others off, that a replaced token fails that second lookup, and what happens in crashes and lost replies.

@@ -99,11 +99,14 @@ test "a collection whose excess has gone doesn't pass to the next excess" {
     ])
     expect send(office(), "a", :collect, 5).status() == 201
 
-    // The customer held all 10 at this earlier cancellation.
+    // The customer held all 10 at this earlier cancellation, but only 5 the day after.
     _ = upload(van, [cancellation("van1-6", 2, "van1-1")])
+    expect excess_and_collection() == (5, 5)
+
+    _ = upload(van, [goods_return("van1-7", 6, "van1-2", rice(5))])
     expect office().get("/excess").int_at("items.size") == 0
 
-    _ = upload(van, [delivery("van1-7", 9, "van1-1", rice(3))])
+    _ = upload(van, [delivery("van1-8", 9, "van1-1", rice(3))])
     expect office().get("/excess").int_at("items.0.undecided") == 3
   })
 }

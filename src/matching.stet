@@ -59,14 +59,18 @@ pub spec fn held(family: [Document], product: Str, until: Moment?) -> Int {
   units(family, :delivery, product, until) - units(family, :goods_return, product, until)
 }
 
-// A cancellation shrinks the order to what the customer held at that time.
-pub spec fn covered(family: [Document], product: Str, canceled_at: Moment?) -> Int {
-  ordered = units(family, :order, product, none)
-  if canceled_at is none {
-    ordered
-  } else {
-    min(ordered, max(held(family, product, canceled_at), 0))
-  }
+// Whether `matched` is `limit`, cut down to the least that the customer held at `start` or later.
+spec fn is_least_since(
+  start: Moment,
+  matched: Int,
+  limit: Int,
+  family: [Document],
+  product: Str,
+) -> Bool {
+  if matched > limit { return false }
+  if any at: Moment { at >= start and matched > max(held(family, product, at), 0) } { return false }
+  matched == limit
+    or any at: Moment { at >= start and matched == max(held(family, product, at), 0) }
 }
 
 pub spec fn is_right(
@@ -76,11 +80,16 @@ pub spec fn is_right(
   canceled_at: Moment?,
 ) -> Bool {
   holds = held(family, product, none)
+  fitting = min(max(holds, 0), figures.ordered)
   unfilled = figures.ordered - figures.matched
   figures.ordered == units(family, :order, product, none)
     and figures.delivered == units(family, :delivery, product, none)
     and figures.returned == units(family, :goods_return, product, none)
-    and figures.matched == min(max(holds, 0), covered(family, product, canceled_at))
+    and (if canceled_at is some(at) {
+      is_least_since(at, figures.matched, fitting, family, product)
+    } else {
+      figures.matched == fitting
+    })
     and figures.excess == max(holds, 0) - figures.matched
     and figures.open == (if canceled_at is none { unfilled } else { 0 })
     and figures.canceled == unfilled - figures.open
@@ -108,45 +117,148 @@ pub fn add_lines(edit totals: Map<Product, Int>, lines: [Line]) {
   for line in lines { totals.get_or_insert(line.product, 0) += line.quantity }
 }
 
-fn ids_after(family: [Document], end: Moment) -> Set<DocumentId> {
-  claim every id: DocumentId {
-    result.has(id) == family.any(document => document.id == id and document.at > end)
-  }
-
-  var ids = Set<DocumentId>()
-  for document in family {
-    if document.at > end { ids.add(document.id) }
-  }
-
-  ids
-}
-
-fn add_up(family: [Document], kind: Kind, until: Moment?) -> Map<Product, Int> {
+fn add_up(family: [Document], kind: Kind) -> Map<Product, Int> {
   claim every product: Product {
-    (result.get(product) else 0) == units(family, kind, product, until)
+    (result.get(product) else 0) == units(family, kind, product, none)
   }
 
-  later = if until is some(end) { ids_after(family, end) } else { Set<DocumentId>() }
   var totals = Map<Product, Int>()
   for i, document in family {
     invariant every product: Product {
-      (totals.get(product) else 0) == units_among(family[..i], family, kind, product, until)
+      (totals.get(product) else 0) == units_among(family[..i], family, kind, product, none)
     }
 
-    if until is some(end) and document.at > end { continue }
-    if document.content is :goods_return(back) and later.has(back.delivery) { continue }
     if document.content.kind() == kind { add_lines(edit totals, document.content.lines()) }
   }
 
   totals
 }
 
-// `held_when_canceled` is none if the order stands.
-fn match_line(ordered: Int, delivered: Int, returned: Int, held_when_canceled: Int?) -> Figures {
+// A change in what the customer holds of one product. It's negative for a return.
+data Movement { at: Moment, units: Int }
+
+spec fn moved_by(movements: [Movement], end: Moment) -> Int {
+  movements.sum(movement => if movement.at <= end { movement.units } else { 0 })
+}
+
+fn dates_of(family: [Document]) -> Map<DocumentId, Moment> {
+  claim every id: DocumentId {
+    every end: Moment {
+      (result.get(id) is some(at) and at > end)
+        == family.any(document => document.id == id and document.at > end)
+    }
+  }
+
+  var dates = Map<DocumentId, Moment>()
+  for document in family {
+    dates[document.id] = max(document.at, dates.get(document.id) else document.at)
+  }
+
+  dates
+}
+
+fn add_movements(
+  edit movements: Map<Product, List<Movement>>,
+  lines: [Line],
+  at: Moment,
+  sign: Int,
+) {
+  claim every product: Product {
+    every end: Moment {
+      moved_by(movements.get(product) else [], end)
+        == moved_by((old movements).get(product) else [], end)
+          + if at <= end { sign * units_on(lines, product) } else { 0 }
+    }
+  }
+
+  for line in lines {
+    movements.get_or_insert(line.product, []).push(Movement { at, units: sign * line.quantity })
+  }
+}
+
+fn movements_of(family: [Document]) -> Map<Product, List<Movement>> {
+  claim every product: Product {
+    every end: Moment {
+      moved_by(result.get(product) else [], end) == held(family, product, end)
+    }
+  }
+
+  dates = dates_of(family)
+  var movements = Map<Product, List<Movement>>()
+  for i, document in family {
+    invariant every product: Product {
+      every end: Moment {
+        moved_by(movements.get(product) else [], end)
+          == units_among(family[..i], family, :delivery, product, end)
+            - units_among(family[..i], family, :goods_return, product, end)
+      }
+    }
+
+    match document.content {
+      :delivery(delivery) => add_movements(edit movements, delivery.lines, document.at, 1)
+      :goods_return(back) => {
+        at = max(document.at, dates.get(back.delivery) else document.at)
+        add_movements(edit movements, back.lines, at, -1)
+      }
+      :order(_) | :cancellation(_) | :void => {}
+    }
+  }
+
+  movements
+}
+
+// The least that the customer held at `start` or later. Movements with one time count together.
+fn least_held(movements: [Movement], start: Moment) -> Int {
+  claim every at: Moment { at < start or result <= moved_by(movements, at) }
+  claim any at: Moment { at >= start and result == moved_by(movements, at) }
+
+  in_order = movements.sorted_by(movement => movement.at)
+  prove every at: Moment { moved_by(in_order, at) == moved_by(movements, at) }
+  total = in_order.sum(movement => movement.units)
+  var now = start, holds = 0, least = total
+  for i, movement in in_order {
+    invariant now >= start and least <= total
+    invariant holds == in_order[..i].sum(each => each.units)
+    invariant every j in 0..i { in_order[j].at <= now }
+    invariant every at: Moment { at < start or at >= now or least <= moved_by(in_order, at) }
+    invariant least == total or any at: Moment { at >= start and least == moved_by(in_order, at) }
+
+    if movement.at > now {
+      proof holds_between(in_order, i, now, movement.at)
+      prove holds == moved_by(in_order, now)
+      least = min(least, holds)
+      now = movement.at
+    }
+
+    holds += movement.units
+  }
+
+  prove every at: Moment { at < now or moved_by(in_order, at) == total }
+  prove moved_by(in_order, now) == total
+  least
+}
+
+// Between one movement and the next, the customer holds what the earlier ones add up to.
+proof fn holds_between(movements: [Movement], next: Int, from: Moment, until: Moment) {
+  require 0 <= next <= movements.size
+  require every j in 0..next { movements[j].at <= from }
+  require every j in next..movements.size { movements[j].at >= until }
+  claim every at: Moment {
+    if from <= at < until {
+      moved_by(movements, at) == movements[..next].sum(each => each.units)
+    }
+  } by {
+    prove moved_by(movements, at)
+      == moved_by(movements[..next], at) + moved_by(movements[next..], at)
+  }
+}
+
+// `least_since_canceled` is none if the order stands.
+fn match_line(ordered: Int, delivered: Int, returned: Int, least_since_canceled: Int?) -> Figures {
   kept = max(delivered - returned, 0)
-  limit = if held_when_canceled is some(then) { min(ordered, max(then, 0)) } else { ordered }
+  limit = if least_since_canceled is some(least) { min(ordered, max(least, 0)) } else { ordered }
   matched = min(kept, limit)
-  canceled = if held_when_canceled is none { 0 } else { ordered - matched }
+  canceled = if least_since_canceled is none { 0 } else { ordered - matched }
   Figures {
     ordered,
     delivered,
@@ -194,19 +306,21 @@ pub fn match_order(family: [Document]) -> Map<Product, Figures> {
   }
 
   canceled_at = cancellation_date(family)
-  ordered = add_up(family, :order, none)
-  (delivered, returned) = (add_up(family, :delivery, none), add_up(family, :goods_return, none))
-  delivered_then = add_up(family, :delivery, canceled_at)
-  returned_then = add_up(family, :goods_return, canceled_at)
+  ordered = add_up(family, :order)
+  (delivered, returned) = (add_up(family, :delivery), add_up(family, :goods_return))
+  movements = if canceled_at is none {
+    Map<Product, List<Movement>>()
+  } else {
+    movements_of(family)
+  }
 
   var lines = Map<Product, Figures>()
   for product in products_of(family) {
-    held_then = (delivered_then.get(product) else 0) - (returned_then.get(product) else 0)
     lines[product] = match_line(
       ordered.get(product) else 0,
       delivered.get(product) else 0,
       returned.get(product) else 0,
-      if canceled_at is none { none } else { some(held_then) },
+      canceled_at.map(at => least_held(movements.get(product) else [], at)),
     )
   }
 

@@ -40,6 +40,15 @@ test "a canceled order stays closed, whatever comes back" {
     == (0, 10, 0)
 }
 
+test "a canceled order shrinks to the least that was held, however the goods come and go" {
+  start = [delivered(2, 8), canceled(3)]
+  expect rice_after(start + [returned(4, 3), delivered(5, 4), returned(6, 6), delivered(7, 9)])
+    == (3, 9, 0)
+  expect rice_after(start + [returned(3, 3), delivered(4, 3)]) == (5, 3, 0)
+  expect rice_after(start + [returned(4, 9), delivered(5, 3)]) == (0, 2, 0)
+  expect rice_after(start + [delivered(1, 7), returned(4, 4), delivered(5, 1)]) == (10, 2, 0)
+}
+
 test "a product that wasn't ordered is all excess, and repeated lines add up" {
   lines = match_order([
     order("desk-1", 1, rice(4) + rice(6)),

@@ -86,10 +86,8 @@ pub fn outcome(arrived: Map<Int, Paper>, order: Int, product: Int) -> Outcome {
       if paper.kind == :goods_return { stock -= paper.units[product] }
     }
 
-    if not is_canceled and today.any(paper => paper.kind == :cancellation) {
-      is_canceled = true
-      agreed = stock.clamp(0, agreed)
-    }
+    if today.any(paper => paper.kind == :cancellation) { is_canceled = true }
+    if is_canceled { agreed = stock.clamp(0, agreed) }
   }
 
   Outcome {
