@@ -2,11 +2,12 @@ import codec
 import keys
 import sha256
 import tasks
-import server/scenarios { set_peer, wait }
+import server/db { Db }
+import server/scenarios { Reply, TestClient, set_peer, wait }
 import server/test_db
 import ./main { with_server }
 import ./samples { on_day, void }
-import ./scenes { add_device, office, report, test_keys, upload, with_token }
+import ./scenes { add_device, close_on, office, report, test_keys, upload, with_token }
 
 with scenarios
 with Keys, keys.KeyChecks = test_keys()
@@ -103,5 +104,72 @@ test "a write that's under way when its token is replaced comes first, or is ref
     expect written == if written_at < replaced_at { 200 } else { 401 }
     expect office().get("/devices").int_at("items.0.last_number")
       == if written == 200 { 9 } else { 0 }
+  })
+}
+
+// ## Too many missing numbers
+
+// The reply's status, with the code and the number of a refusal.
+fn outcome(reply: Reply) -> Text {
+  if reply.status() != 409 { return "{reply.status()}" }
+  "409 {reply.text_at("code")} {reply.int_at("number")}"
+}
+
+fn upload_voids(device: TestClient, numbers: [Int]) -> Text {
+  outcome(upload(device, numbers.map(number => void("van1-{number}", 1))))
+}
+
+test "a wild number is refused, and stops no close" {
+  with_server(() => {
+    van = add_device("van1")
+    untouched = office().get("/devices").body
+    expect upload_voids(van, [1, 1_000_000_000]) == "409 too_many_missing 1000000000"
+    expect office().get("/documents").int_at("items.size") == 0
+    expect office().get("/devices").body == untouched
+
+    expect upload_voids(van, [1]) == "200"
+    expect outcome(report(van, on_day(20), 1_000_000_000)) == "409 too_many_missing 1000000000"
+    expect not office().get("/devices").contains("reported_at")
+    expect outcome(report(van, on_day(20), 1)) == "200"
+    expect close_on(15).status() == 201
+  })
+}
+
+test "a device may have 100,000 numbers missing, and a batch's own documents count as arrived" {
+  with_server(() => {
+    van = add_device("van1")
+    expect outcome(report(van, on_day(20), 100_001)) == "409 too_many_missing 100001"
+    expect outcome(report(van, on_day(20), 100_000)) == "200"
+    expect upload_voids(van, [1, 100_001]) == "200"
+    expect upload_voids(van, [100_003]) == "200"
+    expect upload_voids(van, [100_005]) == "409 too_many_missing 100005"
+  })
+}
+
+test "a reused number and a fast clock are refused before a wild number is" {
+  with_server(() => {
+    van = add_device("van1")
+    _ = upload_voids(van, [1])
+    expect upload(van, [void("van1-999999", 1), void("van1-1", 2)]).text_at("code")
+      == "number_reused"
+    expect report(van, Clock.now() + 1h, 999_999).text_at("code") == "clock_ahead"
+  })
+}
+
+// Sets the device's highest number, as a version that had no limit could.
+fn set_highest(number: Int) {
+  with db.Pool = db.new_pool(), Db = test_db.of_scene() {
+    _ = db.execute("update device set last_number = {number}")
+  }
+}
+
+test "a device that's already over the limit can still upload and report, and blocks a close" {
+  with_server(() => {
+    van = add_device("van1")
+    _ = upload_voids(van, [1])
+    set_highest(1_000_000_000)
+    expect upload_voids(van, [2]) == "200"
+    expect outcome(report(van, on_day(20), each(2, 1_000_000_000))) == "200"
+    expect close_on(15).text_at("code") == "blocked"
   })
 }
