@@ -4,6 +4,7 @@
 import cores
 import keys
 import settings
+import sql
 import system
 import server/config
 import server/db { Db, Tx }
@@ -58,6 +59,16 @@ claim before access.own_device(device) inside db.change {
 
 claim before access.own_documents(device) inside db.change {
   access.confirm_token(_, device) returned _
+}
+
+// A device's highest number is only raised if at most 100,000 are then missing.
+claim before Tx.save<access.Devices, sql.Everyone, reports.DeviceRow>(
+  _, _, before, after,
+) inside db.change {
+  (was, now) = (before.progress, after.progress)
+  now.last_number <= was.last_number or any reports.arrivals returned arrived {
+    now.last_number - was.complete_through - arrived.size <= 100_000
+  }
 }
 
 // Other kinds of route could read first, and start their transaction afterward.

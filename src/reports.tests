@@ -1,5 +1,6 @@
 import codec
 import keys
+import random
 import sha256
 import tasks
 import server/db { Db }
@@ -171,5 +172,65 @@ test "a device that's already over the limit can still upload and report, and bl
     expect upload_voids(van, [2]) == "200"
     expect outcome(report(van, on_day(20), each(2, 1_000_000_000))) == "200"
     expect close_on(15).text_at("code") == "blocked"
+  })
+}
+
+// Most are close to the highest so far, or to the limit.
+fn random_number(edit rng: random.Rng, highest: Int) -> Int {
+  match rng.below(10) {
+    0 => 1 + rng.below(ids.max_number)
+    1..=2 => 1 + rng.below(6)
+    3..=4 => 99_998 + rng.below(8)
+    else => max(highest - 2 + rng.below(7), 1)
+  }
+}
+
+// How many numbers the office is told are missing from the only device.
+fn shown_missing() -> Int {
+  listed = json.parse(office().get("/devices").body)
+  listed.at("items")
+    .item(0)
+    .at("missing")
+    .items()
+    .map(gap => gap.at("to").int() - gap.at("from").int() + 1)
+    .sum()
+}
+
+test "no request takes the missing numbers further over the limit, and no other is refused" (
+  seed: u64,
+) {
+  set_time_limit(120s)
+  with_server(() => {
+    var rng = random.new(seed), stored = Set<Int>()
+    var highest = [0, 100_000, 100_002, 500_000][rng.below(4)]
+    van = add_device("van1")
+    set_highest(highest)
+    for day in 1..=15 {
+      is_report = rng.below(3) == 0
+      count = if is_report { 1 } else { 1 + rng.below(4) }
+      numbers = List.filled_by(count, _ => random_number(edit rng, highest))
+      top = numbers.max() else panic("there's at least one")
+      arrived = if is_report { copy stored } else { stored.union(Set.of(numbers)) }
+
+      (missing, rows) = (shown_missing(), test_db.rows("select device::text from device"))
+      answer = if is_report {
+        outcome(report(van, on_day(day), top, is_final: rng.below(2) == 0))
+      } else {
+        upload_voids(van, numbers)
+      }
+
+      expect shown_missing() <= max(missing, 100_000)
+      if top > highest and top - arrived.size > 100_000 {
+        expect answer == "409 too_many_missing {top}"
+        expect test_db.rows("select device::text from device") == rows
+      } else {
+        expect answer == "200"
+        stored = arrived
+        highest = max(highest, top)
+      }
+
+      expect office().get("/documents").int_at("items.size") == stored.size
+      expect shown_missing() == highest - stored.size
+    }
   })
 }
