@@ -5,7 +5,7 @@ The spec is silent on each of these. What the service does today follows the que
 
 - **Does a return reopen an order?** Yes, unless the order is canceled. It comes off any excess first, whichever of the order's deliveries it names.
 - **Which deliveries does a cancellation affect?** Those dated after it, by the devices' own clocks, and never by when they were uploaded. One dated at the same instant still fills the order.
-- **Does a missing number that's dated after a period hold up its close?** Yes, since nobody knows the date of a document that hasn't arrived. The office can't override that, so a device that skips numbers, or reports too high a one, has to upload a `void` for each. One report or document with the number 1,000,000,000, as from a faulty or stolen device, then stops every close until a million batches of voids are in. The alternative is to let the office write off a range.
+- **Does a missing number that's dated after a period hold up its close?** Yes, since nobody knows the date of a document that hasn't arrived. The office can't override that, so a device that skips numbers, or reports too high a one, has to upload a `void` for each.
 - **What about a device that's out of use?** Its final report counts as past every period's end, though its numbers still have to be complete. A later report or a higher number puts it back in use.
 - **Does a held document hold up a close?** No. Its source may never exist, and the spec names only reports and numbers.
 - **May the office correct a document that names the wrong source?** No. It stays in the held list, where the office can read it, and a device writes a new one.
@@ -20,6 +20,7 @@ The spec is silent on each of these. What the service does today follows the que
 6. The office never bills or collects the same excess twice, and is told when it has billed too much.
 7. A device writes only under its own name and by its current token, and only the office bills, collects or closes.
 8. A canceled order never has more matched than the customer held at any time since the cancellation.
+9. No request takes a device's missing numbers above 100,000, or further above it, and a refused one leaves no trace.
 
 ## Other rules
 - There's one wholesaler. Any device may read, deliver or cancel any order, and take back any delivery.

@@ -53,6 +53,8 @@ Each device numbers all of its documents in one series, from 1. A document's id 
 
 An upload has at most 1,000 documents and 2 MB, and a document at most 1,000 lines. A device should keep each document until an upload that has it gets a 200, and may always send it again.
 
+A device may have at most 100,000 numbers missing. A report or an upload that would raise its highest number, and leave more than that missing, gets 409 `too_many_missing` and changes nothing. A batch's own documents count as arrived. The reply has that highest `number`, so that the device can send the rest without it. `number_reused` and `clock_ahead` come first. A request that doesn't raise the highest number is never refused for this, even from a device that's already over the limit.
+
 ## Routes
 Every caller sends a bearer token. A list comes as `items`. If it has a `next`, pass that as `after` for the next 100. An error is `{"error": …}`, often with a `code`.
 
@@ -113,6 +115,10 @@ The numbers are those of the rules in NOTES.md. A proof covers every input of a 
 
 **8. Canceled orders**
 - *Proved,* of the documents that were fetched: a canceled order's `matched` is the least that the customer has held at any time since, kept between nothing and what was ordered.
+
+**9. Missing numbers**
+- *Proved,* given the progress and the numbers that were read: a device's progress is never saved with a higher highest number and over 100,000 missing, and no other save is refused. A report or an upload that gets `too_many_missing` has saved neither progress nor documents.
+- *Only tested:* reading those, that a batch's own numbers are counted among them, and the reply's `number`.
 
 **Requests at the same time**
 - *Proved:* each of the service's own writes comes after its transaction has taken the lock that they all share, and that transaction reads nothing before it asks for the lock. Signing in and an idempotency key's lookup come earlier, but a device's token is looked up again under the lock, before it reaches its own documents or progress.

@@ -129,6 +129,14 @@ pub fn Progress.note_arrivals(edit self, arrived: Set<Number>) {
   }
 }
 
+// More than this would take a device too long to fill with voids, while no period could close.
+pub const max_missing = 100_000
+
+// Whether the device's highest number may become `number`. `arrived` is as for `note_arrivals`.
+pub fn Progress.allows_highest(self, number: Count, arrived: Set<Number>) -> Bool {
+  number <= @last_number or number - @complete_through - arrived.size <= max_missing
+}
+
 // The numbers from `from` to `to`, including both.
 pub data Gap is Json { from: Int, to: Int }
 

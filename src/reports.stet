@@ -9,7 +9,7 @@ import server/row
 import server/verbs { Verbs }
 import ./access { Device, Office }
 import ./ids { DeviceName, Number }
-import ./progress { Gap, Progress, Report }
+import ./progress { Count, Gap, Progress, Report }
 import ./turns
 
 pub fn add_routes(edit router: http.Router<access.Identity>) {
@@ -31,29 +31,58 @@ pub fn all_devices(edit tx: Tx, office: Office) -> List<DeviceRow> {
   tx.all<DeviceRow>("select * from {access.devices(office)} order by name")
 }
 
-// The numbers that have been uploaded beyond the device's complete run.
-fn arrivals(edit tx: Tx, device: DeviceRow) -> Set<Number> {
-  Set.of(tx.all<Number>("""
+// The numbers beyond the device's complete run that have been stored, or are about to be.
+fn arrivals(edit tx: Tx, device: DeviceRow, new: [Number] = []) -> Set<Number> {
+  var arrived = Set.of(tx.all<Number>("""
     select number from {access.documents()}
     where device = {device.name} and number > {device.progress.complete_through}
     """))
+  arrived.extend(new)
+  arrived
 }
 
-pub fn status(edit tx: Tx, device: DeviceRow) -> Status {
-  missing = device.progress.gaps(arrivals(edit tx, device))
-  Status { name: device.name, progress: Flat(device.progress), missing }
+pub fn status(edit tx: Tx, device: DeviceRow) -> Status { device.status(arrivals(edit tx, device)) }
+
+fn DeviceRow.status(self, arrived: Set<Number>) -> Status {
+  Status { name: @name, progress: Flat(@progress), missing: @progress.gaps(arrived) }
 }
 
-// Call this once the device's new documents are in the register.
-pub fn note_upload(edit tx: Tx, device: Device) {
-  before = own_row(edit tx, device)
-  var after = copy before
-  after.progress.note_arrivals(arrivals(edit tx, before))
+// `number` is what the device's highest would have become.
+pub data TooManyMissing { number: Count }
+data Refusal is Json { error: Text, code: Text, number: Count }
+
+pub fn TooManyMissing.reply(self) -> http.Response {
+  http.json(409, json.encode(Refusal {
+    error: "That number would leave over {progress.max_missing.with_commas()} missing, so nothing was stored.",
+    code: "too_many_missing",
+    number: @number,
+  }))
+}
+
+fn save(edit tx: Tx, device: Device, before: DeviceRow, after: DeviceRow, arrived: Set<Number>) {
+  // Only a request that raises the highest number is refused, and only if it's over the limit.
+  claim fails
+    == (after.progress.last_number > before.progress.last_number
+      and after.progress.last_number - before.progress.complete_through - arrived.size > 100_000)
+
+  number = after.progress.last_number
+  if not before.progress.allows_highest(number, arrived) { fail TooManyMissing { number } }
   tx.save(access.own_device(device), before, after)
+}
+
+// Call this before the documents with the `new` numbers are stored, since it may refuse them.
+pub fn note_upload(edit tx: Tx, device: Device, new: [Number]) {
+  before = own_row(edit tx, device)
+  arrived = arrivals(edit tx, before, new)
+  var after = copy before
+  after.progress.note_arrivals(arrived)
+  save(edit tx, device, before, after, arrived)
 }
 
 // The reply tells the device which numbers to send again.
 fn add_report(device: Device, edit tx: Tx, report: Report) -> http.Response {
+  claim before http.json(status, _) { status == 200 or Tx.save never called }
+
   turns.wait_for_turn(edit tx)
   access.confirm_token(edit tx, device)
   before = own_row(edit tx, device)
@@ -62,8 +91,12 @@ fn add_report(device: Device, edit tx: Tx, report: Report) -> http.Response {
     fail error.conflict("The report is dated in the future. Set the clock.", code: "clock_ahead")
   }
 
-  tx.save(access.own_device(device), before, after)
-  http.json(200, json.encode(status(edit tx, after)))
+  arrived = arrivals(edit tx, before)
+  save(edit tx, device, before, after, arrived) catch TooManyMissing(refusal) {
+    return refusal.reply()
+  }
+
+  http.json(200, json.encode(after.status(arrived)))
 }
 
 data Statuses is Json { items: List<Status> }

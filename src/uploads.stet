@@ -11,7 +11,7 @@ import ./held
 import ./ids { DocumentId, Number }
 import ./orders
 import ./register
-import ./reports
+import ./reports { TooManyMissing }
 import ./turns
 
 pub fn add_routes(edit router: http.Router<access.Identity>) {
@@ -44,12 +44,15 @@ fn upload(device: Device, edit tx: Tx, batch: Batch) -> http.Response {
     any find_new(_, _) returned found { found.0 == added and found.1.is_empty() }
   }
 
-  // It only answers 200 once it has, and a reused number is its only reason to answer otherwise.
+  // It only answers 200 once it has. Otherwise a number was reused or too high, and nothing is
+  // saved.
   claim before http.json(status, _) {
     if status == 200 {
       register.add returned _
     } else {
-      any find_new(_, _) returned found { not found.1.is_empty() }
+      register.add never called
+        and Tx.save never called
+        and (reports.save failed _ or any find_new(_, _) returned found { not found.1.is_empty() })
     }
   }
 
@@ -70,8 +73,12 @@ fn upload(device: Device, edit tx: Tx, batch: Batch) -> http.Response {
     }))
   }
 
+  numbers = new.map(document => document.id.number)
+  reports.note_upload(edit tx, device, numbers) catch TooManyMissing(refusal) {
+    return refusal.reply()
+  }
+
   register.add(edit tx, device, new)
-  reports.note_upload(edit tx, device)
   touched = families.load(edit tx, new)
   orders.rematch(edit tx, touched)
   collections.update(edit tx, new, touched)

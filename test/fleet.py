@@ -117,10 +117,12 @@ def largest_requests():
     assert len(list(every_item("/documents?device=truck"))) == 100
     expect(413, truck.token, "POST", "/documents", {"documents": truck.written[:55]})
 
-    # The most documents in a batch, with a gap before each, and the highest number.
-    voids = [{"number": 10**6 * i, "at": END, "kind": "void"} for i in range(1, 1001)]
+    # The most documents in a batch, with a gap before each, and the most numbers missing.
+    voids = [{"number": 101 * i, "at": END, "kind": "void"} for i in range(1, 1001)]
     assert bike.upload(voids)["stored"] == 1000
     assert len(bike.report()["missing"]) == 1000
+    wild = [{**void, "number": 10**6 * i} for i, void in enumerate(voids, 1)]
+    assert expect(409, bike.token, "POST", "/documents", {"documents": wild})["number"] == 10**9
 
 
 servers = []
