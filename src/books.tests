@@ -50,6 +50,9 @@ fn Books.upload(edit self, batch: Batch) -> Text {
 
   if not reused.is_empty() { return "409 number_reused {reused}" }
 
+  filed = Books { ..copy self, arrived: copy after }
+  if @refusal_of(filed, batch.device) is some(refusal) { return refusal }
+
   // The other papers are filed first, and then the returns that didn't count before.
   var unreturned = copy after
   unreturned.retain((position, paper) => {
@@ -158,6 +161,13 @@ pub fn Books.missing(self, device: Int) -> List<Int> {
   List.filled_by(@highest(device), i => i + 1).filter(number => not @numbers(device).has(number))
 }
 
+// The reply to a step that would bring the books to `after`, if too much is then missing.
+fn Books.refusal_of(self, after: Books, device: Int) -> Text? {
+  highest = after.highest(device)
+  if highest == @highest(device) or highest - after.numbers(device).size <= 100_000 { return none }
+  "409 too_many_missing {highest}"
+}
+
 pub fn Books.is_retired(self, device: Int) -> Bool {
   @reports_by(device).last() is some(latest)
     and latest.is_final
@@ -174,6 +184,9 @@ pub fn Books.blockers(self, day: Int) -> List<Int> {
 
 fn Books.report(edit self, report: Report) -> Text {
   if report.day > today { return "409 clock_ahead" }
+
+  reported = Books { ..copy self, reports: @reports + [report] }
+  if @refusal_of(reported, report.device) is some(refusal) { return refusal }
 
   @reports.push(report)
   "200 missing {@missing(report.device)}"

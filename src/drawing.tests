@@ -31,7 +31,10 @@ fn batch_of(device: Int, numbers: [Int], papers: [Paper]) -> Batch {
   Batch { device, papers: positions.map(position => (position, papers[position])) }
 }
 
-// It may repeat numbers or skip some. One in eight also has a number on a paper of another date.
+fn wild_number(edit rng: Rng) -> Int { 200_000 + rng.below(999_800_001) }
+
+// It may repeat numbers or skip some. One in eight also has a number on a paper of another date,
+// and one in twelve has a wild number.
 fn random_upload(edit rng: Rng, books: Books, papers: [Paper]) -> Step {
   device = rng.below(3)
   reach = min(books.highest(device) + 3, papers_each)
@@ -40,6 +43,10 @@ fn random_upload(edit rng: Rng, books: Books, papers: [Paper]) -> Step {
     (position, paper) = batch.papers[0]
     changed = (position, Paper { ..paper, day: paper.day % 5 + 1 })
     if books.arrived.has(position) { batch.papers[0] = changed } else { batch.papers.push(changed) }
+  }
+
+  if rng.below(12) == 0 {
+    batch.papers.push((device + 3 * (wild_number(edit rng) - 1), papers[0]))
   }
 
   :upload(batch)
@@ -87,7 +94,12 @@ fn random_day(edit rng: Rng) -> Int {
 
 fn random_report(edit rng: Rng, books: Books) -> Step {
   device = rng.below(3)
-  last_number = (books.highest(device) + rng.below(3) - 1).clamp(0, papers_each)
+  last_number = if rng.below(12) == 0 {
+    wild_number(edit rng)
+  } else {
+    (books.highest(device) + rng.below(3) - 1).clamp(0, papers_each)
+  }
+
   :report(Report { device, day: random_day(edit rng), last_number, is_final: rng.below(2) == 0 })
 }
 
@@ -159,6 +171,7 @@ test "twenty drawn runs reach every refusal, and each case that's hard to come b
   wanted = [
     "404",
     "409 number_reused",
+    "409 too_many_missing",
     "409 too_much",
     "409 clock_ahead",
     "409 already_closed",
