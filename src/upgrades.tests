@@ -1,0 +1,142 @@
+// These tests start the server on a database that an earlier version wrote.
+import json
+import keys
+import server/db { Db, Schema }
+import server/scenarios { TestClient, anonymous, becomes_true, start }
+import server/test_db
+import ./comparing
+import ./documents { Document }
+import ./main
+import ./matching { Figures }
+import ./samples { cancellation, delivery, goods_return, on_day, order, rice }
+import ./scenes { office, test_keys, upload, with_token }
+import ./settling { Decided }
+import ./database
+
+with scenarios
+with Keys, keys.KeyChecks = test_keys()
+
+// The scene has the tables of the last version that didn't record its rules, and has to call
+// `start`.
+fn before_upgrade(scene: fn()) {
+  test_db.run(main.main, database.Migrations.steps[..20], autostart: false, scene)
+}
+
+fn start_serving() {
+  start([])
+  expect becomes_true(1m, () => anonymous().get("/healthz").end is :status(200))
+}
+
+fn store_documents(stored: [Document]) {
+  with db.Pool = db.new_pool(), Db = test_db.of_scene() {
+    for document in stored {
+      (id, at, content) = (document.id, document.at, document.content)
+      _ = db.execute("""
+        insert into device (name, token_hash, last_number)
+        values ({id.device}, {id.device.bytes}, {id.number})
+        on conflict (name) do update set last_number = greatest(device.last_number, {id.number})
+        """)
+      _ = db.execute("""
+        insert into document (id, device, number, kind, source, written_at, booked_at, content)
+        values ({id}, {id.device}, {id.number}, {content.kind()}, {content.source()}, {at}, {at},
+          {json.AsText(content)})
+        """)
+      if content is :order(_) {
+        _ = db.execute("""
+          insert into sales_order (id, customer, written_at, is_open)
+          values ({id}, 'Bodega Sol', {at}, false)
+          """)
+      }
+    }
+  }
+}
+
+// The line has no cause and no notes.
+fn store_line(order_id: Str, product: Str, figures: Figures, decided: Decided) {
+  with db.Pool = db.new_pool(), Db = test_db.of_scene() {
+    _ = db.execute("""
+      insert into order_line (order_id, product, ordered, delivered, returned, matched, excess, open,
+        canceled, over_returned, shares, billed, collect_until)
+      values ({order_id}, {product}, {figures.ordered}, {figures.delivered}, {figures.returned},
+        {figures.matched}, {figures.excess}, {figures.open}, {figures.canceled},
+        {figures.over_returned}, '[]', {decided.billed}, {decided.collect_until})
+      """)
+    if decided.billed > 0 {
+      _ = db.execute("""
+        insert into decision (order_id, product, action, quantity)
+        values ({order_id}, {product}, 'bill', {decided.billed})
+        """)
+    }
+  }
+}
+
+// The figures of a canceled order, with `matched` of what was kept in it.
+fn split(ordered: Int, delivered: Int, returned: Int, matched: Int) -> Figures {
+  Figures {
+    ordered,
+    delivered,
+    returned,
+    matched,
+    excess: max(delivered - returned, 0) - matched,
+    open: 0,
+    canceled: ordered - matched,
+    over_returned: max(returned - delivered, 0),
+  }
+}
+
+fn signed_in(name: Str) -> TestClient {
+  with_token(name, office().post("/devices/{name}/token", "").text_at("token"))
+}
+
+// It has 4 of false excess, of which 3 were billed and 1 is to collect.
+fn store_order_with_slow_return() {
+  store_documents([
+    order("desk-1", 1, rice(10)),
+    delivery("desk-2", 2, "desk-1", rice(6)),
+    cancellation("desk-3", 4, "desk-1"),
+    delivery("desk-4", 5, "desk-1", rice(4)),
+    goods_return("desk-5", 3, "desk-4", rice(4)),
+  ])
+  store_line("desk-1", "rice", split(10, 10, 4, matched: 2), Decided {
+    billed: 3,
+    collect_until: 5,
+  })
+}
+
+// It has 10 of excess that isn't shown.
+fn store_order_filled_again(collect_until: Int) {
+  store_documents([
+    order("van1-1", 1, rice(10)),
+    delivery("van1-2", 2, "van1-1", rice(10)),
+    cancellation("van1-3", 3, "van1-1"),
+    goods_return("van1-4", 4, "van1-2", rice(10)),
+    delivery("van2-1", 5, "van1-1", rice(10)),
+  ])
+  store_line("van1-1", "rice", split(10, 20, 10, matched: 10), Decided { billed: 0, collect_until })
+}
+
+test "orders that an earlier version stored have today's figures, with no upload" {
+  before_upgrade(() => {
+    store_order_with_slow_return()
+    store_order_filled_again(collect_until: 0)
+    start_serving()
+
+    shown = office().get("/orders/desk-1")
+    expect shown.int_at("lines.0.matched") == 6 and shown.int_at("lines.0.canceled") == 4
+    expect office().get("/orders/van1-1").int_at("lines.0.canceled") == 10
+    expect comparing.shown_orders() == [
+      "desk-1 rice: 0 excess, 0 over-returned",
+      "desk-1 rice: 3 billed, 0 to collect, 0 undecided, 3 to credit",
+      "desk-1 rice: cause none; desk-2 6-0 carries 0, desk-4 4-4 carries 0",
+      "van1-1 rice: 0 billed, 0 to collect, 10 undecided, 0 to credit",
+      "van1-1 rice: 10 excess, 0 over-returned",
+      "van1-1 rice: cause after_cancellation; van1-2 10-10 carries 0, van2-1 10-0 carries 10",
+    ]
+    expect office().get("/decisions").int_at("items.0.quantity") == 3
+
+    // The collection was called off, so it doesn't pass to the next excess.
+    expect upload(signed_in("desk"), [delivery("desk-6", 7, "desk-1", rice(5))]).status() == 200
+    expect comparing.shown_orders()
+      .has("desk-1 rice: 3 billed, 0 to collect, 2 undecided, 0 to credit")
+  })
+}
