@@ -18,7 +18,7 @@ with Keys, keys.KeyChecks = test_keys()
 
 // ## Taking a step
 
-fn document_for(paper: Paper, position: Int) -> Document {
+pub fn document_for(paper: Paper, position: Int) -> Document {
   (own, source) = (id_at(position), id_at(paper.source))
   var lines = List<documents.Line>()
   for index, product in model.products {
@@ -101,7 +101,7 @@ fn missing_in(device: Node) -> List<Int> {
 // ## What each of them shows
 
 // Each of these describes the open lines, the excess and the held documents, as sorted sentences.
-fn expected_orders(books: Books) -> List<Text> {
+pub fn expected_orders(books: Books) -> List<Text> {
   arrived = books.arrived
   var facts = List<Text>()
   for position, paper in arrived {

@@ -1,13 +1,16 @@
 // These tests start the server on a database that an earlier version wrote.
 import json
 import keys
+import random { Rng }
 import server/db { Db, Schema }
 import server/scenarios { TestClient, anonymous, becomes_true, start }
 import server/test_db
-import ./comparing
+import ./books { Batch, Books, Decision, Line }
+import ./comparing { document_for }
 import ./documents { Document }
 import ./main
 import ./matching { Figures }
+import ./model { PaperKind, id_at }
 import ./samples { cancellation, delivery, goods_return, on_day, order, rice }
 import ./scenes { office, test_keys, upload, with_token }
 import ./settling { Decided }
@@ -138,5 +141,69 @@ test "orders that an earlier version stored have today's figures, with no upload
     expect upload(signed_in("desk"), [delivery("desk-6", 7, "desk-1", rice(5))]).status() == 200
     expect comparing.shown_orders()
       .has("desk-1 rice: 3 billed, 0 to collect, 2 undecided, 0 to credit")
+  })
+}
+
+// ## Any earlier rules
+
+fn units_of(books: Books, line: Line, kind: PaperKind) -> Int {
+  books.arrived
+    .filter_map((position, paper) => {
+      is_counted = paper.kind == kind and model.order_for(books.arrived, position) == line.order
+      if is_counted { some(paper.units[line.product]) } else { none }
+    })
+    .sum()
+}
+
+// Stores the line with any part of it matched, and any bill and collection, which go in the books.
+fn store_random_line(edit rng: Rng, edit books: Books, line: Line) {
+  ordered = units_of(books, line, :order)
+  (delivered, returned) = (units_of(books, line, :delivery), units_of(books, line, :goods_return))
+  matched = rng.below((delivered - returned).clamp(0, ordered) + 1)
+  figures = split(ordered, delivered, returned, matched)
+  (billed, wanted) = (rng.below(figures.excess / 2 + 1), rng.below(8))
+  decided = Decided { billed, collect_until: if wanted == 0 { 0 } else { returned + wanted } }
+  store_line(id_at(line.order), model.products[line.product], figures, decided)
+
+  // What's left of the collection has to fit both the excess that was stored and today's.
+  if billed > 0 {
+    books.decisions.push(Decision { line, action: :bill, quantity: billed })
+  }
+
+  books.awaited[line] = min(wanted, figures.excess - billed)
+  books.awaited[line] = books.standing(line).to_collect
+}
+
+fn store_held(id: Str) {
+  with db.Pool = db.new_pool(), Db = test_db.of_scene() {
+    _ = db.execute("insert into held (id) values ({id})")
+  }
+}
+
+test "whatever figures were stored, the server agrees with the model from its start on" (
+  seed: u64,
+) {
+  set_time_limit(120s)
+  var rng = random.new(seed), books = Books {}
+  papers = model.random_papers(edit rng, 21)
+  for position in 0..15 { books.arrived[position] = papers[position] }
+
+  before_upgrade(() => {
+    store_documents(books.arrived.map((position, paper) => document_for(paper, position)))
+    for position, _ in books.arrived {
+      if model.order_for(books.arrived, position) is none { store_held(id_at(position)) }
+    }
+
+    for line in books.lines() { store_random_line(edit rng, edit books, line) }
+    start_serving()
+    expect comparing.shown_orders() == comparing.expected_orders(books)
+
+    clients = model.devices.map(name => signed_in(name))
+    for position in 15..papers.size {
+      (device, paper) = (position % 3, papers[position])
+      expect upload(clients[device], [document_for(paper, position)]).status() == 200
+      _ = books.apply(:upload(Batch { device, papers: [(position, paper)] }))
+      expect comparing.shown_orders() == comparing.expected_orders(books)
+    }
   })
 }
