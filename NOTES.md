@@ -21,6 +21,7 @@ The spec is silent on each of these. What the service does today follows the que
 7. A device writes only under its own name and by its current token, and only the office bills, collects or closes.
 8. A canceled order never has more matched than the customer held at any time since the cancellation.
 9. No request takes a device's missing numbers above 100,000, or further above it, and a refused one leaves no trace.
+10. The same documents give the same figures, whichever version stored them.
 
 ## Other rules
 - There's one wholesaler. Any device may read, deliver or cancel any order, and take back any delivery.
@@ -36,6 +37,7 @@ The spec is silent on each of these. What the service does today follows the que
 - What comes back beyond all that was delivered is `over_returned`, and is due for credit.
 - A decision never changes a line's figures. Goods that are to be collected may be billed instead.
 - A collection is done by the returns that are matched after it, as far as they lower the line's excess. It's called off if that excess ends in another way.
+- When a new version's rules change an order's figures, its bills stay as they were recorded, so one whose excess goes is due for credit. A collection whose excess goes is called off.
 - A decision's idempotency key lasts a day.
 - A period includes its start and not its end, so a report dated exactly at the end is enough. It can't end in the future, or be reopened.
 - Every registered device has to report, even one that has written nothing or was registered after the period's end.

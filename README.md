@@ -10,6 +10,9 @@ Build it with `stet build`, which writes tmp/main. It needs Postgres 14 or later
 
 It listens on 127.0.0.1:8080, unless `HOST` and `PORT` say otherwise. Set `HOSTS` to the names that it's called by. To try it on a development database, run `kit/bin/with-database tmp/main` instead.
 
+## Upgrading
+Before it serves, a new version works out again each order that was stored by earlier rules. It carries on from where it was if it's interrupted, and later starts skip that work. From then on an earlier version won't start on that database, and a copy that's still running answers 500 to any upload that touches an order, so stop those copies.
+
 ## An example
 Two drivers fill the same order, and one of the deliveries is uploaded before the order is.
 
@@ -119,6 +122,10 @@ The numbers are those of the rules in NOTES.md. A proof covers every input of a 
 **9. Missing numbers**
 - *Proved,* given the progress and the numbers that were read: a device's progress is never saved with a higher highest number and over 100,000 missing, and no other save is refused. A report or an upload that gets `too_many_missing` has saved neither progress nor documents.
 - *Only tested:* reading those, that a batch's own numbers are counted among them, and the reply's `number`.
+
+**10. Earlier versions' figures**
+- *Checked by the database:* an order can't be written under an earlier version of the rules.
+- *Only tested:* that a start works out every such order, keeps its bills and calls off a collection whose excess has gone, and that later starts leave it alone.
 
 **Requests at the same time**
 - *Proved:* each of the service's own writes comes after its transaction has taken the lock that they all share, and that transaction reads nothing before it asks for the lock. Signing in and an idempotency key's lookup come earlier, but a device's token is looked up again under the lock, before it reaches its own documents or progress.

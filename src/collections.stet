@@ -15,14 +15,32 @@ data DecidedLine is Row {
   decided: Decided,
 }
 
-// Call this once the families' figures are stored.
-pub fn update(edit tx: Tx, new: [Document], families: [Family]) {
-  by_order = tx.all<DecidedLine>("""
+fn decided_lines(edit tx: Tx, families: [Family]) -> List<DecidedLine> {
+  tx.all<DecidedLine>("""
     select * from {access.order_lines()}
     where order_id = any({families.map(family => family.order.id)}) and collect_until > 0
     """)
-    .group_by(line => line.order_id)
+}
 
+fn save(edit tx: Tx, line: DecidedLine, decided: Decided) {
+  if decided == line.decided { return }
+
+  tx.must_change("""
+    update {access.order_lines()} set collect_until = {decided.collect_until}
+    where order_id = {line.order_id} and product = {line.product}
+    """)
+}
+
+// Calls off any part of a collection that the stored figures have no excess for.
+pub fn trim(edit tx: Tx, families: [Family]) {
+  for line in decided_lines(edit tx, families) {
+    save(edit tx, line, settling.after_upload(line.figures, line.figures, line.decided))
+  }
+}
+
+// Call this once the families' figures are stored.
+pub fn update(edit tx: Tx, new: [Document], families: [Family]) {
+  by_order = decided_lines(edit tx, families).group_by(line => line.order_id)
   new_ids = Set.of(new.map(document => document.id))
   for family in families {
     lines = by_order.get(family.order.id) else continue
@@ -30,12 +48,7 @@ pub fn update(edit tx: Tx, new: [Document], families: [Family]) {
       matching.match_order(family.members.filter(each => not is_new_return(each, new_ids)))
     for line in lines {
       decided = settling.after_upload(unreturned[line.product], line.figures, line.decided)
-      if decided == line.decided { continue }
-
-      tx.must_change("""
-        update {access.order_lines()} set collect_until = {decided.collect_until}
-        where order_id = {line.order_id} and product = {line.product}
-        """)
+      save(edit tx, line, decided)
     }
   }
 }

@@ -166,5 +166,25 @@ pub Migrations is db.Schema {
     ),
     db_rules.on_update("decision_is_never_changed", "decision", "false"),
     db_rules.on_delete("decision_is_never_deleted", "decision", "false"),
+    // The trigger stops a copy of an earlier version that's still running from writing figures. It
+    // also runs for an insert that becomes an update. A check would tell the device 400, not 500.
+    db.step(
+      "add_order_rules_version",
+      """
+        alter table sales_order add rules_version bigint not null default 0;
+        create function refuse_earlier_rules() returns trigger language plpgsql as $$
+        begin
+          raise 'a later version has upgraded the orders, so this copy has to be replaced';
+        end $$;
+        create trigger by_current_rules before insert on sales_order
+          for each row when (new.rules_version < 1) execute function refuse_earlier_rules()
+        """,
+    ).block_rollback(),
+    db.step(
+      "index_order_by_rules",
+      "create index concurrently if not exists order_by_rules on sales_order (rules_version, id)",
+    ),
+    // With no statistics, as just after a restore, each batch of the upgrade would scan these.
+    db.step("analyze_before_upgrade", "analyze document, sales_order, order_line"),
   ]
 }

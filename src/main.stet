@@ -21,6 +21,7 @@ import ./periods
 import ./register
 import ./reports
 import ./turns
+import ./upgrades
 import ./uploads
 
 // Nothing is written unless its transaction has taken its turn.
@@ -71,8 +72,9 @@ claim before Tx.save<access.Devices, sql.Everyone, reports.DeviceRow>(
   }
 }
 
-// Other kinds of route could read first, and start their transaction afterward.
-claim never uses db.change except [Verbs.change]
+// Other kinds of route could read first, and start their transaction afterward. The work at startup
+// only looks first to see whether there's any.
+claim never uses db.change except [Verbs.change, upgrades.catch_up]
 
 fn add_routes(edit router: http.Router<access.Identity>) {
   devices.add_routes(edit router)
@@ -105,6 +107,11 @@ fn main() {
   // Every change begins with `turns.wait_for_turn`, which is what makes this level safe.
   var opened = db.open_from_settings(db.all_read_committed())
   opened.migrate<database.Migrations>()
+
+  // A very large order may take longer to work out than a request may leave its transaction idle.
+  var patient = opened.for_background()
+  patient.idle_transaction_timeout = 1m
+  with Db = patient { upgrades.catch_up() }
 
   // Up to four cores serve requests. They share what's created above, and the database's
   // connections. Each has its own copy of anything that's created inside this call.

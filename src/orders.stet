@@ -19,12 +19,17 @@ pub fn add_routes(edit router: http.Router<access.Identity>) {
   router.query("GET /orders/:id", show_order)
 }
 
+// Raise this whenever the same documents would give other rows, and add a migration that raises
+// the trigger by_current_rules to match. The next start then works out every order again.
+pub const rules_version = 1
+
 data OrderRow is Row {
   id: DocumentId,
   customer: Text,
   written_at: Moment,
   canceled_at: Moment?,
   is_open: Bool,
+  rules_version: Int,
 }
 
 data LineRow is Row { order_id: DocumentId, product: Product, figures: Figures }
@@ -82,6 +87,7 @@ fn rows_from(document: Document, members: [Document]) -> (OrderRow, List<NewLine
     written_at: document.at,
     canceled_at: matching.cancellation_date(members),
     is_open: matched.any((_, figures) => figures.open > 0),
+    rules_version,
   }
 
   lines = matched.map((product, figures) => {
@@ -106,7 +112,9 @@ pub fn rematch(edit tx: Tx, families: [Family]) {
   }
 
   _ = tx.insert_all(access.orders(), orders, on_conflict: """
-    (id) do update set canceled_at = excluded.canceled_at, is_open = excluded.is_open
+    (id) do update set
+      canceled_at = excluded.canceled_at, is_open = excluded.is_open,
+      rules_version = excluded.rules_version
     """)
   _ = tx.insert_all(access.order_lines(), lines, on_conflict: """
     (order_id, product) do update set

@@ -1,4 +1,5 @@
 // These tests start the server on a database that an earlier version wrote.
+import error
 import json
 import keys
 import random { Rng }
@@ -141,6 +142,46 @@ test "orders that an earlier version stored have today's figures, with no upload
     expect upload(signed_in("desk"), [delivery("desk-6", 7, "desk-1", rice(5))]).status() == 200
     expect comparing.shown_orders()
       .has("desk-1 rice: 3 billed, 0 to collect, 2 undecided, 0 to credit")
+  })
+}
+
+test "a collection that had outlived its excess doesn't pass to one that today's rules find" {
+  before_upgrade(() => {
+    store_order_filled_again(collect_until: 15)
+    start_serving()
+    expect office().get("/excess").int_at("items.0.undecided") == 10
+  })
+}
+
+test "more orders than fit in a batch are all worked out, and a later start leaves them alone" {
+  before_upgrade(() => {
+    store_documents(List.filled_by(101, i => order("desk-{i + 1}", 1, rice(10))))
+    start_serving()
+    expect test_db.rows("select count(*) from order_line where open = 10") == [["101"]]
+
+    written = test_db.rows("select xmin from sales_order order by id")
+    start_serving()
+    expect test_db.rows("select xmin from sales_order order by id") == written
+  })
+}
+
+// Writes the order desk-1 as an upload does, by that version of the rules.
+fn store_order_by(version: Int) {
+  _ = db.execute("""
+    insert into sales_order (id, customer, written_at, is_open, rules_version)
+    values ('desk-1', 'Bodega Sol', now(), false, {version})
+    on conflict (id) do update set is_open = excluded.is_open
+    """)
+}
+
+test "the database refuses an order from a copy that still has earlier rules" {
+  before_upgrade(() => {
+    store_order_with_slow_return()
+    start_serving()
+    with db.Pool = db.new_pool(), Db = test_db.of_scene() {
+      expect store_order_by(orders.rules_version - 1) fails error.Error { status: 500, .. }
+      expect store_order_by(orders.rules_version) succeeds
+    }
   })
 }
 

@@ -1,0 +1,61 @@
+// Works out again each order whose figures were stored by earlier rules.
+import sql { Row }
+import server/db { Tx }
+import ./access
+import ./collections
+import ./families
+import ./ids { DocumentId }
+import ./orders
+import ./register
+import ./turns
+
+// Call this before serving. Each batch is saved as it's done, so a start that's cut short loses
+// little, and copies that start together share the work.
+pub fn catch_up() {
+  // Looking first keeps an ordinary start from waiting behind other copies' uploads.
+  if db.snapshot(tx => next_batch(edit tx)).is_empty() { return }
+
+  Log.line("working out the orders that an earlier version stored")
+  while db.change(tx => rematch_batch(edit tx)) {}
+}
+
+// Returns false if no order was left.
+fn rematch_batch(edit tx: Tx) -> Bool {
+  turns.wait_for_turn(edit tx)
+  batch = next_batch(edit tx)
+  if batch.is_empty() { return false }
+
+  // A collection only stands as far as it fits both the stored excess and today's.
+  stale = families.load(edit tx, register.find_all(edit tx, batch))
+  collections.trim(edit tx, stale)
+  orders.rematch(edit tx, stale)
+  collections.trim(edit tx, stale)
+  tx.record(())  // A change outside a route has to say that it has nothing for an audit trail.
+  true
+}
+
+// `followers` is about how many deliveries and returns it has.
+data StaleOrder is Row { id: DocumentId, followers: Int }
+
+// An order may be of any size, so a batch ends once it has this many.
+const followers_per_batch = 500
+
+fn next_batch(edit tx: Tx) -> List<DocumentId> {
+  candidates = tx.all<StaleOrder>("""
+    select id, (
+      select count(*) from {access.documents()} note
+        left join {access.documents()} back on back.source = note.id
+      where note.source = sales_order.id) as followers
+    from {access.orders()} where rules_version < {orders.rules_version}
+    order by rules_version, id limit 100
+    """)
+
+  var batch = List<DocumentId>(), followers = 0
+  for order in candidates {
+    batch.push(order.id)
+    followers += order.followers
+    if followers >= followers_per_batch { break }
+  }
+
+  batch
+}
