@@ -3,8 +3,9 @@ import error
 import json
 import keys
 import random { Rng }
+import tasks
 import server/db { Db, Schema }
-import server/scenarios { TestClient, anonymous, becomes_true, start }
+import server/scenarios { TestClient, anonymous, becomes_true, kill, set_peer, start, wait }
 import server/test_db
 import ./books { Batch, Books, Decision, Line }
 import ./comparing { document_for }
@@ -162,6 +163,57 @@ test "more orders than fit in a batch are all worked out, and a later start leav
     written = test_db.rows("select xmin from sales_order order by id")
     start_serving()
     expect test_db.rows("select xmin from sales_order order by id") == written
+  })
+}
+
+// Puts the order with the slow return back as it was stored.
+fn make_stale() {
+  with db.Pool = db.new_pool(), Db = test_db.of_scene() {
+    _ = db.execute("update sales_order set rules_version = 0")
+    _ = db.execute("update order_line set matched = 2, excess = 4, canceled = 8, collect_until = 5")
+  }
+}
+
+fn stored_line() -> Text? {
+  test_db.rows("""
+    select format('%s matched, %s excess, %s billed, collect until %s', matched, excess, billed, collect_until)
+    from order_line
+    """)[0][0]
+}
+
+test "a start that's killed partway is finished by the next" {
+  delay = 20ms * each(0..20)
+  before_upgrade(() => {
+    store_order_with_slow_return()
+    start_serving()
+    kill()
+    make_stale()
+    set_peer("sql", :slow(10ms))
+    start([])
+    wait(delay)
+    kill()
+
+    set_peer("sql", :ok)
+    start_serving()
+    expect stored_line() == "6 matched, 0 excess, 3 billed, collect until 4"
+  })
+}
+
+test "two copies may catch up at once, while a third takes an upload" {
+  set_time_limit(120s)
+  before_upgrade(() => {
+    store_order_with_slow_return()
+    start_serving()
+    desk = signed_in("desk")
+    make_stale()
+    with db.Pool = db.new_pool(), Db = test_db.of_scene() {
+      _ = simulate(only: [], () => tasks.map_index(3, i => {
+        if i > 0 { return catch_up() }
+        expect upload(desk, [delivery("desk-6", 1, "desk-1", rice(2))]).status() == 200
+      }))
+    }
+
+    expect stored_line() == "8 matched, 0 excess, 3 billed, collect until 4"
   })
 }
 
