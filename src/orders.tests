@@ -1,9 +1,14 @@
+import codec
 import keys
+import random
+import sha256
 import tasks
 import server/scenarios
+import ./comparing { document_for }
 import ./main { with_server }
 import ./samples { cancellation, delivery, goods_return, oil, order, rice }
 import ./scenes { add_device, office, test_keys, upload }
+import ./model
 
 with scenarios
 with Keys, keys.KeyChecks = test_keys()
@@ -64,4 +69,25 @@ test "documents that arrive at once all find each other" {
     expect statuses.all(status => status == 200)
     expect office().get("/orders/desk-1").int_at("lines.0.excess") == 5
   })
+}
+
+// If this fails because the rules have changed, raise `rules_version` as well as the digest, or the
+// orders that are already stored will keep their old figures.
+test "the rows that documents give only change with the rules' version" {
+  var rng = random.new(1), text = ""
+  for _ in 0..200 {
+    var papers = Map<Int, model.Paper>()
+    for position, paper in model.random_papers(edit rng, 18) { papers[position] = paper }
+    members = papers.keys()
+      .filter(position => model.order_for(papers, position) == 0)
+      .map(position => document_for(papers[position], position))
+    (row, lines) = rows_of(Family { order: members[0], members: copy members })
+    text.add("{row.is_open} {row.canceled_at else row.written_at}\n")
+    for each in lines.sorted_by(each => each.line.product[..]) {
+      text.add(json.encode(each.line.figures) + json.encode(each.shares.value))
+      text.add(each.cause?.name else "none")
+    }
+  }
+
+  expect (rules_version, codec.hex(sha256.sha256(text.bytes)[..8])) == (1, "c3d6e903605c5a07")
 }
