@@ -1,15 +1,7 @@
 # Notes
 
 ## Open questions about the spec
-The spec is silent on each of these. What the service does today follows the question.
-
-- **Does a return reopen an order?** Yes, unless the order is canceled. It comes off any excess first, whichever of the order's deliveries it names.
-- **Which deliveries does a cancellation affect?** Those dated after it, by the devices' own clocks, and never by when they were uploaded. One dated at the same instant still fills the order.
-- **Does a missing number that's dated after a period hold up its close?** Yes, since nobody knows the date of a document that hasn't arrived. The office can't override that, so a device that skips numbers, or reports too high a one, has to upload a `void` for each.
-- **What about a device that's out of use?** Its final report counts as past every period's end, though its numbers still have to be complete. A later report or a higher number puts it back in use.
-- **Does a held document hold up a close?** No. Its source may never exist, and the spec names only reports and numbers.
-- **May the office correct a document that names the wrong source?** No. It stays in the held list, where the office can read it, and a device writes a new one.
-- **How large may an order grow?** There's no limit. At about 350,000 different products, a large batch of its deliveries gets 500. If a page's orders have about 800,000 lines in all, `GET /orders` gets 507 for every caller until they pass a smaller `limit`. A faulty device can bring that about. The alternative is to hold the documents that go over a limit.
+None.
 
 ## Rules that must always hold
 1. The same documents give the same open quantities and the same excess, in whatever order they arrive.
@@ -28,8 +20,11 @@ The spec is silent on each of these. What the service does today follows the que
 - The office writes no documents under its own token. It registers a device for its desk, which has to report like the others.
 - For a lost device, the office replaces the token, uploads the paper copies or voids under it, and sends its final report.
 - Lines are matched by product, spelled exactly alike. A product's lines on one document add up.
+- An order may grow to any size.
+- The office can't correct a document that names the wrong source. It stays in the held list, and a device writes a new one.
 - A batch that has a NUL character in a name or a product, or a date before 4714 BC, gets a 400 that names the document, since Postgres can't store those.
-- A cancellation is for the whole order. If there are several, the earliest counts.
+- A return reopens an order, unless that's canceled. It comes off any excess first, whichever of the order's deliveries it names.
+- A cancellation is for the whole order. If there are several, the earliest counts. It affects the deliveries that are dated after it, by the devices' own clocks and never by when they were uploaded. One dated at the same instant still fills the order.
 - A canceled order covers only the least that the customer has held of each product from the cancellation on, and never more than was ordered or less than nothing. So a later return comes off any excess first, and the rest of it shrinks the order for good.
 - Documents with the same time count together, so an exchange on a canceled order makes no excess if it's written with one time, or with its delivery first. A return counts as no earlier than the delivery that it names, whatever its own date.
 - An excess is put on the latest deliveries, less what came back from each. A tie goes by the device's name and then the number.
@@ -41,6 +36,9 @@ The spec is silent on each of these. What the service does today follows the que
 - A decision's idempotency key lasts a day.
 - A period includes its start and not its end, so a report dated exactly at the end is enough. It can't end in the future, or be reopened.
 - Every registered device has to report, even one that has written nothing or was registered after the period's end.
+- Any missing number holds up a close, since nobody knows the date of a document that hasn't arrived. The office can't write one off, so a device that skips numbers, or reports too high a one, has to upload a `void` for each.
+- A held document doesn't hold up a close.
+- A device's final report counts as past every period's end, though its numbers still have to be complete. A later report or a higher number puts it back in use.
 - A report that's dated over five minutes ahead of the server's clock gets 409 `clock_ahead`. One that's less far ahead counts as made now.
 - A final report retires a device only if it's the latest both by its date and by the time that it counts for. Any other report that's the latest by either puts the device back in use. Of two with the same date, the last to arrive counts.
 - A document that's dated in a closed period counts in its order's figures, is marked `is_late`, and goes in the next period to close.

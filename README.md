@@ -76,7 +76,7 @@ Every caller sends a bearer token. A list comes as `items`. If it has a `next`, 
 | `POST /periods`, `GET /periods` | The office | Closes the period that runs up to `ends_at`, or lists the closed ones. 409 `blocked` has the blockers |
 | `GET /healthz` | Anyone, with no token | Whether the server is up |
 
-NOTES.md has the finer rules, and the questions that the spec left open.
+NOTES.md has the finer rules.
 
 ## What's proved, and what's tested
 The numbers are those of the rules in NOTES.md. A proof covers every input of a call that returns. It knows which statements are sent, but not what they do, so the SQL and the JSON are only tested.
@@ -133,4 +133,4 @@ The numbers are those of the rules in NOTES.md. A proof covers every input of a 
 
 **The tests.** src/comparing.tests draws runs of uploads, decisions, reports, closes and late documents. After each step it compares the reply, and the lists that the office sees, with a plain model. It also sends five steps at once, and looks for an order of them that explains the outcome. An upload, a bill and a close are each tried under simulated faults. test/fleet.py runs two real servers with twenty devices uploading at once, and the largest requests.
 
-**Size.** On four cores, twenty devices uploaded 200,000 documents, which were then read back, in under 40 seconds. An upload works out each order that it touches from all of that order's documents, which took 3 seconds for one with 800,000 delivered lines. A request may compute for 5 seconds, so a device whose batch fails with a 5xx should try again with smaller ones.
+**Size.** On four cores, twenty devices uploaded 200,000 documents, which were then read back, in under 40 seconds. An upload works out each order that it touches from all of that order's documents, which took 3 seconds for one with 800,000 delivered lines. A request may compute for 5 seconds, so a device whose batch fails with a 5xx should try again with smaller ones. An order has no size limit, but at about 350,000 different products a large batch of its deliveries gets 500. If a page's orders have about 800,000 lines in all, `GET /orders` gets 507 until the caller passes a smaller `limit`. An upgrade took about 20 seconds for 40,000 small orders and two very large ones.
