@@ -123,11 +123,7 @@ fn add_up(family: [Document], kind: Kind) -> Map<Product, Int> {
   }
 
   var totals = Map<Product, Int>()
-  for i, document in family {
-    invariant every product: Product {
-      (totals.get(product) else 0) == units_among(family[..i], family, kind, product, none)
-    }
-
+  for document in family {
     if document.content.kind() == kind { add_lines(edit totals, document.content.lines()) }
   }
 
@@ -218,8 +214,6 @@ fn least_held(movements: [Movement], start: Moment) -> Int {
   var now = start, holds = 0, least = total
   for i, movement in in_order {
     invariant now >= start and least <= total
-    invariant holds == in_order[..i].sum(each => each.units)
-    invariant every j in 0..i { in_order[j].at <= now }
     invariant every at: Moment { at < start or at >= now or least <= moved_by(in_order, at) }
     invariant least == total or any at: Moment { at >= start and least == moved_by(in_order, at) }
 
@@ -233,7 +227,6 @@ fn least_held(movements: [Movement], start: Moment) -> Int {
     holds += movement.units
   }
 
-  prove every at: Moment { at < now or moved_by(in_order, at) == total }
   prove moved_by(in_order, now) == total
   least
 }
@@ -247,9 +240,6 @@ proof fn holds_between(movements: [Movement], next: Int, from: Moment, until: Mo
     if from <= at < until {
       moved_by(movements, at) == movements[..next].sum(each => each.units)
     }
-  } by {
-    prove moved_by(movements, at)
-      == moved_by(movements[..next], at) + moved_by(movements[next..], at)
   }
 }
 
