@@ -137,6 +137,7 @@ spec fn moved_by(movements: [Movement], end: Moment) -> Int {
   movements.sum(movement => if movement.at <= end { movement.units } else { 0 })
 }
 
+// Ids are unique in the register. Taking the latest date spares the proof from assuming that.
 fn dates_of(family: [Document]) -> Map<DocumentId, Moment> {
   claim every id: DocumentId {
     every end: Moment {
@@ -210,6 +211,8 @@ fn least_held(movements: [Movement], start: Moment) -> Int {
 
   in_order = movements.sorted_by(movement => movement.at)
   prove every at: Moment { moved_by(in_order, at) == moved_by(movements, at) }
+
+  // What's held at `now` is only known once a later movement turns up, or there's none left.
   total = in_order.sum(movement => movement.units)
   var now = start, holds = 0, least = total
   for i, movement in in_order {
