@@ -1,7 +1,7 @@
 # Notes
 
 ## Open questions about the spec
-None.
+- Should goods that came back beyond all that an order delivered lower the invoice before the office credits them? Today they don't, as the statement ticket's case 6 asks: they show as a negative `unsettled`. So rule 13 counts what was kept order by order, and never as less than nothing. A customer who kept 5 on one order and over-returned 1 on another is invoiced 5 until the credit is recorded, though they hold 4.
 
 ## Rules that must always hold
 1. The same documents give the same open quantities and the same excess, in whatever order they arrive.
@@ -10,10 +10,13 @@ None.
 4. A period closes only when every device has reported past its end with no missing numbers.
 5. The documents of a closed period never change.
 6. The office never bills or collects the same excess twice, and is told when it has billed too much.
-7. A device writes only under its own name and by its current token, and only the office bills, collects or closes.
+7. A device writes only under its own name and by its current token, and only the office bills, collects, closes or reads a statement.
 8. A canceled order never has more matched than the customer held at any time since the cancellation.
 9. No request takes a device's missing numbers above 100,000, or further above it, and a refused one leaves no trace.
-10. The same documents give the same figures, whichever version stored them.
+10. The same documents give an order the same figures, whichever version stored them.
+11. A closed period's statement and waiting list never change, whatever is uploaded, decided or upgraded later.
+12. Nothing is invoiced twice or dropped. For each order and product, all `to_invoice` so far plus the latest `unsettled` is what was delivered less what came back, by the documents that count.
+13. In all, a customer is never invoiced for more than those documents say they've kept.
 
 ## Other rules
 - There's one wholesaler. Any device may read, deliver or cancel any order, and take back any delivery.
@@ -42,3 +45,8 @@ None.
 - A report that's dated over five minutes ahead of the server's clock gets 409 `clock_ahead`. One that's less far ahead counts as made now.
 - A final report retires a device only if it's the latest both by its date and by the time that it counts for. Any other report that's the latest by either puts the device back in use. Of two with the same date, the last to arrive counts.
 - A document that's dated in a closed period counts in its order's figures, is marked `is_late`, and goes in the next period to close.
+- A statement matches each order from just the documents of its period and earlier ones. One whose source isn't among those waits for the first period that has its whole chain, so one with a source of the wrong kind is on every waiting list.
+- A decision counts from the first period that closes after it was recorded. For a period that closed before there were statements, that goes by the decision's `at` and the period's `closed_at`.
+- When a new version's rules change an order's figures, the difference goes in the next statement.
+- In a statement's item, orders with the same time go by the device's name and then the number.
+- Each page of a draft is worked out when it's asked for, so an upload or a decision between two pages shows only in the later one.
