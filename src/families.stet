@@ -1,5 +1,7 @@
 // Finds the orders that new documents belong to, each with all of its other documents.
+import sql { Row }
 import server/db { Tx }
+import ./access
 import ./documents { Document, leads_to, order_of }
 import ./ids { DocumentId }
 import ./register
@@ -20,9 +22,18 @@ pub fn load(edit tx: Tx, new: [Document]) -> List<Family> {
   }
 
   order_ids = Set.of(new.filter_map(document => order_of(document, known))).keys()
-  var found = order_ids.map(id => known[id]), sources = order_ids
+  with_followers(edit tx, order_ids.map(id => known[id]), none)
+}
+
+// The families of these orders, from just the documents of the periods up to `end`.
+pub fn load_until(edit tx: Tx, order_ids: [DocumentId], end: Moment) -> List<Family> {
+  with_followers(edit tx, register.find_all(edit tx, order_ids, end), end)
+}
+
+fn with_followers(edit tx: Tx, take orders: List<Document>, end: Moment?) -> List<Family> {
+  var sources = orders.map(order => order.id), found = orders
   for _ in 0..max_links {
-    followers = register.find_followers(edit tx, sources)
+    followers = register.find_followers(edit tx, sources, end)
     sources = followers.map(follower => follower.id)
     found.append(followers)
   }
@@ -67,4 +78,36 @@ fn group(known: Map<DocumentId, Document>) -> List<Family> {
   }
 
   families.values()
+}
+
+// `followers` is about how many deliveries and returns it has.
+data SizedOrder is Row { id: DocumentId, followers: Int }
+
+pub const orders_per_batch = 100
+
+// An order may be of any size, so a batch also ends once it has this many.
+const followers_per_batch = 500
+
+// Splits the orders into batches whose families can be loaded together.
+pub fn in_batches(edit tx: Tx, order_ids: [DocumentId]) -> List<List<DocumentId>> {
+  // Unlike a join, these subqueries use the index even when the table has no statistics.
+  sized = tx.all<SizedOrder>("""
+    select wanted.id, (
+      select coalesce(sum(1 + (select count(*) from {access.documents()} back where back.source = note.id)), 0)
+      from {access.documents()} note where note.source = wanted.id)::bigint as followers
+    from unnest({order_ids}::text[]) wanted (id)
+    """)
+
+  var batches = List<List<DocumentId>>(), batch = List<DocumentId>(), followers = 0
+  for order in sized {
+    batch.push(order.id)
+    followers += order.followers
+    if batch.size == orders_per_batch or followers >= followers_per_batch {
+      batches.push(replace(edit batch, []))
+      followers = 0
+    }
+  }
+
+  if not batch.is_empty() { batches.push(batch) }
+  batches
 }

@@ -85,14 +85,19 @@ fn Stored.document(self) -> Document {
   Document { id: @id, at: @written_at, content: @content.value }
 }
 
+// The documents of the periods up to `end`, or all of them if that's none.
+fn booked_before(end: Moment?) -> sql.Rows<access.Documents> {
+  if end is some(at) { access.documents().where("booked_at < {at}") } else { access.documents() }
+}
+
 // Returns those of the documents that have arrived.
-pub fn find_all(edit tx: Tx, wanted: [DocumentId]) -> List<Document> {
-  tx.all<Stored>("select * from {access.documents()} where id = any({wanted})").map(Stored.document)
+pub fn find_all(edit tx: Tx, wanted: [DocumentId], end: Moment? = none) -> List<Document> {
+  tx.all<Stored>("select * from {booked_before(end)} where id = any({wanted})").map(Stored.document)
 }
 
 // Returns the documents that name one of these as their source.
-pub fn find_followers(edit tx: Tx, sources: [DocumentId]) -> List<Document> {
-  tx.all<Stored>("select * from {access.documents()} where source = any({sources})")
+pub fn find_followers(edit tx: Tx, sources: [DocumentId], end: Moment?) -> List<Document> {
+  tx.all<Stored>("select * from {booked_before(end)} where source = any({sources})")
     .map(Stored.document)
 }
 

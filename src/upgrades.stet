@@ -1,5 +1,4 @@
 // Works out again each order whose figures were stored by earlier rules.
-import sql { Row }
 import server/db { Tx }
 import ./access
 import ./collections
@@ -34,28 +33,10 @@ fn rematch_batch(edit tx: Tx) -> Bool {
   true
 }
 
-// `followers` is about how many deliveries and returns it has.
-data StaleOrder is Row { id: DocumentId, followers: Int }
-
-// An order may be of any size, so a batch ends once it has this many.
-const followers_per_batch = 500
-
 fn next_batch(edit tx: Tx) -> List<DocumentId> {
-  candidates = tx.all<StaleOrder>("""
-    select id, (
-      select count(*) from {access.documents()} note
-        left join {access.documents()} back on back.source = note.id
-      where note.source = sales_order.id) as followers
-    from {access.orders()} where rules_version < {orders.rules_version}
-    order by rules_version, id limit 100
+  stale = tx.all<DocumentId>("""
+    select id from {access.orders()} where rules_version < {orders.rules_version}
+    order by rules_version, id limit {families.orders_per_batch}
     """)
-
-  var batch = List<DocumentId>(), followers = 0
-  for order in candidates {
-    batch.push(order.id)
-    followers += order.followers
-    if followers >= followers_per_batch { break }
-  }
-
-  batch
+  families.in_batches(edit tx, stale).first() else []
 }
