@@ -113,11 +113,19 @@ Decisions is tables.Shared { name = "decision" }
 
 pub fn decisions(_: Office) -> sql.Writable<Decisions, sql.Everyone> { Decisions.rows() }
 
+// For working out a statement.
+pub fn decisions_to_count() -> sql.Rows<Decisions> { Decisions.rows().read_only() }
+
 pub type Periods {}
 Periods is tables.Shared { name = "period" }
 
 pub fn periods() -> sql.Rows<Periods> { Periods.rows().read_only() }
 pub fn periods_to_close(_: Office) -> sql.Writable<Periods, sql.Everyone> { Periods.rows() }
+
+pub type StatementLines {}
+StatementLines is tables.Shared { name = "statement_line" }
+
+pub fn statement_lines() -> sql.Writable<StatementLines, sql.Everyone> { StatementLines.rows() }
 
 pub type WriteTurn {}
 WriteTurn is tables.Shared { name = "write_turn" }

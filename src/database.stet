@@ -186,5 +186,51 @@ pub Migrations is db.Schema {
     ),
     // With no statistics, as just after a restore, each batch of the upgrade would scan these.
     db.step("analyze_before_upgrade", "analyze document, sales_order, order_line"),
+    // The collation "C" sorts by code point. A foreign key would be checked for each of a close's
+    // many rows, and neither periods nor lines are ever deleted.
+    db.step(
+      "create_statement_line",
+      """
+        create table statement_line (
+          period_id bigint not null,
+          customer text collate "C" not null,
+          product text collate "C" not null,
+          order_id text not null,
+          ordered_at timestamptz not null,
+          delivered bigint not null,
+          returned bigint not null,
+          matched bigint not null,
+          billed bigint not null,
+          to_invoice bigint not null check (to_invoice = matched + billed),
+          unsettled bigint not null,
+          primary key (period_id, customer, product, order_id));
+        create index statement_line_by_order on statement_line (order_id)
+        """,
+    ),
+    db_rules.on_update("statement_line_is_never_changed", "statement_line", "false"),
+    db_rules.on_delete("statement_line_is_never_deleted", "statement_line", "false"),
+    // A close only looks at the orders that need a statement, and clears that mark once they have
+    // nothing left to show. Any later write to the order sets the mark again. A trigger does
+    // that, so that no route and no other version can leave it out.
+    db.step(
+      "add_order_needs_statement",
+      """
+        alter table sales_order add needs_statement boolean not null default true;
+        create function mark_changed_order() returns trigger language plpgsql as $$
+        begin
+          new.needs_statement := true;
+          return new;
+        end $$;
+        create trigger change_needs_statement before update on sales_order
+          for each row when (not old.needs_statement) execute function mark_changed_order()
+        """,
+    ),
+    db.step(
+      "index_orders_to_state",
+      """
+        create index concurrently if not exists orders_to_state on sales_order (customer collate "C")
+        where needs_statement
+        """,
+    ),
   ]
 }

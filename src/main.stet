@@ -20,6 +20,7 @@ import ./orders
 import ./periods
 import ./register
 import ./reports
+import ./statements
 import ./turns
 import ./upgrades
 import ./uploads
@@ -86,6 +87,7 @@ fn add_routes(edit router: http.Router<access.Identity>) {
   decisions.add_routes(edit router)
   reports.add_routes(edit router)
   periods.add_routes(edit router)
+  statements.add_routes(edit router)
   router.health("/healthz", () => true)
 }
 

@@ -1,4 +1,5 @@
 // These tests run the real server beside an empty database, on a simulated network and clock.
+import codec
 import json
 import tasks
 import server/access_test { Customer }
@@ -76,6 +77,8 @@ fn set_up_device(name: Str) -> Customer {
   ])
   _ = report(van, on_day(20), 8)
   _ = staff.get("/documents?period=1")
+  cursor = codec.base64_url(`{"customer":"Sol","product":"oil"}`)
+  _ = staff.get("/periods/1/statement?customer=Sol&after={cursor}")
   for (number, action) in [(1, "bill"), (1, "collect"), (2, "credit")] {
     body =
       json.object().put("order", "{name}-{number}").put("product", "rice").put("action", action)
@@ -89,7 +92,7 @@ fn set_up_device(name: Str) -> Customer {
     people: [van],
     staff: [staff],
     staff_only: [
-      "/devices/*", "/held", "/excess", "/decisions", "/blockers", "/periods", "GET /documents/*",
+      "/devices/*", "/held", "/excess", "/decisions", "/blockers", "/periods/*", "GET /documents/*",
     ],
   }
 }

@@ -10,6 +10,7 @@ import server/row
 import server/verbs { Verbs }
 import ./access { Office }
 import ./reports { DeviceRow, Status }
+import ./stating
 import ./turns
 
 pub fn add_routes(edit router: http.Router<access.Identity>) {
@@ -87,7 +88,9 @@ fn close(office: Office, edit tx: Tx, new: NewPeriod) -> http.Response {
     }))
   }
 
-  http.json(201, json.encode(add_period(edit tx, office, new.ends_at, previous)))
+  period = add_period(edit tx, office, new.ends_at, previous)
+  stating.write(edit tx, period.id, period.ends_at)
+  http.json(201, json.encode(period))
 }
 
 fn add_period(edit tx: Tx, office: Office, end: Moment, previous: Period?) -> Period {

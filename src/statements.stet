@@ -1,0 +1,54 @@
+// Shows the office what to invoice for a period.
+import error
+import sql { Row }
+import server/db { Page, Tx }
+import server/http
+import server/owned
+import server/verbs { Verbs }
+import ./access { Office }
+import ./items { Item, Key, Part }
+
+pub fn add_routes(edit router: http.Router<access.Identity>) {
+  router.query("GET /periods/:id/statement", show_statement)
+}
+
+fn check_closed(edit tx: Tx, period_id: Int) {
+  _ = error.found(tx.one<Int>("select id from {access.periods()} where id = {period_id}"))
+}
+
+data Filter is http.Query { customer: Text? = none }
+
+// `position` says which of the page's keys it's under, from 0. An item may have very many orders,
+// so their rows don't repeat its names.
+data StoredPart is Row { position: Int, part: Part }
+
+fn show_statement(
+  _: Office,
+  edit tx: Tx,
+  id: Int,
+  filter: Filter,
+  paging: owned.Wanted<100>,
+) -> Page<Item> {
+  check_closed(edit tx, id)
+  (after, limit) = (items.start_of(paging.page()), paging.page().limit)
+  var lines = access.statement_lines().where("period_id = {id}")
+  if filter.customer is some(customer) { lines = lines.where("customer = {customer}") }
+
+  found = tx.all<Key>("""
+    select distinct customer, product from {lines}
+    where (customer, product) > ({after.customer}, {after.product})
+    order by customer, product limit {limit + 1}
+    """)
+  keys = found.first_items(limit)
+  parts = tx.all<StoredPart>("""
+    select number - 1 as position, order_id, ordered_at,
+      delivered, returned, matched, billed, to_invoice, unsettled
+    from unnest({keys.map(key => key.customer)}::text[], {keys.map(key => key.product)}::text[])
+        with ordinality wanted (customer, product, number)
+      join {lines} using (customer, product)
+    """)
+    .group_by(row => row.position)
+
+  shown = List.filled_by(keys.size, i => Item(keys[i], parts[i].map(row => row.part)))
+  items.page_of(shown, has_more: found.size > limit)
+}

@@ -1,0 +1,252 @@
+// The ticket's cases are here, dated February 2027 like the other tests. Periods 1, 2 and 3 end on
+// the 10th, the 20th and the 28th.
+import json { Node }
+import keys
+import server/db { Db }
+import server/scenarios { Reply, TestClient }
+import server/test_db
+import ./documents { Document, Order }
+import ./main { with_server }
+import ./samples { cancellation, delivery, goods_return, oil, on_day, order, rice }
+import ./scenes { add_device, close_on, office, report, test_keys, upload }
+
+with scenarios
+with Keys, keys.KeyChecks = test_keys()
+
+// ## Helpers
+
+const figure_names: List<Text> = [
+  "delivered", "returned", "matched", "billed", "to_invoice", "unsettled",
+]
+
+// Leaves out those that are 0.
+fn figures_in(node: Node) -> Text {
+  var shown = List<Text>()
+  for name in figure_names {
+    if node.at(name).int() != 0 { shown.push("{name} {node.at(name).int()}") }
+  }
+
+  shown.join(", ")
+}
+
+// Follows `next` to the end, and describes each item. `path` has to have a query.
+fn read_pages(path: Str, describe: fn(Node) -> Text fails json.Error) -> List<Text> {
+  var described = List<Text>(), after = ""
+  loop {
+    page = json.parse(office().get("{path}&after={after}").body)
+    described.append(page.at("items").items().map(describe))
+    after = page.at("next").opt_text() else return described
+  }
+}
+
+fn summary(item: Node) -> Text {
+  "{item.at("customer").text()} {item.at("product").text()}: {figures_in(item)}"
+}
+
+fn orders_in(item: Node) -> Text {
+  item.at("orders").items().map(each => "{each.at("order").text()} {figures_in(each)}").join("; ")
+}
+
+pub fn statement(period: Int, query: Str = "") -> List<Text> {
+  read_pages("/periods/{period}/statement?{query}", summary)
+}
+
+pub fn order_by(customer: Str, own: Str, day: Int, lines: List<documents.Line>) -> Document {
+  Document { id: samples.id(own), at: on_day(day), content: :order(Order { customer, lines }) }
+}
+
+fn retire(device: TestClient, last_number: Int) {
+  expect report(device, on_day(29), last_number, is_final: true).status() == 200
+}
+
+// Uploads the documents, and reports that the last of them is the device's last.
+pub fn hand_in(device: TestClient, batch: [Document]) {
+  expect upload(device, batch).status() == 200
+  retire(device, batch[batch.size - 1].id.number)
+}
+
+pub fn close(day: Int) { expect close_on(day).status() == 201 }
+
+fn decide(order_id: Str, action: Str, quantity: Int) {
+  body = json.object().put("order", order_id).put("product", "rice").put("action", action)
+  reply = office()
+    .with_header("idempotency-key", "{order_id} {action} {quantity}")
+    .post("/decisions", body.put("quantity", quantity).finish())
+  expect reply.status() == 201
+}
+
+// ## Closed periods
+
+test "each delivery is in the statement of its own period" {
+  with_server(() => {
+    hand_in(add_device("van1"), [
+      order_by("Sol", "van1-1", 1, rice(10)),
+      delivery("van1-2", 5, "van1-1", rice(6)),
+      delivery("van1-3", 10, "van1-1", rice(4)),
+    ])
+    expect office().get("/periods/1/statement").status() == 404
+
+    for day in [10, 20, 28] { close(day) }
+    figures = `"delivered":6,"returned":0,"matched":6,"billed":0,"to_invoice":6,"unsettled":0`
+    expect office().get("/periods/1/statement").body
+      == `{"items":[{"customer":"Sol","product":"rice",`
+        + figures
+        + `,"orders":[{"order":"van1-1",`
+        + figures
+        + `}]}]}`
+    expect statement(2) == ["Sol rice: delivered 4, matched 4, to_invoice 4"]
+    expect statement(3) == []
+  })
+}
+
+// Returns van1 and van2, which haven't reported.
+fn fill_twice_and_bill_4() -> (TestClient, TestClient) {
+  (van1, van2) = (add_device("van1"), add_device("van2"))
+  _ = upload(van1, [
+    order_by("Sol", "van1-1", 1, rice(10)),
+    delivery("van1-2", 2, "van1-1", rice(10)),
+  ])
+  _ = upload(van2, [delivery("van2-1", 3, "van1-1", rice(6))])
+  decide("van1-1", "bill", 4)
+  (van1, van2)
+}
+
+pub const billed_4: Str = "Sol rice: delivered 16, matched 10, billed 4, to_invoice 14, unsettled 2"
+
+test "excess shows until it's settled, and a bill is taken off once its goods are back" {
+  with_server(() => {
+    (van1, van2) = fill_twice_and_bill_4()
+    retire(van1, 2)
+    retire(van2, 1)
+    close(10)
+    close(20)
+    hand_in(van2, [goods_return("van2-2", 22, "van2-1", rice(5))])
+    close(28)
+    decide("van1-1", "credit", 3)
+    close(29)
+    expect statement(1) == [billed_4]
+    expect statement(2) == ["Sol rice: unsettled 2"]
+    expect statement(3) == ["Sol rice: returned 5, billed -3, to_invoice -3"]
+    expect statement(4) == []
+  })
+}
+
+test "a bill for the next period's excess waits for that period" {
+  with_server(() => {
+    hand_in(add_device("van1"), [
+      order_by("Sol", "van1-1", 1, rice(10)),
+      delivery("van1-2", 2, "van1-1", rice(10)),
+      delivery("van1-3", 12, "van1-1", rice(6)),
+    ])
+    decide("van1-1", "bill", 6)
+    close(10)
+    close(20)
+    expect statement(1) == ["Sol rice: delivered 10, matched 10, to_invoice 10"]
+    expect statement(2) == ["Sol rice: delivered 6, billed 6, to_invoice 6"]
+  })
+}
+
+test "a late cancellation is put right in the next statement" {
+  with_server(() => {
+    van = add_device("van1")
+    hand_in(van, [
+      order_by("Sol", "van1-1", 1, rice(10)),
+      delivery("van1-2", 5, "van1-1", rice(10)),
+    ])
+    close(10)
+    hand_in(van, [cancellation("van1-3", 3, "van1-1")])
+    close(20)
+    decide("van1-1", "bill", 10)
+    close(28)
+    expect statement(1) == ["Sol rice: delivered 10, matched 10, to_invoice 10"]
+    expect statement(2) == ["Sol rice: matched -10, to_invoice -10, unsettled 10"]
+    expect statement(3) == ["Sol rice: billed 10, to_invoice 10"]
+  })
+}
+
+test "items go by customer, each with its orders, and can be filtered" {
+  with_server(() => {
+    hand_in(add_device("van1"), [
+      order_by("Sol", "van1-1", 2, rice(5)),
+      order_by("Sol", "van1-2", 1, rice(5)),
+      delivery("van1-3", 3, "van1-1", rice(5)),
+      delivery("van1-4", 3, "van1-2", rice(2)),
+      order_by("bodega", "van1-5", 1, rice(3)),
+      order_by("Luna", "van1-6", 1, rice(9)),
+      delivery("van1-7", 2, "van1-5", rice(3)),
+      goods_return("van1-8", 3, "van1-7", rice(4)),
+    ])
+    close(10)
+    bodega = "bodega rice: delivered 3, returned 4, unsettled -1"
+    expect statement(1) == ["Sol rice: delivered 7, matched 7, to_invoice 7", bodega]
+    expect read_pages("/periods/1/statement?", orders_in)[0]
+      == "van1-2 delivered 2, matched 2, to_invoice 2; van1-1 delivered 5, matched 5, to_invoice 5"
+    expect statement(1, "customer=bodega") == [bodega] and statement(1, "customer=sol") == []
+
+    decide("van1-5", "credit", 1)
+    close(20)
+    expect statement(2) == ["bodega rice: billed -1, to_invoice -1"]
+  })
+}
+
+test "a close leaves a settled order alone, until it gets another document" {
+  with_server(() => {
+    van = add_device("van1")
+    hand_in(van, [
+      order_by("Sol", "van1-1", 1, rice(10)),
+      delivery("van1-2", 2, "van1-1", rice(16)),
+    ])
+    decide("van1-1", "bill", 6)
+    close(10)
+    expect test_db.rows("select count(*) from sales_order where needs_statement") == [["0"]]
+
+    // The credit counts at once, though its return is only in period 3.
+    hand_in(van, [goods_return("van1-3", 22, "van1-2", rice(6))])
+    decide("van1-1", "credit", 6)
+    close(20)
+    close(28)
+    expect statement(2) == ["Sol rice: billed -6, to_invoice -6, unsettled 6"]
+    expect statement(3) == ["Sol rice: returned 6"]
+  })
+}
+
+// In code point order, which isn't UTF-16's for the last two.
+const customers: List<Text> = ["Sol", "Sol Norte", "Z", "a&b=c", "Ñico", "Ｓol", "🌞"]
+
+// Each customer gets oil and rice.
+fn serve_every_customer() {
+  var batch = List<Document>()
+  for customer in customers.reversed() {
+    own = "van1-{batch.size + 1}"
+    batch.push(order_by(customer, own, 1, rice(1) + oil(1)))
+    batch.push(delivery("van1-{batch.size + 1}", 2, own, rice(1) + oil(1)))
+  }
+
+  hand_in(add_device("van1"), batch)
+}
+
+test "pages of any size have every item once, in code point order" {
+  with_server(() => {
+    serve_every_customer()
+    close(10)
+    all = customers.flat_map(customer => {
+      ["oil", "rice"].map(product => "{customer} {product}: delivered 1, matched 1, to_invoice 1")
+    })
+
+    for limit in [1, 3, 14, 100] { expect statement(1, "limit={limit}") == all }
+    expect statement(1, "limit=1&customer={"a&b=c".percent_encode()}") == all[6..8]
+    expect not office().get("/periods/1/statement?limit=14").contains("next")
+    expect office().get("/periods/1/statement?after=nonsense").status() == 400
+  })
+}
+
+test "the database refuses to change a statement" {
+  with_server(() => {
+    serve_every_customer()
+    close(10)
+    with db.Pool = db.new_pool(), Db = test_db.of_scene() {
+      expect db.execute("update statement_line set unsettled = 1") fails error.Error { .. }
+      expect db.execute("delete from statement_line") fails error.Error { .. }
+    }
+  })
+}

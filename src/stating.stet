@@ -1,0 +1,85 @@
+// Works out a statement's lines, and stores them as its period closes.
+import sql { Row }
+import server/db { Tx }
+import ./access
+import ./documents { Product }
+import ./families
+import ./ids { DocumentId }
+import ./invoicing { Amounts, Stated }
+
+// One order's part in the item for its customer and one product.
+pub data Line is Row {
+  customer: Text,
+  product: Text,
+  order_id: DocumentId,
+  ordered_at: Moment,
+  amounts: Amounts,
+}
+
+data NetBills is Row { order_id: DocumentId, product: Product, quantity: Int }
+data StatedLine is Row { order_id: DocumentId, product: Product, stated: Stated }
+
+// What the next statement says of one batch of orders, if its period ends at `end`.
+fn lines_of(edit tx: Tx, batch: [DocumentId], end: Moment) -> List<Line> {
+  bills = tx.all<NetBills>("""
+    select order_id, product,
+      sum(case action when 'bill' then quantity when 'credit' then -quantity else 0 end)::bigint as quantity
+    from {access.decisions_to_count()} where order_id = any({batch}) group by order_id, product
+    """)
+    .group_by(row => row.order_id)
+  earlier = tx.all<StatedLine>("""
+    select order_id, product, sum(delivered)::bigint as delivered, sum(returned)::bigint as returned,
+      sum(matched)::bigint as matched, sum(billed)::bigint as billed
+    from {access.statement_lines()} where order_id = any({batch}) group by order_id, product
+    """)
+    .group_by(row => row.order_id)
+
+  var lines = List<Line>()
+  for family in families.load_until(edit tx, batch, end) {
+    (order_id, ordered_at) = (family.order.id, family.order.at)
+    :order(order) = family.order.content else panic("a family's order is an order")
+    stated = invoicing.state_order(
+      family.members,
+      Map.of(bills.get(order_id) else [], row => (row.product, row.quantity)),
+      Map.of(earlier.get(order_id) else [], row => (row.product, row.stated)),
+    )
+    for product, amounts in stated {
+      lines.push(Line { customer: order.customer, product, order_id, ordered_at, amounts })
+    }
+  }
+
+  lines
+}
+
+// No other order can have a line in the next statement.
+fn orders_to_state(end: Moment) -> sql.Writable<access.Orders, sql.Everyone> {
+  access.orders().where("needs_statement and written_at < {end}")
+}
+
+data NewLine is Row { period_id: Int, line: Line }
+
+// The earlier periods have to have their statements already.
+pub fn write(edit tx: Tx, period_id: Int, end: Moment) {
+  order_ids = tx.all<DocumentId>("select id from {orders_to_state(end)}")
+  var unsettled = Set<DocumentId>()
+  for batch in families.in_batches(edit tx, order_ids) {
+    lines = lines_of(edit tx, batch, end)
+    unsettled.extend(lines.filter(line => line.amounts.unsettled != 0).map(line => line.order_id))
+    _ = tx.insert_all(access.statement_lines(), lines.map(line => NewLine { period_id, line }))
+  }
+
+  mark_stated(edit tx, order_ids.filter(id => not unsettled.has(id)), end)
+}
+
+// An order goes on needing a statement if it has a document that's in a later period.
+fn mark_stated(edit tx: Tx, settled: [DocumentId], end: Moment) {
+  _ = tx.execute_and_count("""
+    update {access.orders()} set needs_statement = false
+    where id = any({settled}) and {end} > greatest(
+      (select own.booked_at from {access.documents()} own where own.id = sales_order.id),
+      (select max(greatest(
+          note.booked_at,
+          (select max(back.booked_at) from {access.documents()} back where back.source = note.id)))
+        from {access.documents()} note where note.source = sales_order.id))
+    """)
+}
