@@ -122,9 +122,14 @@ Periods is tables.Shared { name = "period" }
 pub fn periods() -> sql.Rows<Periods> { Periods.rows().read_only() }
 pub fn periods_to_close(_: Office) -> sql.Writable<Periods, sql.Everyone> { Periods.rows() }
 
+pub type Statements {}
+Statements is tables.Shared { name = "statement" }
+
 pub type StatementLines {}
 StatementLines is tables.Shared { name = "statement_line" }
 
+// A start writes these for the periods that an earlier version closed, so they need no caller.
+pub fn statements() -> sql.Writable<Statements, sql.Everyone> { Statements.rows() }
 pub fn statement_lines() -> sql.Writable<StatementLines, sql.Everyone> { StatementLines.rows() }
 
 pub type WriteTurn {}

@@ -232,5 +232,29 @@ pub Migrations is db.Schema {
         where needs_statement
         """,
     ),
+    // A period has a row here once its statement is whole, and then that can gain no line.
+    db.step(
+      "create_statement",
+      """
+        create table statement (period_id bigint primary key references period);
+        create function refuse_finished_statement() returns trigger language plpgsql as $$
+        begin
+          if exists (select 1 from added join statement using (period_id))
+          then raise 'a closed period''s statement never changes';
+          end if;
+          return null;
+        end $$;
+        create trigger statement_gains_no_line after insert on statement_line
+          referencing new table as added for each statement execute function refuse_finished_statement()
+        """,
+    ),
+    db_rules.on_update("statement_is_never_changed", "statement", "false"),
+    db_rules.on_delete("statement_is_never_deleted", "statement", "false"),
+    // This stops a copy of an earlier version that's still running from closing a period.
+    db_rules.on_insert(
+      "period_closes_with_its_statement",
+      "period",
+      "exists (select 1 from statement where statement.period_id = new.id)",
+    ).block_rollback(),
   ]
 }

@@ -10,7 +10,7 @@ import server/row
 import server/verbs { Verbs }
 import ./access { Office }
 import ./reports { DeviceRow, Status }
-import ./stating
+import ./stating { Cutoff }
 import ./turns
 
 pub fn add_routes(edit router: http.Router<access.Identity>) {
@@ -89,7 +89,7 @@ fn close(office: Office, edit tx: Tx, new: NewPeriod) -> http.Response {
   }
 
   period = add_period(edit tx, office, new.ends_at, previous)
-  stating.write(edit tx, period.id, period.ends_at)
+  stating.write(edit tx, period.id, Cutoff { ends_at: period.ends_at })
   http.json(201, json.encode(period))
 }
 

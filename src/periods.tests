@@ -65,16 +65,30 @@ test "the database refuses a close by its own count, whatever a device's row say
   with_server(() => {
     (van, end) = (add_device("van1"), on_day(10))
     with db.Pool = db.new_pool(), Db = test_db.of_scene() {
-      expect db.execute("insert into period (id, ends_at) values (1, {end})") fails error.Error {
-        ..,
-      }
+      expect insert_period(end) fails error.Error { .. }
 
       _ = report(van, end, 1)
       _ = db.execute("update device set complete_through = 1")
       expect close_on(10).status() == 500
 
       _ = upload(van, [void("van1-1", 1)])
-      expect db.execute("insert into period (id, ends_at) values (1, {end})") == 1
+      expect insert_period(end) succeeds
+    }
+  })
+}
+
+fn insert_period(end: Moment, has_statement: Bool = true) {
+  db.transaction(tx => {
+    tx.execute("insert into period (id, ends_at) values (1, {end})")
+    if has_statement { tx.execute("insert into statement (period_id) values (1)") }
+  })
+}
+
+test "the database refuses a close by a copy that writes no statement" {
+  with_server(() => {
+    with db.Pool = db.new_pool(), Db = test_db.of_scene() {
+      expect insert_period(on_day(10), has_statement: false) fails error.Error { status: 500, .. }
+      expect insert_period(on_day(10)) succeeds
     }
   })
 }

@@ -247,6 +247,17 @@ test "the database refuses to change a statement" {
     with db.Pool = db.new_pool(), Db = test_db.of_scene() {
       expect db.execute("update statement_line set unsettled = 1") fails error.Error { .. }
       expect db.execute("delete from statement_line") fails error.Error { .. }
+      expect db.execute("delete from statement") fails error.Error { .. }
+      expect copy_lines_to(period: 1) fails error.Error { status: 500, .. }
+      expect copy_lines_to(period: 2) succeeds
     }
   })
+}
+
+fn copy_lines_to(period: Int) {
+  _ = db.execute("""
+    insert into statement_line
+    select {period}, customer, 'salt', order_id, ordered_at, 0, 0, 0, 0, 0, 1
+    from statement_line where product = 'oil'
+    """)
 }

@@ -16,15 +16,21 @@ pub data Line is Row {
   amounts: Amounts,
 }
 
+// What counts: the documents of the periods up to `ends_at`, and the decisions that were recorded
+// before `decided_until`, or all of them if that's none.
+pub data Cutoff is Row { ends_at: Moment, decided_until: Moment? = none }
+
 data NetBills is Row { order_id: DocumentId, product: Product, quantity: Int }
 data StatedLine is Row { order_id: DocumentId, product: Product, stated: Stated }
 
-// What the next statement says of one batch of orders, if its period ends at `end`.
-fn lines_of(edit tx: Tx, batch: [DocumentId], end: Moment) -> List<Line> {
+// What the next statement says of one batch of orders.
+fn lines_of(edit tx: Tx, batch: [DocumentId], cutoff: Cutoff) -> List<Line> {
   bills = tx.all<NetBills>("""
     select order_id, product,
       sum(case action when 'bill' then quantity when 'credit' then -quantity else 0 end)::bigint as quantity
-    from {access.decisions_to_count()} where order_id = any({batch}) group by order_id, product
+    from {access.decisions_to_count()}
+    where order_id = any({batch}) and (decided_at >= {cutoff.decided_until}) is not true
+    group by order_id, product
     """)
     .group_by(row => row.order_id)
   earlier = tx.all<StatedLine>("""
@@ -35,7 +41,7 @@ fn lines_of(edit tx: Tx, batch: [DocumentId], end: Moment) -> List<Line> {
     .group_by(row => row.order_id)
 
   var lines = List<Line>()
-  for family in families.load_until(edit tx, batch, end) {
+  for family in families.load_until(edit tx, batch, cutoff.ends_at) {
     (order_id, ordered_at) = (family.order.id, family.order.at)
     :order(order) = family.order.content else panic("a family's order is an order")
     stated = invoicing.state_order(
@@ -59,27 +65,31 @@ fn orders_to_state(end: Moment) -> sql.Writable<access.Orders, sql.Everyone> {
 data NewLine is Row { period_id: Int, line: Line }
 
 // The earlier periods have to have their statements already.
-pub fn write(edit tx: Tx, period_id: Int, end: Moment) {
-  order_ids = tx.all<DocumentId>("select id from {orders_to_state(end)}")
+pub fn write(edit tx: Tx, period_id: Int, cutoff: Cutoff) {
+  order_ids = tx.all<DocumentId>("select id from {orders_to_state(cutoff.ends_at)}")
   var unsettled = Set<DocumentId>()
   for batch in families.in_batches(edit tx, order_ids) {
-    lines = lines_of(edit tx, batch, end)
+    lines = lines_of(edit tx, batch, cutoff)
     unsettled.extend(lines.filter(line => line.amounts.unsettled != 0).map(line => line.order_id))
     _ = tx.insert_all(access.statement_lines(), lines.map(line => NewLine { period_id, line }))
   }
 
-  mark_stated(edit tx, order_ids.filter(id => not unsettled.has(id)), end)
+  mark_stated(edit tx, order_ids.filter(id => not unsettled.has(id)), cutoff)
+  tx.execute("insert into {access.statements()} (period_id) values ({period_id})")
 }
 
-// An order goes on needing a statement if it has a document that's in a later period.
-fn mark_stated(edit tx: Tx, settled: [DocumentId], end: Moment) {
+// An order goes on needing a statement if it has a document or a decision that didn't count yet.
+fn mark_stated(edit tx: Tx, settled: [DocumentId], cutoff: Cutoff) {
   _ = tx.execute_and_count("""
     update {access.orders()} set needs_statement = false
-    where id = any({settled}) and {end} > greatest(
+    where id = any({settled}) and {cutoff.ends_at} > greatest(
       (select own.booked_at from {access.documents()} own where own.id = sales_order.id),
       (select max(greatest(
           note.booked_at,
           (select max(back.booked_at) from {access.documents()} back where back.source = note.id)))
         from {access.documents()} note where note.source = sales_order.id))
+      and ({cutoff.decided_until} <= (
+        select max(decision.decided_at) from {access.decisions_to_count()}
+        where decision.order_id = sales_order.id)) is not true
     """)
 }

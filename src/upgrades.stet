@@ -1,4 +1,6 @@
-// Works out again each order whose figures were stored by earlier rules.
+// Works out again each order whose figures were stored by earlier rules, and the statement of each
+// period that closed without one.
+import sql { Row }
 import server/db { Tx }
 import ./access
 import ./collections
@@ -6,16 +8,22 @@ import ./families
 import ./ids { DocumentId }
 import ./orders
 import ./register
+import ./stating { Cutoff }
 import ./turns
 
 // Call this before serving. Each batch is saved as it's done, so a start that's cut short loses
 // little, and copies that start together share the work.
 pub fn catch_up() {
   // Looking first keeps an ordinary start from waiting behind other copies' uploads.
-  if db.snapshot(tx => next_batch(edit tx)).is_empty() { return }
+  if not db.snapshot(tx => next_batch(edit tx)).is_empty() {
+    Log.line("working out the orders that an earlier version stored")
+    while db.change(tx => rematch_batch(edit tx)) {}
+  }
 
-  Log.line("working out the orders that an earlier version stored")
-  while db.change(tx => rematch_batch(edit tx)) {}
+  if db.snapshot(tx => next_period(edit tx)) is not none {
+    Log.line("working out the statements of the periods that an earlier version closed")
+    while db.change(tx => state_period(edit tx)) {}
+  }
 }
 
 // Returns false if no order was left.
@@ -39,4 +47,23 @@ fn next_batch(edit tx: Tx) -> List<DocumentId> {
     order by rules_version, id limit {families.orders_per_batch}
     """)
   families.in_batches(edit tx, stale).first() else []
+}
+
+// Returns false if every period had its statement.
+fn state_period(edit tx: Tx) -> Bool {
+  turns.wait_for_turn(edit tx)
+  period = next_period(edit tx) else return false
+  stating.write(edit tx, period.id, period.cutoff)
+  tx.record(())
+  true
+}
+
+data UnstatedPeriod is Row { id: Int, cutoff: Cutoff }
+
+fn next_period(edit tx: Tx) -> UnstatedPeriod? {
+  tx.one<UnstatedPeriod>("""
+    select id, ends_at, closed_at as decided_until from {access.periods()}
+    where not exists (select 1 from {access.statements()} where statement.period_id = period.id)
+    order by id limit 1
+    """)
 }

@@ -15,7 +15,8 @@ import ./matching { Figures }
 import ./model { PaperKind, id_at }
 import ./samples { cancellation, delivery, goods_return, on_day, order, rice }
 import ./scenes { office, test_keys, upload, with_token }
-import ./settling { Decided }
+import ./settling { Action, Decided }
+import ./statements { billed_4, close, order_by, statement }
 import ./database
 
 with scenarios
@@ -46,10 +47,10 @@ fn store_documents(stored: [Document]) {
         values ({id}, {id.device}, {id.number}, {content.kind()}, {content.source()}, {at}, {at},
           {json.AsText(content)})
         """)
-      if content is :order(_) {
+      if content is :order(placed) {
         _ = db.execute("""
           insert into sales_order (id, customer, written_at, is_open)
-          values ({id}, 'Bodega Sol', {at}, false)
+          values ({id}, {placed.customer}, {at}, false)
           """)
       }
     }
@@ -68,8 +69,8 @@ fn store_line(order_id: Str, product: Str, figures: Figures, decided: Decided) {
       """)
     if decided.billed > 0 {
       _ = db.execute("""
-        insert into decision (order_id, product, action, quantity)
-        values ({order_id}, {product}, 'bill', {decided.billed})
+        insert into decision (order_id, product, action, quantity, decided_at)
+        values ({order_id}, {product}, 'bill', {decided.billed}, {on_day(6)})
         """)
     }
   }
@@ -109,7 +110,7 @@ fn store_order_with_slow_return() {
 }
 
 // It has 10 of excess that isn't shown.
-fn store_order_filled_again(collect_until: Int) {
+fn store_order_filled_again(collect_until: Int, billed: Int = 0) {
   store_documents([
     order("van1-1", 1, rice(10)),
     delivery("van1-2", 2, "van1-1", rice(10)),
@@ -117,7 +118,7 @@ fn store_order_filled_again(collect_until: Int) {
     goods_return("van1-4", 4, "van1-2", rice(10)),
     delivery("van2-1", 5, "van1-1", rice(10)),
   ])
-  store_line("van1-1", "rice", split(10, 20, 10, matched: 10), Decided { billed: 0, collect_until })
+  store_line("van1-1", "rice", split(10, 20, 10, matched: 10), Decided { billed, collect_until })
 }
 
 test "orders that an earlier version stored have today's figures, with no upload" {
@@ -234,6 +235,119 @@ test "the database refuses an order from a copy that still has earlier rules" {
       expect store_order_by(orders.rules_version - 1) fails error.Error { status: 500, .. }
       expect store_order_by(orders.rules_version) succeeds
     }
+  })
+}
+
+// ## Statements
+
+// The devices have all retired, and the close is made a day after the period's end.
+fn store_period(id: Int, start_day: Int?, end_day: Int) {
+  with db.Pool = db.new_pool(), Db = test_db.of_scene() {
+    _ = db.execute("update device set is_retired = true, complete_through = last_number")
+    _ = db.execute("""
+      insert into period (id, starts_at, ends_at, closed_at)
+      values ({id}, {start_day.map(on_day)}, {on_day(end_day)}, {on_day(end_day + 1)})
+      """)
+  }
+}
+
+fn store_decision(order_id: Str, action: Action, quantity: Int, day: Int) {
+  with db.Pool = db.new_pool(), Db = test_db.of_scene() {
+    db.transaction(tx => {
+      tx.execute("""
+        insert into decision (order_id, product, action, quantity, decided_at)
+        values ({order_id}, 'rice', {action}, {quantity}, {on_day(day)})
+        """)
+      change = if action == :credit { -quantity } else { quantity }
+      tx.execute("update order_line set billed = billed + {change} where order_id = {order_id}")
+    })
+  }
+}
+
+fn store_two_bills_and_two_periods() {
+  store_documents([
+    order_by("Sol", "van1-1", 1, rice(10)),
+    delivery("van1-2", 2, "van1-1", rice(10)),
+    delivery("van2-1", 3, "van1-1", rice(6)),
+  ])
+  store_line("van1-1", "rice", split(10, 16, 0, matched: 10), Decided {
+    billed: 0,
+    collect_until: 0,
+  })
+
+  store_decision("van1-1", :bill, 4, day: 10)
+  store_period(1, none, 10)
+  store_decision("van1-1", :bill, 2, day: 12)
+  store_period(2, 10, 20)
+}
+
+test "periods that an earlier version closed get statements, with the decisions before each close" {
+  before_upgrade(() => {
+    store_two_bills_and_two_periods()
+    start_serving()
+    close(28)
+    expect statement(1) == [billed_4]
+    expect statement(2) == ["Sol rice: billed 2, to_invoice 2"]
+    expect statement(3) == []
+  })
+}
+
+test "a start that's killed among the statements is finished by the next" {
+  is_first_saved = each(false, true)
+  before_upgrade(() => {
+    store_two_bills_and_two_periods()
+    set_peer("sql", :slow(10ms))
+    start([])
+    expect becomes_true(1m, () => {
+      test_db.rows("select 1 from pg_indexes where indexname = 'statement_pkey'").size == 1
+        and (not is_first_saved or test_db.rows("select 1 from statement").size == 1)
+    })
+
+    kill()
+
+    set_peer("sql", :ok)
+    start_serving()
+    expect statement(1) == [billed_4] and statement(2) == ["Sol rice: billed 2, to_invoice 2"]
+  })
+}
+
+test "a credit that earlier rules allowed counts after the close that it followed" {
+  before_upgrade(() => {
+    // The bill was made before the return was uploaded, which those rules took to end the excess.
+    store_order_filled_again(collect_until: 0, billed: 10)
+    store_period(1, none, 10)
+    store_decision("van1-1", :credit, 10, day: 12)
+    start_serving()
+    close(20)
+    expect statement(1) == ["Bodega Sol rice: delivered 20, returned 10, billed 10, to_invoice 10"]
+    expect statement(2) == ["Bodega Sol rice: billed -10, to_invoice -10, unsettled 10"]
+  })
+}
+
+test "a statement outlasts a change of rules, and the next one has the difference" {
+  before_upgrade(() => {
+    store_order_filled_again(collect_until: 0)
+    start_serving()
+    kill()
+
+    // This is how rules that matched all 10 would have closed period 1.
+    with db.Pool = db.new_pool(), Db = test_db.of_scene() {
+      db.transaction(tx => {
+        tx.execute("update device set is_retired = true, complete_through = last_number")
+        tx.execute("update sales_order set rules_version = 0, needs_statement = false")
+        tx.execute("insert into period (id, ends_at) values (1, {on_day(10)})")
+        tx.execute("""
+          insert into statement_line
+          values (1, 'Bodega Sol', 'rice', 'van1-1', {on_day(1)}, 20, 10, 10, 0, 10, 0)
+          """)
+        tx.execute("insert into statement (period_id) values (1)")
+      })
+    }
+
+    start_serving()
+    close(20)
+    expect statement(1) == ["Bodega Sol rice: delivered 20, returned 10, matched 10, to_invoice 10"]
+    expect statement(2) == ["Bodega Sol rice: matched -10, to_invoice -10, unsettled 10"]
   })
 }
 
