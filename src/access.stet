@@ -128,9 +128,13 @@ Statements is tables.Shared { name = "statement" }
 pub type StatementLines {}
 StatementLines is tables.Shared { name = "statement_line" }
 
+pub type Waiting {}
+Waiting is tables.Shared { name = "waiting" }
+
 // A start writes these for the periods that an earlier version closed, so they need no caller.
 pub fn statements() -> sql.Writable<Statements, sql.Everyone> { Statements.rows() }
 pub fn statement_lines() -> sql.Writable<StatementLines, sql.Everyone> { StatementLines.rows() }
+pub fn waiting() -> sql.Writable<Waiting, sql.Everyone> { Waiting.rows() }
 
 pub type WriteTurn {}
 WriteTurn is tables.Shared { name = "write_turn" }

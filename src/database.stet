@@ -256,5 +256,19 @@ pub Migrations is db.Schema {
       "period",
       "exists (select 1 from statement where statement.period_id = new.id)",
     ).block_rollback(),
+    db.step(
+      "create_waiting",
+      """
+        create table waiting (
+          period_id bigint not null,
+          device text not null,
+          number bigint not null,
+          primary key (period_id, device, number));
+        create trigger waiting_list_gains_no_document after insert on waiting
+          referencing new table as added for each statement execute function refuse_finished_statement()
+        """,
+    ),
+    db_rules.on_update("waiting_is_never_changed", "waiting", "false"),
+    db_rules.on_delete("waiting_is_never_deleted", "waiting", "false"),
   ]
 }

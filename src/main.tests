@@ -79,6 +79,7 @@ fn set_up_device(name: Str) -> Customer {
   _ = staff.get("/documents?period=1")
   cursor = codec.base64_url(`{"customer":"Sol","product":"oil"}`)
   _ = staff.get("/periods/1/statement?customer=Sol&after={cursor}")
+  _ = staff.get("/periods/1/waiting")
   for (number, action) in [(1, "bill"), (1, "collect"), (2, "credit")] {
     body =
       json.object().put("order", "{name}-{number}").put("product", "rice").put("action", action)

@@ -3,7 +3,7 @@ import error
 import format { Flat }
 import json { Json }
 import sql { Row }
-import server/db { Page, Tx }
+import server/db { Page, PageRequest, Tx }
 import server/http
 import server/owned
 import server/verbs { Verbs }
@@ -101,7 +101,7 @@ pub fn find_followers(edit tx: Tx, sources: [DocumentId], end: Moment?) -> List<
     .map(Stored.document)
 }
 
-data DocumentView is Json {
+pub data DocumentView is Json {
   id: DocumentId,
   at: Moment,
   content: Flat<Content>,
@@ -141,6 +141,14 @@ fn list_documents(
     if period.starts_at is some(start) { rows = rows.where("booked_at >= {start}") }
   }
 
-  page = tx.page<Stored>(rows, "device, number", paging.page())
+  page_of(edit tx, rows, paging.page())
+}
+
+pub fn page_of(
+  edit tx: Tx,
+  rows: sql.Rows<access.Documents>,
+  wanted: PageRequest,
+) -> Page<DocumentView> {
+  page = tx.page<Stored>(rows, "device, number", wanted)
   Page { items: page.items.map(Stored.view), next: page.next }
 }

@@ -7,13 +7,25 @@ import server/owned
 import server/verbs { Verbs }
 import ./access { Office }
 import ./items { Item, Key, Part }
+import ./register { DocumentView }
 
 pub fn add_routes(edit router: http.Router<access.Identity>) {
   router.query("GET /periods/:id/statement", show_statement)
+  router.query("GET /periods/:id/waiting", list_waiting)
 }
 
 fn check_closed(edit tx: Tx, period_id: Int) {
   _ = error.found(tx.one<Int>("select id from {access.periods()} where id = {period_id}"))
+}
+
+fn list_waiting(_: Office, edit tx: Tx, id: Int, paging: owned.Wanted<100>) -> Page<DocumentView> {
+  check_closed(edit tx, id)
+  rows = access.documents().where("""
+    exists (
+      select 1 from {access.waiting()} where waiting.period_id = {id}
+        and waiting.device = document.device and waiting.number = document.number)
+    """)
+  register.page_of(edit tx, rows, paging.page())
 }
 
 data Filter is http.Query { customer: Text? = none }

@@ -51,6 +51,10 @@ pub fn statement(period: Int, query: Str = "") -> List<Text> {
   read_pages("/periods/{period}/statement?{query}", summary)
 }
 
+pub fn waiting(period: Int, query: Str = "") -> List<Text> {
+  read_pages("/periods/{period}/waiting?{query}", item => item.at("id").text())
+}
+
 pub fn order_by(customer: Str, own: Str, day: Int, lines: List<documents.Line>) -> Document {
   Document { id: samples.id(own), at: on_day(day), content: :order(Order { customer, lines }) }
 }
@@ -164,6 +168,32 @@ test "a late cancellation is put right in the next statement" {
   })
 }
 
+test "a document waits for the first period that has its whole chain" {
+  with_server(() => {
+    hand_in(add_device("van1"), [order_by("Sol", "van1-1", 11, rice(7))])
+    hand_in(add_device("van2"), [
+      delivery("van2-1", 8, "van1-1", rice(7)),
+      goods_return("van2-2", 9, "van2-1", rice(2)),
+      delivery("van2-3", 9, "ghost-1", rice(3)),
+    ])
+    expect office().get("/periods/1/waiting").status() == 404
+
+    close(10)
+    close(20)
+    expect statement(1) == []
+    expect statement(2) == ["Sol rice: delivered 7, returned 2, matched 5, to_invoice 5"]
+    expect waiting(2) == ["van2-3"]
+    expect waiting(1, "limit=2") == ["van2-1", "van2-2", "van2-3"]
+    expect office().get("/periods/1/waiting").body == office().get("/documents?device=van2").body
+
+    // The missing order is late, so it's in period 3.
+    hand_in(add_device("ghost"), [order_by("Luna", "ghost-1", 1, rice(3))])
+    close(28)
+    expect statement(3) == ["Luna rice: delivered 3, matched 3, to_invoice 3"]
+    expect waiting(3) == [] and waiting(2) == ["van2-3"]
+  })
+}
+
 test "items go by customer, each with its orders, and can be filtered" {
   with_server(() => {
     hand_in(add_device("van1"), [
@@ -240,14 +270,18 @@ test "pages of any size have every item once, in code point order" {
   })
 }
 
-test "the database refuses to change a statement" {
+test "the database refuses to change a statement or a waiting list" {
   with_server(() => {
     serve_every_customer()
+    hand_in(add_device("van2"), [delivery("van2-1", 2, "ghost-1", rice(1))])
     close(10)
     with db.Pool = db.new_pool(), Db = test_db.of_scene() {
       expect db.execute("update statement_line set unsettled = 1") fails error.Error { .. }
       expect db.execute("delete from statement_line") fails error.Error { .. }
       expect db.execute("delete from statement") fails error.Error { .. }
+      expect db.execute("update waiting set number = 2") fails error.Error { .. }
+      expect db.execute("delete from waiting") fails error.Error { .. }
+      expect db.execute("insert into waiting values (1, 'van1', 2)") fails error.Error { .. }
       expect copy_lines_to(period: 1) fails error.Error { status: 500, .. }
       expect copy_lines_to(period: 2) succeeds
     }

@@ -1,4 +1,4 @@
-// Works out a statement's lines, and stores them as its period closes.
+// Works out a statement's lines, and stores them with its waiting list as its period closes.
 import sql { Row }
 import server/db { Tx }
 import ./access
@@ -75,6 +75,7 @@ pub fn write(edit tx: Tx, period_id: Int, cutoff: Cutoff) {
   }
 
   mark_stated(edit tx, order_ids.filter(id => not unsettled.has(id)), cutoff)
+  write_waiting(edit tx, period_id, cutoff.ends_at)
   tx.execute("insert into {access.statements()} (period_id) values ({period_id})")
 }
 
@@ -91,5 +92,27 @@ fn mark_stated(edit tx: Tx, settled: [DocumentId], cutoff: Cutoff) {
       and ({cutoff.decided_until} <= (
         select max(decision.decided_at) from {access.decisions_to_count()}
         where decision.order_id = sales_order.id)) is not true
+    """)
+}
+
+// Lists the deliveries and returns that don't lead back to an order among the documents that count.
+// One that counted in an earlier period still does, so only the others are looked at.
+fn write_waiting(edit tx: Tx, period_id: Int, end: Moment) {
+  start = tx.one<Moment>("select ends_at from {access.periods()} where id = {period_id - 1}")
+  _ = tx.execute_and_count("""
+    insert into {access.waiting()} (period_id, device, number)
+    select {period_id}::bigint, own.device, own.number
+    from (
+      select device, number, kind, source from {access.documents()}
+      where booked_at < {end} and (booked_at < {start}) is not true
+      union all
+      select device, number, kind, source from {access.waiting()} earlier
+        join {access.documents()} using (device, number)
+      where earlier.period_id = {period_id - 1}) own
+    where own.kind in ('delivery', 'return') and 'order' is distinct from (
+      select origin.kind from {access.documents()} origin
+      where origin.booked_at < {end} and origin.id = case own.kind when 'delivery' then own.source else (
+        select note.source from {access.documents()} note
+        where note.booked_at < {end} and note.id = own.source and note.kind = 'delivery') end)
     """)
 }

@@ -293,17 +293,19 @@ test "periods that an earlier version closed get statements, with the decisions 
 }
 
 test "a start that's killed among the statements is finished by the next" {
-  is_first_saved = each(false, true)
+  saved = each(0, 1)
   before_upgrade(() => {
     store_two_bills_and_two_periods()
     set_peer("sql", :slow(10ms))
     start([])
-    expect becomes_true(1m, () => {
-      test_db.rows("select 1 from pg_indexes where indexname = 'statement_pkey'").size == 1
-        and (not is_first_saved or test_db.rows("select 1 from statement").size == 1)
-    })
+    while test_db.rows("select 1 from pg_tables where tablename = 'waiting'").is_empty()
+        or test_db.rows("select 1 from statement").size < saved {
+      wait(20ms)
+    }
 
+    wait(50ms)
     kill()
+    expect test_db.rows("select 1 from statement").size == saved
 
     set_peer("sql", :ok)
     start_serving()
