@@ -80,6 +80,7 @@ fn set_up_device(name: Str) -> Customer {
   cursor = codec.base64_url(`{"customer":"Sol","product":"oil"}`)
   _ = staff.get("/periods/1/statement?customer=Sol&after={cursor}")
   _ = staff.get("/periods/1/waiting")
+  _ = staff.get("/statement?ends_at={on_day(40)}&customer=Sol&after={cursor}")
   for (number, action) in [(1, "bill"), (1, "collect"), (2, "credit")] {
     body =
       json.object().put("order", "{name}-{number}").put("product", "rice").put("action", action)
@@ -93,7 +94,8 @@ fn set_up_device(name: Str) -> Customer {
     people: [van],
     staff: [staff],
     staff_only: [
-      "/devices/*", "/held", "/excess", "/decisions", "/blockers", "/periods/*", "GET /documents/*",
+      "/devices/*", "/held", "/excess", "/decisions", "/blockers", "/periods/*", "/statement",
+      "GET /documents/*",
     ],
   }
 }

@@ -22,7 +22,7 @@ pub fn add_routes(edit router: http.Router<access.Identity>) {
 }
 
 // The first period has no start.
-data Period is Json, Row { id: Int, starts_at: Moment?, ends_at: Moment, closed_at: Moment }
+pub data Period is Json, Row { id: Int, starts_at: Moment?, ends_at: Moment, closed_at: Moment }
 
 fn list_periods(_: Office, paging: owned.Wanted<100>) -> Page<Period> {
   db.page<Period>(access.periods(), "id", paging.page())
@@ -51,12 +51,22 @@ fn describe(edit tx: Tx, devices: [DeviceRow], end: Moment) -> List<Blocker> {
   })
 }
 
-data WantedEnd is http.Query { ends_at: Moment }
+pub data WantedEnd is http.Query { ends_at: Moment }
 data Blockers is Json { blockers: List<Blocker> }
 
 fn list_blockers(office: Office, edit tx: Tx, wanted: WantedEnd) -> Blockers {
   devices = blocking(reports.all_devices(edit tx, office), wanted.ends_at)
   Blockers { blockers: describe(edit tx, devices, wanted.ends_at) }
+}
+
+// Returns the last period that closed, and fails if another can't follow it up to `end`.
+pub fn period_before(edit tx: Tx, end: Moment) -> Period? {
+  previous = tx.one<Period>("select * from {access.periods()} order by id desc limit 1")
+  if previous is some(period) and end <= period.ends_at {
+    fail error.conflict("That time is in a closed period.", code: "already_closed")
+  }
+
+  previous
 }
 
 data NewPeriod is Json { ends_at: Moment }
@@ -70,11 +80,7 @@ fn close(office: Office, edit tx: Tx, new: NewPeriod) -> http.Response {
   }
 
   turns.wait_for_turn(edit tx)
-  previous = tx.one<Period>("select * from {access.periods()} order by id desc limit 1")
-  if previous is some(period) and new.ends_at <= period.ends_at {
-    fail error.conflict("That time is in a closed period.", code: "already_closed")
-  }
-
+  previous = period_before(edit tx, new.ends_at)
   if new.ends_at > Clock.now() {
     fail error.conflict("That time is still to come.", code: "not_ended")
   }

@@ -6,12 +6,15 @@ import server/http
 import server/owned
 import server/verbs { Verbs }
 import ./access { Office }
+import ./drafts
 import ./items { Item, Key, Part }
+import ./periods { WantedEnd }
 import ./register { DocumentView }
 
 pub fn add_routes(edit router: http.Router<access.Identity>) {
   router.query("GET /periods/:id/statement", show_statement)
   router.query("GET /periods/:id/waiting", list_waiting)
+  router.query("GET /statement", show_draft)
 }
 
 fn check_closed(edit tx: Tx, period_id: Int) {
@@ -29,6 +32,17 @@ fn list_waiting(_: Office, edit tx: Tx, id: Int, paging: owned.Wanted<100>) -> P
 }
 
 data Filter is http.Query { customer: Text? = none }
+
+fn show_draft(
+  _: Office,
+  edit tx: Tx,
+  wanted: WantedEnd,
+  filter: Filter,
+  paging: owned.Wanted<100>,
+) -> Page<Item> {
+  _ = periods.period_before(edit tx, wanted.ends_at)
+  drafts.page(edit tx, wanted.ends_at, filter.customer, paging.page())
+}
 
 // `position` says which of the page's keys it's under, from 0. An item may have very many orders,
 // so their rows don't repeat its names.

@@ -51,6 +51,10 @@ pub fn statement(period: Int, query: Str = "") -> List<Text> {
   read_pages("/periods/{period}/statement?{query}", summary)
 }
 
+pub fn draft(day: Int, query: Str = "") -> List<Text> {
+  read_pages("/statement?ends_at={on_day(day)}&{query}", summary)
+}
+
 pub fn waiting(period: Int, query: Str = "") -> List<Text> {
   read_pages("/periods/{period}/waiting?{query}", item => item.at("id").text())
 }
@@ -258,13 +262,17 @@ fn serve_every_customer() {
 test "pages of any size have every item once, in code point order" {
   with_server(() => {
     serve_every_customer()
-    close(10)
     all = customers.flat_map(customer => {
       ["oil", "rice"].map(product => "{customer} {product}: delivered 1, matched 1, to_invoice 1")
     })
 
+    filtered = "limit=1&customer={"a&b=c".percent_encode()}"
+    for limit in [1, 3, 14, 100] { expect draft(10, "limit={limit}") == all }
+    expect draft(10, filtered) == all[6..8]
+
+    close(10)
     for limit in [1, 3, 14, 100] { expect statement(1, "limit={limit}") == all }
-    expect statement(1, "limit=1&customer={"a&b=c".percent_encode()}") == all[6..8]
+    expect statement(1, filtered) == all[6..8]
     expect not office().get("/periods/1/statement?limit=14").contains("next")
     expect office().get("/periods/1/statement?after=nonsense").status() == 400
   })
@@ -294,4 +302,52 @@ fn copy_lines_to(period: Int) {
     select {period}, customer, 'salt', order_id, ordered_at, 0, 0, 0, 0, 0, 1
     from statement_line where product = 'oil'
     """)
+}
+
+// ## Drafts
+
+test "a draft is the statement that a close would give, even while that's blocked" {
+  with_server(() => {
+    (van1, van2) = fill_twice_and_bill_4()
+    retire(van1, 2)
+    expect close_on(10).text_at("code") == "blocked"
+    expect office().get("/periods/1/statement").status() == 404
+    expect draft(10) == [billed_4]
+    expect draft(3) == ["Sol rice: delivered 10, matched 10, to_invoice 10"]
+    expect draft(400) == [billed_4]
+
+    path = "/statement?ends_at={on_day(10)}"
+    drafted = office().get(path).body
+    retire(van2, 1)
+    close(10)
+    expect office().get("/periods/1/statement").body == drafted
+    expect office().get(path).status() == 409
+      and office().get(path).text_at("code") == "already_closed"
+    expect draft(11) == ["Sol rice: unsettled 2"]
+    expect office().get("/statement").status() == 400
+
+    for own in [path, "/periods/1/statement", "/periods/1/waiting", "/periods/9/waiting"] {
+      expect van1.get(own).body == van1.get("/excess").body and van1.get(own).status() == 403
+    }
+  })
+}
+
+test "a draft's pages are the statement's, however many lines in between have nothing to show" {
+  with_server(() => {
+    var batch = List<Document>()
+    for i in 0..30 {
+      own = "van1-{batch.size + 1}"
+      batch.push(order_by("c{i.zero_pad(2)}", own, 1, rice(1) + oil(1)))
+      batch.push(delivery("van1-{batch.size + 1}", if i % 12 == 3 { 2 } else { 12 }, own, rice(1)))
+    }
+
+    hand_in(add_device("van1"), batch)
+    path = "/statement?ends_at={on_day(10)}"
+    after = office().get("{path}&limit=2").text_at("next")
+    queries: List<Text> = ["limit=1", "limit=2", "limit=3", "limit=1&after={after}", "customer=c04"]
+    drafted = queries.map(query => office().get("{path}&{query}").body)
+    close(10)
+    expect queries.map(query => office().get("/periods/1/statement?{query}").body) == drafted
+    expect statement(1).size == 3
+  })
 }

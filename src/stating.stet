@@ -5,16 +5,10 @@ import ./access
 import ./documents { Product }
 import ./families
 import ./ids { DocumentId }
-import ./invoicing { Amounts, Stated }
+import ./invoicing { Stated }
+import ./items { Key, Part }
 
-// One order's part in the item for its customer and one product.
-pub data Line is Row {
-  customer: Text,
-  product: Text,
-  order_id: DocumentId,
-  ordered_at: Moment,
-  amounts: Amounts,
-}
+pub data Line is Row { key: Key, part: Part }
 
 // What counts: the documents of the periods up to `ends_at`, and the decisions that were recorded
 // before `decided_until`, or all of them if that's none.
@@ -24,7 +18,7 @@ data NetBills is Row { order_id: DocumentId, product: Product, quantity: Int }
 data StatedLine is Row { order_id: DocumentId, product: Product, stated: Stated }
 
 // What the next statement says of one batch of orders.
-fn lines_of(edit tx: Tx, batch: [DocumentId], cutoff: Cutoff) -> List<Line> {
+pub fn lines_of(edit tx: Tx, batch: [DocumentId], cutoff: Cutoff) -> List<Line> {
   bills = tx.all<NetBills>("""
     select order_id, product,
       sum(case action when 'bill' then quantity when 'credit' then -quantity else 0 end)::bigint as quantity
@@ -50,7 +44,10 @@ fn lines_of(edit tx: Tx, batch: [DocumentId], cutoff: Cutoff) -> List<Line> {
       Map.of(earlier.get(order_id) else [], row => (row.product, row.stated)),
     )
     for product, amounts in stated {
-      lines.push(Line { customer: order.customer, product, order_id, ordered_at, amounts })
+      lines.push(Line {
+        key: Key { customer: order.customer, product },
+        part: Part { order_id, ordered_at, amounts },
+      })
     }
   }
 
@@ -58,7 +55,7 @@ fn lines_of(edit tx: Tx, batch: [DocumentId], cutoff: Cutoff) -> List<Line> {
 }
 
 // No other order can have a line in the next statement.
-fn orders_to_state(end: Moment) -> sql.Writable<access.Orders, sql.Everyone> {
+pub fn orders_to_state(end: Moment) -> sql.Writable<access.Orders, sql.Everyone> {
   access.orders().where("needs_statement and written_at < {end}")
 }
 
@@ -70,7 +67,10 @@ pub fn write(edit tx: Tx, period_id: Int, cutoff: Cutoff) {
   var unsettled = Set<DocumentId>()
   for batch in families.in_batches(edit tx, order_ids) {
     lines = lines_of(edit tx, batch, cutoff)
-    unsettled.extend(lines.filter(line => line.amounts.unsettled != 0).map(line => line.order_id))
+    for line in lines {
+      if line.part.amounts.unsettled != 0 { unsettled.add(line.part.order_id) }
+    }
+
     _ = tx.insert_all(access.statement_lines(), lines.map(line => NewLine { period_id, line }))
   }
 
