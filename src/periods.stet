@@ -9,6 +9,7 @@ import server/owned
 import server/row
 import server/verbs { Verbs }
 import ./access { Office }
+import ./long_work
 import ./reports { DeviceRow, Status }
 import ./stating { Cutoff }
 import ./turns
@@ -18,7 +19,7 @@ pub fn add_routes(edit router: http.Router<access.Identity>) {
   router.read("GET /periods", list_periods)
 
   // A period can't be closed twice, so this needs no key.
-  router.change("POST /periods", close, key: :ignored)
+  router.with(long_work.options, group => group.change("POST /periods", close, key: :ignored))
 }
 
 // The first period has no start.

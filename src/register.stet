@@ -3,7 +3,7 @@ import error
 import format { Flat }
 import json { Json }
 import sql { Row }
-import server/db { Page, PageRequest, Tx }
+import server/db { Page, Tx }
 import server/http
 import server/owned
 import server/verbs { Verbs }
@@ -123,6 +123,13 @@ fn show_document(_: Office, id: DocumentId) -> DocumentView {
   error.found(db.find<Stored>(access.documents(), id)).view()
 }
 
+// In the order of `GET /documents`.
+pub fn show_all(edit tx: Tx, wanted: [DocumentId]) -> List<DocumentView> {
+  tx.all<Stored>(
+    "select * from {access.documents()} where id = any({wanted}) order by device, number"
+  ).map(Stored.view)
+}
+
 data Filter is http.Query { device: DeviceName? = none, period: Int? = none, late: Bool = false }
 data Span is Row { id: Int, starts_at: Moment?, ends_at: Moment }
 
@@ -141,14 +148,6 @@ fn list_documents(
     if period.starts_at is some(start) { rows = rows.where("booked_at >= {start}") }
   }
 
-  page_of(edit tx, rows, paging.page())
-}
-
-pub fn page_of(
-  edit tx: Tx,
-  rows: sql.Rows<access.Documents>,
-  wanted: PageRequest,
-) -> Page<DocumentView> {
-  page = tx.page<Stored>(rows, "device, number", wanted)
+  page = tx.page<Stored>(rows, "device, number", paging.page())
   Page { items: page.items.map(Stored.view), next: page.next }
 }

@@ -7,28 +7,32 @@ import server/owned
 import server/verbs { Verbs }
 import ./access { Office }
 import ./drafts
+import ./ids { DeviceName, DocumentId, Number }
 import ./items { Item, Key, Part }
+import ./long_work
 import ./periods { WantedEnd }
 import ./register { DocumentView }
 
 pub fn add_routes(edit router: http.Router<access.Identity>) {
-  router.query("GET /periods/:id/statement", show_statement)
   router.query("GET /periods/:id/waiting", list_waiting)
-  router.query("GET /statement", show_draft)
+  router.with(long_work.options, group => {
+    group.query("GET /periods/:id/statement", show_statement)
+    group.query("GET /statement", show_draft)
+  })
 }
 
 fn check_closed(edit tx: Tx, period_id: Int) {
   _ = error.found(tx.one<Int>("select id from {access.periods()} where id = {period_id}"))
 }
 
+data WaitingRow is Row { device: DeviceName, number: Number }
+
 fn list_waiting(_: Office, edit tx: Tx, id: Int, paging: owned.Wanted<100>) -> Page<DocumentView> {
   check_closed(edit tx, id)
-  rows = access.documents().where("""
-    exists (
-      select 1 from {access.waiting()} where waiting.period_id = {id}
-        and waiting.device = document.device and waiting.number = document.number)
-    """)
-  register.page_of(edit tx, rows, paging.page())
+  page =
+    tx.page<WaitingRow>(access.waiting().where("period_id = {id}"), "device, number", paging.page())
+  ids = page.items.map(row => DocumentId { device: row.device, number: row.number })
+  Page { items: register.show_all(edit tx, ids), next: page.next }
 }
 
 data Filter is http.Query { customer: Text? = none }
@@ -41,6 +45,7 @@ fn show_draft(
   paging: owned.Wanted<100>,
 ) -> Page<Item> {
   _ = periods.period_before(edit tx, wanted.ends_at)
+  long_work.begin(edit tx)
   drafts.page(edit tx, wanted.ends_at, filter.customer, paging.page())
 }
 
@@ -56,6 +61,7 @@ fn show_statement(
   paging: owned.Wanted<100>,
 ) -> Page<Item> {
   check_closed(edit tx, id)
+  long_work.begin(edit tx)
   (after, limit) = (items.start_of(paging.page()), paging.page().limit)
   var lines = access.statement_lines().where("period_id = {id}")
   if filter.customer is some(customer) { lines = lines.where("customer = {customer}") }

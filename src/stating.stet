@@ -7,6 +7,7 @@ import ./families
 import ./ids { DocumentId }
 import ./invoicing { Stated }
 import ./items { Key, Part }
+import ./long_work
 
 pub data Line is Row { key: Key, part: Part }
 
@@ -61,8 +62,12 @@ pub fn orders_to_state(end: Moment) -> sql.Writable<access.Orders, sql.Everyone>
 
 data NewLine is Row { period_id: Int, line: Line }
 
+// One order may have any number of products.
+const lines_per_insert = 10_000
+
 // The earlier periods have to have their statements already.
 pub fn write(edit tx: Tx, period_id: Int, cutoff: Cutoff) {
+  long_work.begin(edit tx)
   order_ids = tx.all<DocumentId>("select id from {orders_to_state(cutoff.ends_at)}")
   var unsettled = Set<DocumentId>()
   for batch in families.in_batches(edit tx, order_ids) {
@@ -71,7 +76,9 @@ pub fn write(edit tx: Tx, period_id: Int, cutoff: Cutoff) {
       if line.part.amounts.unsettled != 0 { unsettled.add(line.part.order_id) }
     }
 
-    _ = tx.insert_all(access.statement_lines(), lines.map(line => NewLine { period_id, line }))
+    for chunk in lines.chunks(lines_per_insert) {
+      _ = tx.insert_all(access.statement_lines(), chunk.map(line => NewLine { period_id, line }))
+    }
   }
 
   mark_stated(edit tx, order_ids.filter(id => not unsettled.has(id)), cutoff)

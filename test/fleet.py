@@ -1,6 +1,6 @@
 #!/usr/bin/env python3
-"""Runs two copies of the built server on one database, with a whole fleet uploading at once, and
-then with the largest requests that the limits allow."""
+"""Runs two copies of the built server on one database, with a whole fleet uploading at once,
+then with the largest period, and then with the largest requests that the limits allow."""
 import http.client, json, os, random, subprocess, time
 from concurrent.futures import ThreadPoolExecutor
 
@@ -56,8 +56,9 @@ class Device:
     def upload(self, documents, port=PORTS[0]):
         return expect(200, self.token, "POST", "/documents", {"documents": documents}, port=port)
 
-    def report(self):
-        return expect(200, self.token, "POST", "/reports", {"at": END, "last_number": len(self.written)})
+    def report(self, is_final=False):
+        body = {"at": END, "last_number": len(self.written), "is_final": is_final}
+        return expect(200, self.token, "POST", "/reports", body)
 
 
 def rice(quantity):
@@ -97,6 +98,31 @@ def whole_fleet():
     assert list(every_item("/held")) == []
     expect(201, OFFICE, "POST", "/periods", {"ends_at": END})
     assert len(list(every_item("/documents?period=1"))) == 4 * ORDERS
+    [item] = every_item("/periods/1/statement")
+    stated = {line["order"]: (line["to_invoice"], line["unsettled"]) for line in item["orders"]}
+    assert stated == {order: (min(n, 10), max(n - 10, 0)) for order, n in held.items()}
+    for van in vans:
+        van.report(is_final=True)
+
+
+def largest_period():
+    """50,000 documents of 8 lines. Half of them are one customer's, so a page has 100,000 orders."""
+    lorry, end = Device("lorry"), "2025-02-02T00:00:00Z"
+    lines = [{"product": f"product {i}", "quantity": i + 1} for i in range(8)]
+    for i in range(25_000):
+        order = lorry.write("order", 1, customer="Hotel" if i % 2 else f"Shop {i % 2000}", lines=lines)
+        lorry.write("delivery", 2, order=order, signed_by="Yanet", lines=lines)
+    for start in range(0, len(lorry.written), BATCH):
+        lorry.upload(lorry.written[start : start + BATCH])
+    lorry.report(is_final=True)
+
+    draft = list(every_item(f"/statement?ends_at={end}"))
+    expect(201, OFFICE, "POST", "/periods", {"ends_at": end})
+    assert list(every_item("/periods/2/statement")) == draft
+    keys = [(item["customer"], item["product"]) for item in draft]
+    assert keys == sorted(set(keys)) and len(keys) == 1 + 8 * 1001
+    assert sum(item["to_invoice"] for item in draft) == 25_000 * 36
+    assert list(every_item("/periods/2/waiting")) == []
 
 
 def largest_requests():
@@ -115,6 +141,8 @@ def largest_requests():
     assert len(expect(200, OFFICE, "GET", "/excess")["items"][0]["deliveries"]) == 100
     assert sum(len(order["lines"]) == 1000 for order in every_item("/orders")) == 49
     assert len(list(every_item("/documents?device=truck"))) == 100
+    draft = every_item("/statement?ends_at=2025-03-01T00:00:00Z&customer=Hotel%20Nacional")
+    assert [item["unsettled"] for item in draft] == [99 * 10**9] * 1000
     expect(413, truck.token, "POST", "/documents", {"documents": truck.written[:55]})
 
     # The most documents in a batch, with a gap before each, and the most numbers missing.
@@ -133,7 +161,7 @@ try:
             servers.append(subprocess.Popen([os.environ["PROGRAM"]], env=settings, stderr=log))
     for port in PORTS:
         wait_until_serving(port)
-    for part in [whole_fleet, largest_requests]:
+    for part in [whole_fleet, largest_period, largest_requests]:
         started = time.monotonic()
         part()
         print(f"{part.__name__}: {time.monotonic() - started:.1f} s")
