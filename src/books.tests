@@ -1,6 +1,6 @@
 // A plain model of all that the service keeps, built on the model of the matching rules. It keeps
 // each report and decision, and works the rest out from those whenever it's asked.
-import ./model { Paper }
+import ./model { Paper, PaperKind }
 
 pub data Line { order: Int, product: Int }
 
@@ -13,8 +13,9 @@ pub data Batch { device: Int, papers: List<(Int, Paper)> }
 
 pub type Step = upload(Batch) | decide(Decision) | report(Report) | close(Int)
 
-// A period's documents are written down as it closes, and never looked at again.
-pub data Period { end_day: Int, positions: List<Int> }
+// A period's documents are written down as it closes, and never looked at again. `decided` is how
+// many decisions had been recorded by then.
+pub data Period { end_day: Int, positions: List<Int>, decided: Int }
 
 pub data Books {
   arrived: Map<Int, Paper> = Map(),
@@ -96,6 +97,15 @@ pub fn Books.lines(self) -> List<Line> {
   @arrived.keys()
     .flat_map(order => List.filled_by(model.products.size, product => Line { order, product }))
     .filter(line => @has_line(line))
+}
+
+pub fn Books.units(self, line: Line, kind: PaperKind) -> Int {
+  @arrived
+    .filter_map((position, paper) => {
+      is_counted = paper.kind == kind and model.order_for(@arrived, position) == line.order
+      if is_counted { some(paper.units[line.product]) } else { none }
+    })
+    .sum()
 }
 
 fn Books.total(self, line: Line, action: Action) -> Int {
@@ -199,10 +209,15 @@ fn Books.close(edit self, day: Int) -> Text {
     return "409 blocked {@blockers(day).map(device => model.devices[device]).join(" ")}"
   }
 
+  @periods.push(@period_until(day))
+  "201 period {@periods.size}"
+}
+
+// What a close would write down now.
+pub fn Books.period_until(self, day: Int) -> Period {
   positions = @arrived.keys().filter(position => {
     @arrived[position].day < day and not @periods.any(period => period.positions.has(position))
   })
 
-  @periods.push(Period { end_day: day, positions })
-  "201 period {@periods.size}"
+  Period { end_day: day, positions, decided: @decisions.size }
 }

@@ -4,14 +4,18 @@ import keys
 import random
 import tasks
 import time
-import server/scenarios { TestClient }
+import server/db { Db }
+import server/scenarios { TestClient, anonymous, becomes_true, kill, start, wait }
+import server/test_db
 import ./books { Books, Line, Standing, Step }
 import ./documents { Document }
 import ./drawing
+import ./invoices
 import ./main { with_server }
 import ./model { Paper, id_at }
-import ./samples { cancellation, delivery, goods_return, on_day, order }
+import ./samples { cancellation, delivery, goods_return, on_day, order_by }
 import ./scenes { add_device, close_on, office, report, test_keys, upload }
+import ./statements
 
 with scenarios
 with Keys, keys.KeyChecks = test_keys()
@@ -28,7 +32,7 @@ pub fn document_for(paper: Paper, position: Int) -> Document {
   }
 
   match paper.kind {
-    :order => order(own, paper.day, lines)
+    :order => order_by(model.customers[position % 2], own, paper.day, lines)
     :cancellation => cancellation(own, paper.day, source)
     :delivery => delivery(own, paper.day, source, lines)
     :goods_return => goods_return(own, paper.day, source, lines)
@@ -169,7 +173,8 @@ pub fn shown_orders() -> List<Text> {
   facts.sorted()
 }
 
-// Each of these describes the decisions, the devices, the periods and the late documents.
+// Each of these describes the decisions, the devices, the periods with their statements, a draft
+// and the late documents.
 fn expected_accounts(books: Books) -> List<Text> {
   var facts = books.decisions.map(each => {
     "{id_at(each.line.order)} {model.products[each.line.product]}: {each.action.name} {each.quantity}"
@@ -188,10 +193,13 @@ fn expected_accounts(books: Books) -> List<Text> {
     )
   }
 
-  for period in books.periods {
+  for i, period in books.periods {
     facts.push("until {on_day(period.end_day)}: {period.positions.map(id_at).sorted()}")
+    facts += invoices.statement(books, books.periods[..i + 1])
+    facts.push("waiting: {invoices.waiting(books, books.periods[..i + 1])}")
   }
 
+  facts += invoices.statement(books, books.periods + [books.period_until(next_end + 1)])
   facts + ["late: {books.late.keys().map(id_at).sorted()}"]
 }
 
@@ -213,13 +221,23 @@ fn shown_accounts() -> List<Text> {
     "{device.at("name").text()} blocks, needing a report: {device.at("needs_report").bool()}"
   })
 
-  for i, end in ends { facts.push("until {end}: {ids_in("period={i + 1}")}") }
+  for i, end in ends {
+    facts.push("until {end}: {ids_in("period={i + 1}")}")
+    facts += items_in("/periods/{i + 1}/statement?")
+    facts.push("waiting: {statements.waiting(i + 1)}")
+  }
+
+  facts += items_in("/statement?ends_at={(ends.last() else on_day(1)) + 48h}&limit=3")
   facts + ["late: {ids_in("late=true")}"]
 }
 
 fn listed(path: Str, field: Str, describe: fn(Node) -> Text fails json.Error) -> List<Text> {
   body = json.parse(office().get(path).body)
   body.at(field).items().map(describe)
+}
+
+fn items_in(path: Str) -> List<Text> {
+  statements.read_pages(path, item => "{statements.summary(item)} ({statements.orders_in(item)})")
 }
 
 fn ids_in(query: Str) -> List<Text> {
@@ -264,6 +282,36 @@ test "the server agrees with the model through decisions, reports, closes and la
   })
 }
 
+test "statements agree with the model, whether closes stored them or a start works them out" (
+  seed: u64,
+) {
+  set_time_limit(120s)
+  with_server(() => {
+    clients = model.devices.map(name => add_device(name))
+    var books = Books {}
+    for i, step in drawing.steps_with_many_closes(seed) {
+      expect send(clients, step, i) == books.apply(step)
+      wait(1ms)
+    }
+
+    expect shown_accounts() == expected_accounts(books)
+
+    // This is how the migrations leave an earlier version's database.
+    kill()
+    with db.Pool = db.new_pool(), Db = test_db.of_scene() {
+      _ = db.execute("alter table statement disable trigger user")
+      _ = db.execute("alter table statement_line disable trigger user")
+      _ = db.execute("alter table waiting disable trigger user")
+      _ = db.execute("truncate statement, statement_line, waiting")
+      _ = db.execute("update sales_order set needs_statement = true")
+    }
+
+    start([])
+    expect becomes_true(1m, () => anonymous().get("/healthz").end is :status(200))
+    expect shown_accounts() == expected_accounts(books)
+  })
+}
+
 // Whether taking the steps one at a time, in some order, gives their replies and what's shown.
 fn is_explained(books: Books, calls: [(Step, Text)], shown: [Text]) -> Bool {
   if calls.is_empty() {
@@ -284,13 +332,13 @@ test "steps that are sent at once behave as if they took turns" (seed: u64) {
   set_time_limit(120s)
   with_server(() => {
     clients = model.devices.map(name => add_device(name))
-    start = 4 + Int(seed % 20)
-    steps = drawing.random_steps(seed, start + 5)
+    first = 4 + Int(seed % 20)
+    steps = drawing.random_steps(seed, first + 5)
     var books = Books {}
-    for i, step in steps[..start] { expect send(clients, step, i) == books.apply(step) }
+    for i, step in steps[..first] { expect send(clients, step, i) == books.apply(step) }
 
-    racing = steps[start..]
-    calls = tasks.map_index(racing.size, i => (racing[i], send(clients, racing[i], start + i)))
+    racing = steps[first..]
+    calls = tasks.map_index(racing.size, i => (racing[i], send(clients, racing[i], first + i)))
     expect is_explained(books, calls, shown_orders() + shown_accounts())
   })
 }

@@ -2,15 +2,17 @@
 // steps that were drawn blindly would nearly all be refused.
 import random { Rng }
 import ./books { Action, Batch, Books, Decision, Line, Report, Step, number_at, today }
+import ./invoices
 import ./model { Paper }
 
 const papers_each = 8
 
-pub fn random_steps(seed: u64, count: Int) -> List<Step> {
+// `closes` is how often a close is tried, against 14 other steps.
+pub fn random_steps(seed: u64, count: Int, closes: Int = 1) -> List<Step> {
   var rng = random.new(seed), books = Books {}, steps = List<Step>()
   papers = model.random_papers(edit rng, 3 * papers_each)
   while steps.size < count {
-    next: List<Step> = match rng.below(15) {
+    next: List<Step> = match rng.below(14 + closes) {
       0..=3 => [random_upload(edit rng, books, papers)]
       4..=8 => random_decisions(edit rng, books)
       9..=10 => [random_report(edit rng, books)]
@@ -25,6 +27,9 @@ pub fn random_steps(seed: u64, count: Int) -> List<Step> {
   steps.truncate(count)
   steps
 }
+
+// A longer run, with more periods.
+pub fn steps_with_many_closes(seed: u64) -> List<Step> { random_steps(seed, 70, closes: 3) }
 
 fn batch_of(device: Int, numbers: [Int], papers: [Paper]) -> Batch {
   positions = numbers.map(number => device + 3 * (number - 1))
@@ -193,4 +198,22 @@ test "twenty drawn runs reach every refusal, and each case that's hard to come b
     "over_delivered",
   ]
   expect wanted.filter(each => not reached.any(text => text.starts_with(each))) == []
+}
+
+test "twenty runs with many closes reach each case of a statement that's hard to come by" {
+  var stated = List<Text>()
+  for seed in 0..20 {
+    var books = Books {}
+    for step in steps_with_many_closes(u64(seed)) { _ = books.apply(step) }
+    for i in 0..books.periods.size {
+      (before, now) = (books.periods[..i], books.periods[..i + 1])
+      stated += invoices.statement(books, now)
+      if invoices.waiting(books, before).any(id => not invoices.waiting(books, now).has(id)) {
+        stated.push("counted after waiting")
+      }
+    }
+  }
+
+  wanted = ["matched -", "billed 1", "billed -", "unsettled -", "; ", "counted after waiting"]
+  expect wanted.filter(each => not stated.any(text => text.contains(each))) == []
 }

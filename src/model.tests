@@ -10,6 +10,9 @@ pub data Paper { kind: PaperKind, source: Int, day: Int, units: [Int; 2] }
 pub const products: List<Text> = ["oil", "rice"]
 pub const devices: List<Text> = ["van1", "van2", "van3"]
 
+// In code point order. An order's customer goes by its position.
+pub const customers: List<Text> = ["Sol", "bodega"]
+
 pub fn id_at(position: Int) -> Text { "{devices[position % 3]}-{position / 3 + 1}" }
 
 // The dates are few and unrelated to the sources, so there are ties and clocks that are wrong. One

@@ -13,11 +13,11 @@ pub fn rice(quantity: Int) -> List<Line> { [Line { product: "rice", quantity }] 
 pub fn oil(quantity: Int) -> List<Line> { [Line { product: "oil", quantity }] }
 
 pub fn order(own: Str, day: Int, take lines: List<Line>) -> Document {
-  Document {
-    id: id(own),
-    at: on_day(day),
-    content: :order(Order { customer: "Bodega Sol", lines }),
-  }
+  order_by("Bodega Sol", own, day, lines)
+}
+
+pub fn order_by(customer: Str, own: Str, day: Int, take lines: List<Line>) -> Document {
+  Document { id: id(own), at: on_day(day), content: :order(Order { customer, lines }) }
 }
 
 pub fn cancellation(own: Str, day: Int, source: Str) -> Document {

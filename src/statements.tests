@@ -5,9 +5,9 @@ import keys
 import server/db { Db }
 import server/scenarios { Reply, TestClient }
 import server/test_db
-import ./documents { Document, Order }
+import ./documents { Document }
 import ./main { with_server }
-import ./samples { cancellation, delivery, goods_return, oil, on_day, order, rice }
+import ./samples { cancellation, delivery, goods_return, oil, on_day, order_by, rice }
 import ./scenes { add_device, close_on, office, report, test_keys, upload }
 
 with scenarios
@@ -30,7 +30,7 @@ fn figures_in(node: Node) -> Text {
 }
 
 // Follows `next` to the end, and describes each item. `path` has to have a query.
-fn read_pages(path: Str, describe: fn(Node) -> Text fails json.Error) -> List<Text> {
+pub fn read_pages(path: Str, describe: fn(Node) -> Text fails json.Error) -> List<Text> {
   var described = List<Text>(), after = ""
   loop {
     page = json.parse(office().get("{path}&after={after}").body)
@@ -39,11 +39,11 @@ fn read_pages(path: Str, describe: fn(Node) -> Text fails json.Error) -> List<Te
   }
 }
 
-fn summary(item: Node) -> Text {
+pub fn summary(item: Node) -> Text {
   "{item.at("customer").text()} {item.at("product").text()}: {figures_in(item)}"
 }
 
-fn orders_in(item: Node) -> Text {
+pub fn orders_in(item: Node) -> Text {
   item.at("orders").items().map(each => "{each.at("order").text()} {figures_in(each)}").join("; ")
 }
 
@@ -57,10 +57,6 @@ pub fn draft(day: Int, query: Str = "") -> List<Text> {
 
 pub fn waiting(period: Int, query: Str = "") -> List<Text> {
   read_pages("/periods/{period}/waiting?{query}", item => item.at("id").text())
-}
-
-pub fn order_by(customer: Str, own: Str, day: Int, lines: List<documents.Line>) -> Document {
-  Document { id: samples.id(own), at: on_day(day), content: :order(Order { customer, lines }) }
 }
 
 fn retire(device: TestClient, last_number: Int) {

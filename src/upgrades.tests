@@ -12,11 +12,11 @@ import ./comparing { document_for }
 import ./documents { Document }
 import ./main
 import ./matching { Figures }
-import ./model { PaperKind, id_at }
-import ./samples { cancellation, delivery, goods_return, on_day, order, rice }
+import ./model { id_at }
+import ./samples { cancellation, delivery, goods_return, on_day, order, order_by, rice }
 import ./scenes { office, test_keys, upload, with_token }
 import ./settling { Action, Decided }
-import ./statements { billed_4, close, order_by, statement }
+import ./statements { billed_4, close, statement }
 import ./database
 
 with scenarios
@@ -355,19 +355,10 @@ test "a statement outlasts a change of rules, and the next one has the differenc
 
 // ## Any earlier rules
 
-fn units_of(books: Books, line: Line, kind: PaperKind) -> Int {
-  books.arrived
-    .filter_map((position, paper) => {
-      is_counted = paper.kind == kind and model.order_for(books.arrived, position) == line.order
-      if is_counted { some(paper.units[line.product]) } else { none }
-    })
-    .sum()
-}
-
 // Stores the line with any part of it matched, and any bill and collection, which go in the books.
 fn store_random_line(edit rng: Rng, edit books: Books, line: Line) {
-  ordered = units_of(books, line, :order)
-  (delivered, returned) = (units_of(books, line, :delivery), units_of(books, line, :goods_return))
+  ordered = books.units(line, :order)
+  (delivered, returned) = (books.units(line, :delivery), books.units(line, :goods_return))
   matched = rng.below((delivered - returned).clamp(0, ordered) + 1)
   figures = split(ordered, delivered, returned, matched)
   (billed, wanted) = (rng.below(figures.excess / 2 + 1), rng.below(8))
