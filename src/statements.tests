@@ -274,6 +274,24 @@ test "pages of any size have every item once, in code point order" {
   })
 }
 
+test "whatever fails, a period that closed has its whole statement, and the next doesn't repeat it" {
+  set_time_limit(120s)
+  with_server(() => {
+    van = add_device("van1")
+    hand_in(van, [
+      order_by("Sol", "van1-1", 1, rice(10)),
+      delivery("van1-2", 2, "van1-1", rice(6)),
+      delivery("van1-3", 2, "ghost-1", rice(1)),
+    ])
+    is_confirmed = simulate(() => close_on(10).end is :status(201))
+    if not is_confirmed and office().get("/periods").int_at("items.size") == 0 { close(10) }
+
+    close(20)
+    expect statement(1) == ["Sol rice: delivered 6, matched 6, to_invoice 6"]
+    expect waiting(1) == ["van1-3"] and statement(2) == []
+  })
+}
+
 test "the database refuses to change a statement or a waiting list" {
   with_server(() => {
     serve_every_customer()
