@@ -72,12 +72,16 @@ fn show_statement(
     order by customer, product limit {limit + 1}
     """)
   keys = found.first_items(limit)
+
+  // `offset 0` has each key looked up. Postgres takes a new period to be empty until it has
+  // statistics for it, and might otherwise read all of it for every page.
   parts = tx.all<StoredPart>("""
     select number - 1 as position, order_id, ordered_at,
       delivered, returned, matched, billed, to_invoice, unsettled
     from unnest({keys.map(key => key.customer)}::text[], {keys.map(key => key.product)}::text[])
-        with ordinality wanted (customer, product, number)
-      join {lines} using (customer, product)
+        with ordinality wanted (customer, product, number),
+      lateral (
+        select * from {lines} where customer = wanted.customer and product = wanted.product offset 0) own
     """)
     .group_by(row => row.position)
 
