@@ -1,6 +1,6 @@
 # Delivery notes
 
-An HTTP service on Postgres for a wholesaler whose drivers write orders, deliveries and returns offline, and upload them days later in any order. It holds each document until its source appears, matches the lines, and sets any excess apart for the office to bill or collect. It shows the open orders, and the uploads that are preventing a period's close.
+An HTTP service on Postgres for a wholesaler whose drivers write orders, deliveries and returns offline, and upload them days later in any order. It holds each document until its source appears, matches the lines, and sets any excess apart for the office to bill or collect. It shows the open orders, and the uploads that are preventing a period's close. Each closed period has a statement to invoice from.
 
 ## Running it
 Build it with `stet build`, which writes tmp/main. It needs Postgres 14 or later, and creates its own tables. Several copies can share one database.
@@ -12,6 +12,8 @@ It listens on 127.0.0.1:8080, unless `HOST` and `PORT` say otherwise. Set `HOSTS
 
 ## Upgrading
 Before it serves, a new version works out again each order that was stored by earlier rules. It carries on from where it was if it's interrupted, and later starts skip that work. From then on an earlier version won't start on that database, and a copy that's still running answers 500 to any upload that touches an order, so stop those copies.
+
+It also works out the statement of each period that closed before there were statements, one period at a time. A copy from before then answers 500 to a close, and won't start again.
 
 ## An example
 Two drivers fill the same order, and one of the deliveries is uploaded before the order is.
@@ -41,6 +43,7 @@ api $VAN2 /reports --json '{"at": "2027-01-02T09:00:00Z", "last_number": 2}'
 api $OFFICE_TOKEN '/blockers?ends_at=2027-01-01T05:00:00Z'   # van2's number 2 is missing
 api $VAN2 /documents --json '{"documents": [{"number": 2, "at": "2026-12-31T12:00:00Z", "kind": "void"}]}'
 api $OFFICE_TOKEN /periods --json '{"ends_at": "2027-01-01T05:00:00Z"}'
+api $OFFICE_TOKEN /periods/1/statement   # 16 of rice to invoice: 10 matched and 6 billed
 ```
 
 ## Documents
@@ -74,7 +77,20 @@ Every caller sends a bearer token. A list comes as `items`. If it has a `next`, 
 | `POST /decisions`, `GET /decisions` | The office | Records that part of a line is to `bill`, `collect` or `credit`, which needs an `Idempotency-Key` header, or lists those records. Filter by `order` |
 | `GET /blockers?ends_at=…` | The office | The devices that are preventing a close, each with `needs_report` and its `missing` numbers |
 | `POST /periods`, `GET /periods` | The office | Closes the period that runs up to `ends_at`, or lists the closed ones. 409 `blocked` has the blockers |
+| `GET /periods/:id/statement` | The office | What to invoice for a closed period. Filter by `customer`, spelled exactly |
+| `GET /periods/:id/waiting` | The office | The deliveries and returns, of that period or an earlier one, that its statement couldn't count |
+| `GET /statement?ends_at=…` | The office | A draft: the statement that a close at that time would give now, even if it's blocked or still to come. It has the same filter, and gets 409 `already_closed` as a close would |
 | `GET /healthz` | Anyone, with no token | Whether the server is up |
+
+## Statements
+A statement has an item for each `customer` and `product`, in that order, by Unicode code point. An item has six figures, and its `orders`, oldest first, each with its `order` and its own six. An order whose six are all 0 is left out, and so is an item with no orders. Only the documents of that period and earlier ones count, and the decisions that were recorded before it closed.
+
+| Figure | What it is |
+|-|-|
+| `delivered`, `returned`, `matched` | As on the order's line, less what earlier statements had, so they may be negative |
+| `billed` | The bills less the credits, kept between 0 and the line's `excess` less its `over_returned`, and then less what earlier statements had |
+| `to_invoice` | `matched` plus `billed`. If it's negative, a credit note is owed |
+| `unsettled` | That `excess` less `over_returned`, less all that's been `billed` so far. It shows in every statement until it's 0 |
 
 NOTES.md has the finer rules.
 
@@ -127,10 +143,21 @@ The numbers are those of the rules in NOTES.md. A proof covers every input of a 
 - *Checked by the database:* an order can't be written under an earlier version of the rules.
 - *Only tested:* that a start works out every such order, keeps its bills and calls off a collection whose excess has gone, and that later starts leave it alone.
 
+**11. Closed statements**
+- *Checked by the database:* a period can't close without a statement, and from then on no row of that statement or its waiting list is added, changed or deleted.
+- *Only tested:* which documents are on a waiting list, the statements of periods that had already closed, and that a draft is what a close would store.
+
+**12 and 13. What's invoiced**
+- *Proved,* of one order, given the documents, the bills and the earlier totals that were fetched: for each of its products, all that's been invoiced plus `unsettled` is what was delivered less what came back. All that's been invoiced is never more than that, or than 0 if more came back than was delivered.
+- *Proved,* of one line: `delivered`, `returned` and `matched` bring the earlier totals up to the line's, and the total `billed` is the bills less the credits, kept between 0 and the excess less what was over-returned.
+- *Only tested:* fetching those, that a close finds every order with something to show, and adding the orders up into items and pages.
+
 **Requests at the same time**
 - *Proved:* each of the service's own writes comes after its transaction has taken the lock that they all share, and that transaction reads nothing before it asks for the lock. Signing in and an idempotency key's lookup come earlier, but a device's token is looked up again under the lock, before it reaches its own documents or progress.
 - *Only tested:* that the lock holds the others off, that a replaced token fails that second lookup, and what happens in crashes and lost replies.
 
-**The tests.** src/comparing.tests draws runs of uploads, decisions, reports, closes and late documents. After each step it compares the reply, and the lists that the office sees, with a plain model. It also sends five steps at once, and looks for an order of them that explains the outcome. An upload, a bill and a close are each tried under simulated faults. test/fleet.py runs two real servers with twenty devices uploading at once, and the largest requests.
+**The tests.** src/comparing.tests draws runs of uploads, decisions, reports, closes and late documents. After each step it compares the reply, and the lists that the office sees, including statements and a draft, with a plain model. It also sends five steps at once, and looks for an order of them that explains the outcome. An upload, a bill and a close are each tried under simulated faults. test/fleet.py runs two real servers with twenty devices uploading at once, a period of 50,000 documents, and the largest requests.
 
 **Size.** On four cores, twenty devices uploaded 200,000 documents, which were then read back, in under 40 seconds. An upload works out each order that it touches from all of that order's documents, which took 3 seconds for one with 800,000 delivered lines. A request may compute for 5 seconds, so a device whose batch fails with a 5xx should try again with smaller ones. An order has no size limit, but at about 350,000 different products a large batch of its deliveries gets 500. If a page's orders have about 800,000 lines in all, `GET /orders` gets 507 until the caller passes a smaller `limit`. An upgrade took about 20 seconds for 40,000 small orders and two very large ones.
+
+A period with 50,000 documents of 8 lines took 5 to 20 seconds to close, and other writes wait meanwhile. An upgrade takes about as long for each such period that had closed. A page of its statement took under 10 ms, and a page of its draft about 20 ms. A draft's page works out each of its orders in full and looks through each of its customers' lines, so it took 0.2 seconds when one customer had 200,000 different products, and up to 3 seconds when one order did. A page has all of its items' orders: one with 400,000 took 2 seconds, or 6 as a draft. A close, a statement and a draft may each use 30 minutes and 1 GiB, and a page that needs more can be read with a smaller `limit`.
