@@ -1,7 +1,7 @@
 # Notes
 
 ## Open questions about the spec
-- Should goods that came back beyond all that an order delivered lower the invoice before the office credits them? Today they don't, as the statement ticket's case 6 asks: they show as a negative `unsettled`. So rule 13 counts what was kept order by order, and never as less than nothing. A customer who kept 5 on one order and over-returned 1 on another is invoiced 5 until the credit is recorded, though they hold 4.
+- The spellings ticket has statements show the right name while a pair stands, but rule 11 says that a closed statement never changes. Rule 11 wins: a closed statement keeps the names and items that it closed with, and its `customer` filter goes by the pairs of that moment. So a pair that's recorded after a close doesn't merge that period's two invoices, and each is still found under its own spelling alone. Should the filter, at least, follow later pairs? The same request would then no longer always get the same answer.
 
 ## Rules that must always hold
 1. The same documents give the same open quantities and the same excess, in whatever order they arrive.
@@ -10,13 +10,15 @@
 4. A period closes only when every device has reported past its end with no missing numbers.
 5. The documents of a closed period never change.
 6. The office never bills or collects the same excess twice, and is told when it has billed too much.
-7. A device writes only under its own name and by its current token, and only the office bills, collects, closes or reads a statement.
+7. A device writes only under its own name and by its current token, and only the office bills, collects, closes, reads a statement, or reads or changes the list of spellings.
 8. A canceled order never has more matched than the customer held at any time since the cancellation.
 9. No request takes a device's missing numbers above 100,000, or further above it, and a refused one leaves no trace.
 10. The same documents give an order the same figures, whichever version stored them.
 11. A closed period's statement and waiting list never change, whatever is uploaded, decided or upgraded later.
 12. Nothing is invoiced twice or dropped. For each order and product, all `to_invoice` so far plus the latest `unsettled` is what was delivered less what came back, by the documents that count.
-13. In all, a customer is never invoiced for more than those documents say they've kept.
+13. In all, a customer is never invoiced for more than those documents say they've kept. That's counted order by order, and never as less than nothing, so an over-return lowers the invoice only once the office has credited it.
+14. A pair of spellings changes whose order it is, and never its quantities. Nothing is invoiced twice or dropped because of one.
+15. No name is ever both a `spelling` and a `customer` in the list.
 
 ## Other rules
 - There's one wholesaler. Any device may read, deliver or cancel any order, and take back any delivery.
@@ -49,4 +51,5 @@
 - A decision counts from the first period that closes after it was recorded. For a period that closed before there were statements, that goes by the decision's `at` and the period's `closed_at`.
 - When a new version's rules change an order's figures, the difference goes in the next statement.
 - In a statement's item, orders with the same time go by the device's name and then the number.
-- Each page of a draft is worked out when it's asked for, so an upload or a decision between two pages shows only in the later one.
+- Each page of a draft is worked out when it's asked for, so an upload or a decision between two pages shows only in the later one. A pair that changes between them can move an order to a page that's already been read, or to one that's still to come.
+- A pair moves nothing that's already been invoiced. An order's later figures, including a credit note, go under the name that it has when their period closes.
