@@ -14,7 +14,7 @@ import ./main
 import ./matching { Figures }
 import ./model { id_at }
 import ./samples { cancellation, delivery, goods_return, on_day, order, order_by, rice }
-import ./scenes { office, test_keys, upload, with_token }
+import ./scenes { add_device, office, test_keys, upload, with_token }
 import ./settling { Action, Decided }
 import ./statements { billed_4, close, statement }
 import ./database
@@ -94,15 +94,19 @@ fn signed_in(name: Str) -> TestClient {
   with_token(name, office().post("/devices/{name}/token", "").text_at("token"))
 }
 
-// It has 4 of false excess, of which 3 were billed and 1 is to collect.
-fn store_order_with_slow_return() {
-  store_documents([
+fn order_with_slow_return() -> List<Document> {
+  [
     order("desk-1", 1, rice(10)),
     delivery("desk-2", 2, "desk-1", rice(6)),
     cancellation("desk-3", 4, "desk-1"),
     delivery("desk-4", 5, "desk-1", rice(4)),
     goods_return("desk-5", 3, "desk-4", rice(4)),
-  ])
+  ]
+}
+
+// It has 4 of false excess, of which 3 were billed and 1 is to collect.
+fn store_order_with_slow_return() {
+  store_documents(order_with_slow_return())
   store_line("desk-1", "rice", split(10, 10, 4, matched: 2), Decided {
     billed: 3,
     collect_until: 5,
@@ -200,13 +204,15 @@ test "a start that's killed partway is finished by the next" {
   })
 }
 
+// The longer a run is, the fewer orders of its tasks are tried. So this starts with today's tables,
+// and doesn't run the migrations each time.
 test "two copies may catch up at once, while a third takes an upload" {
   set_time_limit(120s)
-  before_upgrade(() => {
-    store_order_with_slow_return()
-    start_serving()
-    desk = signed_in("desk")
+  main.with_server(() => {
+    desk = add_device("desk")
+    expect upload(desk, order_with_slow_return()).status() == 200
     make_stale()
+    store_decision("desk-1", :bill, 3, day: 6)
     with db.Pool = db.new_pool(), Db = test_db.of_scene() {
       _ = simulate(only: [], () => tasks.map_index(3, i => {
         if i > 0 { return catch_up() }
