@@ -136,6 +136,12 @@ pub fn statements() -> sql.Writable<Statements, sql.Everyone> { Statements.rows(
 pub fn statement_lines() -> sql.Writable<StatementLines, sql.Everyone> { StatementLines.rows() }
 pub fn waiting() -> sql.Writable<Waiting, sql.Everyone> { Waiting.rows() }
 
+pub type Pairs {}
+Pairs is tables.Shared { name = "pair" }
+
+pub fn pairs() -> sql.Rows<Pairs> { Pairs.rows().read_only() }
+pub fn pairs_to_change(_: Office) -> sql.Writable<Pairs, sql.Everyone> { Pairs.rows() }
+
 pub type WriteTurn {}
 WriteTurn is tables.Shared { name = "write_turn" }
 

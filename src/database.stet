@@ -270,5 +270,17 @@ pub Migrations is db.Schema {
     ),
     db_rules.on_update("waiting_is_never_changed", "waiting", "false"),
     db_rules.on_delete("waiting_is_never_deleted", "waiting", "false"),
+    db.step(
+      "create_pair",
+      """
+        create table pair (spelling text collate "C" primary key, customer text collate "C" not null);
+        create index pair_by_customer on pair (customer)
+        """,
+    ),
+    db_rules.always(
+      "no_spelling_is_a_customer",
+      "pair",
+      "not exists (select 1 from pair other where other.customer = pair.spelling)",
+    ),
   ]
 }

@@ -20,6 +20,7 @@ import ./orders
 import ./periods
 import ./register
 import ./reports
+import ./spellings
 import ./statements
 import ./turns
 import ./upgrades
@@ -88,6 +89,7 @@ fn add_routes(edit router: http.Router<access.Identity>) {
   reports.add_routes(edit router)
   periods.add_routes(edit router)
   statements.add_routes(edit router)
+  spellings.add_routes(edit router)
   router.health("/healthz", () => true)
 }
 

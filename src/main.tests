@@ -95,7 +95,7 @@ fn set_up_device(name: Str) -> Customer {
     staff: [staff],
     staff_only: [
       "/devices/*", "/held", "/excess", "/decisions", "/blockers", "/periods/*", "/statement",
-      "GET /documents/*",
+      "/spellings", "GET /documents/*",
     ],
   }
 }

@@ -36,6 +36,11 @@ pub fn report(device: TestClient, at: Moment, last_number: Int, is_final: Bool =
   device.post("/reports", json.encode(Report { at, last_number, is_final }))
 }
 
+pub fn spell(spelling: Str, customer: Str) -> Reply {
+  body = json.object().put("spelling", spelling).put("customer", customer)
+  office().post("/spellings", body.finish())
+}
+
 // Closes the period that ends as this day begins.
 pub fn close_on(day: Int) -> Reply {
   office().post("/periods", json.object().put("ends_at", on_day(day)).finish())
