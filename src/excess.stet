@@ -2,7 +2,7 @@
 import format { Flat }
 import json { Json }
 import sql { Row }
-import server/db { Page }
+import server/db { Page, Tx }
 import server/http
 import server/owned
 import server/verbs { Verbs }
@@ -12,9 +12,10 @@ import ./ids { DocumentId }
 import ./matching { Figures }
 import ./settling { Decided, Standing }
 import ./shares { Cause, Share }
+import ./spellings
 
 pub fn add_routes(edit router: http.Router<access.Identity>) {
-  router.read("GET /excess", list_excess)
+  router.query("GET /excess", list_excess)
 }
 
 data ExcessRow is Row {
@@ -37,10 +38,10 @@ data ExcessView is Json {
   deliveries: List<Share>,
 }
 
-fn ExcessRow.view(self) -> ExcessView {
+fn ExcessRow.view(self, right_name: Str) -> ExcessView {
   ExcessView {
     order: @order_id,
-    customer: @customer,
+    customer: right_name,
     product: @product,
     cause: @cause,
     figures: Flat(@figures),
@@ -50,12 +51,13 @@ fn ExcessRow.view(self) -> ExcessView {
 }
 
 // A line is settled when all of its excess is billed, and no more than that.
-fn list_excess(_: Office, paging: owned.Wanted<100>) -> Page<ExcessView> {
+fn list_excess(_: Office, edit tx: Tx, paging: owned.Wanted<100>) -> Page<ExcessView> {
   rows: sql.Rows<ExcessRow> = """
     select order_line.*, sales_order.customer
     from {access.order_lines()} join {access.orders()} on sales_order.id = order_line.order_id
     where excess - over_returned <> billed
     """
-  page = db.page<ExcessRow>(rows, "order_id, product", paging.page())
-  Page { items: page.items.map(ExcessRow.view), next: page.next }
+  page = tx.page<ExcessRow>(rows, "order_id, product", paging.page())
+  names = spellings.right_names(edit tx, page.items.map(row => row.customer))
+  Page { items: page.items.map(row => row.view(names[row.customer])), next: page.next }
 }

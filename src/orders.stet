@@ -13,6 +13,7 @@ import ./families { Family }
 import ./ids { DocumentId }
 import ./matching { Figures }
 import ./shares { Cause, Share }
+import ./spellings
 
 pub fn add_routes(edit router: http.Router<access.Identity>) {
   router.query("GET /orders", list_open_orders)
@@ -141,10 +142,11 @@ fn with_lines(edit tx: Tx, orders: [OrderRow]) -> List<OrderView> {
     order by product
     """)
     .group_by(line => line.order_id)
+  names = spellings.right_names(edit tx, orders.map(order => order.customer))
 
   orders.map(order => OrderView {
     id: order.id,
-    customer: order.customer,
+    customer: names[order.customer],
     at: order.written_at,
     canceled_at: order.canceled_at,
     is_open: order.is_open,

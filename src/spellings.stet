@@ -1,4 +1,5 @@
-// The office says which spelling of a customer's name is right.
+// The office says which spelling of a customer's name is right. An order keeps the name that its
+// driver wrote, and the right one is looked up whenever it's shown.
 import error
 import json { Json }
 import sql { Row }
@@ -44,4 +45,14 @@ fn would_chain(edit tx: Tx, new: Pair) -> Bool {
 
 fn list_pairs(_: Office, paging: owned.Wanted<100>) -> Page<Pair> {
   db.page<Pair>(access.pairs(), "spelling", paging.page())
+}
+
+// Gives each of the names its right one, which is itself if it has no pair.
+pub fn right_names(edit tx: Tx, written: [Text]) -> Map<Text, Text> {
+  var names = Map.of(written, name => (name, name))
+  for pair in tx.all<Pair>("select * from {access.pairs()} where spelling = any({names.keys()})") {
+    names[pair.spelling] = pair.customer
+  }
+
+  names
 }

@@ -2,11 +2,12 @@
 import keys
 import tasks
 import server/db { Db }
-import server/scenarios
+import server/scenarios { TestClient }
 import server/test_db
 import ./main { with_server }
-import ./scenes { add_device, office, spell, test_keys }
-import ./statements { read_pages }
+import ./samples { delivery, order_by, rice }
+import ./scenes { add_device, office, spell, test_keys, upload }
+import ./statements { hand_in, read_pages }
 
 with scenarios
 with Keys, keys.KeyChecks = test_keys()
@@ -112,5 +113,52 @@ test "pages of any size have every pair once, in code point order" {
     for limit in [1, 4, 100] {
       expect listed("limit={limit}") == names.map(name => "{name} to Sol")
     }
+  })
+}
+
+// ## Orders
+
+// Returns van2, whose order has the spelling `sol`. Both vans have reported.
+fn serve_both_spellings() -> TestClient {
+  (van1, van2) = (add_device("van1"), add_device("van2"))
+  hand_in(van1, [order_by("Sol", "van1-1", 1, rice(10)), delivery("van1-2", 3, "van1-1", rice(10))])
+  hand_in(van2, [order_by("sol", "van2-1", 2, rice(5)), delivery("van2-2", 3, "van2-1", rice(7))])
+  van2
+}
+
+test "an order and its excess have the right name while the pair stands, and the same figures" {
+  with_server(() => {
+    _ = serve_both_spellings()
+    paths: List<Text> = ["/orders/van2-1", "/excess"]
+    before = paths.map(path => office().get(path).body)
+    expect before.all(body => body.contains(`"customer":"sol"`))
+
+    record("sol", "Sol")
+    expect paths.map(path => office().get(path).body)
+      == before.map(body => body.replace(`"sol"`, `"Sol"`))
+
+    record("sol", "sol")
+    expect paths.map(path => office().get(path).body) == before
+  })
+}
+
+test "an order that's uploaded after its pair has the right name" {
+  with_server(() => {
+    record("sol", "Sol")
+    van = add_device("van1")
+    _ = upload(van, [order_by("sol", "van1-1", 1, rice(4)), order_by("SOL", "van1-2", 2, rice(1))])
+    shown = van.get("/orders")
+    expect shown.text_at("items.0.customer") == "Sol" and shown.int_at("items.0.lines.0.open") == 4
+    expect shown.text_at("items.1.customer") == "SOL"
+  })
+}
+
+test "a document stays as its driver wrote it, and can be sent again" {
+  with_server(() => {
+    van2 = serve_both_spellings()
+    record("sol", "Sol")
+    expect office().get("/documents/van2-1").text_at("customer") == "sol"
+    reply = upload(van2, [order_by("sol", "van2-1", 2, rice(5))])
+    expect reply.status() == 200 and reply.int_at("repeated") == 1
   })
 }
