@@ -5,9 +5,12 @@ import ./access
 import ./families
 import ./ids { DocumentId }
 import ./items { Item, Key, Part }
+import ./spellings
 import ./stating { Cutoff }
 
-pub fn page(edit tx: Tx, end: Moment, customer: Text?, wanted: PageRequest) -> Page<Item> {
+pub fn page(edit tx: Tx, end: Moment, spelling: Text?, wanted: PageRequest) -> Page<Item> {
+  customer = spelling.map(name => spellings.right_names(edit tx, [name])[name])
+
   // Any number of candidates may turn out to have nothing to show, so each round takes more.
   var found = List<Item>(), after = items.start_of(wanted), count = wanted.limit + 1
   while found.size <= wanted.limit {
@@ -36,13 +39,28 @@ fn find_candidates(
   count: Int,
 ) -> List<Candidate> {
   var orders = stating.orders_to_state(end).where("customer collate \"C\" >= {after.customer}")
-  if customer is some(name) { orders = orders.where("customer collate \"C\" = {name}") }
+  var pairs = access.pairs().where("customer >= {after.customer}")
+  if customer is some(name) {
+    orders = orders.where("customer collate \"C\" = {name}")
+    pairs = pairs.where("customer = {name}")
+  }
 
-  // Each `offset 0` keeps its subquery whole, so the lines are only read for as many customers as
-  // it takes.
+  // The orders that have no pair are read apart from the others, so that their index can sort them.
+  // With `=` in place of `between`, Postgres would scan every order for each pair if one customer
+  // had them all. Each `offset 0` keeps its subquery whole, so the lines are only read for as many
+  // customers as it takes.
   tx.all<Candidate>("""
     select customer, product, array_agg(id) as order_ids
-    from (select id, customer collate "C" as customer from {orders} order by 2 offset 0) own,
+    from (
+        (select id, customer collate "C" as customer from {orders}
+          where not exists (select 1 from {access.pairs()} where pair.spelling = sales_order.customer)
+          order by 2)
+        union all
+        (select spelled.id, pair.customer from {pairs}, lateral (
+            select id from {stating.orders_to_state(end)}
+            where sales_order.customer collate "C" between pair.spelling and pair.spelling offset 0) spelled
+          order by 2)
+        order by 2 offset 0) own,
       lateral (
         select product collate "C" as product from {access.order_lines()}
         where order_line.order_id = own.id and delivered + returned > 0 offset 0) moved

@@ -4,10 +4,11 @@ import tasks
 import server/db { Db }
 import server/scenarios { TestClient }
 import server/test_db
+import ./documents { Document }
 import ./main { with_server }
-import ./samples { delivery, order_by, rice }
+import ./samples { delivery, goods_return, oil, on_day, order_by, rice }
 import ./scenes { add_device, office, spell, test_keys, upload }
-import ./statements { hand_in, read_pages }
+import ./statements { close, decide, draft, hand_in, orders_in, read_pages, statement }
 
 with scenarios
 with Keys, keys.KeyChecks = test_keys()
@@ -160,5 +161,96 @@ test "a document stays as its driver wrote it, and can be sent again" {
     expect office().get("/documents/van2-1").text_at("customer") == "sol"
     reply = upload(van2, [order_by("sol", "van2-1", 2, rice(5))])
     expect reply.status() == 200 and reply.int_at("repeated") == 1
+  })
+}
+
+// ## Drafts and statements
+
+const apart: List<Text> = [
+  "Sol rice: delivered 10, matched 10, to_invoice 10",
+  "sol rice: delivered 7, matched 5, to_invoice 5, unsettled 2",
+]
+
+const together: List<Text> = ["Sol rice: delivered 17, matched 15, to_invoice 15, unsettled 2"]
+
+test "a customer has one item for the orders of all its spellings, in a draft and at the close" {
+  with_server(() => {
+    _ = serve_both_spellings()
+    expect draft(10) == apart
+
+    record("sol", "Sol")
+    path = "/statement?ends_at={on_day(10)}"
+    expect draft(10) == together
+    expect read_pages(path, orders_in) == [
+      "van1-1 delivered 10, matched 10, to_invoice 10; van2-1 delivered 7, matched 5, to_invoice 5, unsettled 2",
+    ]
+    expect draft(10, "customer=sol") == together and draft(10, "customer=Sol") == together
+    expect draft(10, "customer=SOL") == []
+
+    drafted = office().get(path).body
+    close(10)
+    expect office().get("/periods/1/statement").body == drafted
+  })
+}
+
+test "a draft follows a pair that's replaced or removed" {
+  with_server(() => {
+    _ = serve_both_spellings()
+    record("sol", "Sol")
+    record("sol", "Luna")
+    luna = "Luna rice: delivered 7, matched 5, to_invoice 5, unsettled 2"
+    expect draft(10) == [luna, apart[0]]
+    expect draft(10, "customer=sol") == [luna] and draft(10, "customer=Sol") == [apart[0]]
+
+    record("sol", "sol")
+    expect listed() == [] and draft(10) == apart
+  })
+}
+
+test "pages of any size have each item once, wherever its spellings sort" {
+  with_server(() => {
+    var batch = List<Document>()
+    for customer in ["A", "B", "C", "D", "E", "F"] {
+      own = "van1-{batch.size + 1}"
+      batch.push(order_by(customer, own, 1, rice(1) + oil(1)))
+      batch.push(delivery("van1-{batch.size + 1}", 2, own, rice(1) + oil(1)))
+    }
+
+    hand_in(add_device("van1"), batch)
+    for (spelling, customer) in [("A", "D"), ("F", "D"), ("E", "AA"), ("B", "Z"), ("G", "BB")] {
+      record(spelling, customer)
+    }
+
+    all = [("AA", 1), ("C", 1), ("D", 3), ("Z", 1)].flat_map(((customer, n)) => {
+      ["oil", "rice"].map(
+        product => "{customer} {product}: delivered {n}, matched {n}, to_invoice {n}"
+      )
+    })
+
+    for limit in [1, 3, 100] { expect draft(10, "limit={limit}") == all }
+    expect draft(10, "limit=1&customer=F") == all[4..6]
+    close(10)
+    for limit in [1, 3, 100] { expect statement(1, "limit={limit}") == all }
+  })
+}
+
+test "a pair leaves closed statements alone, and nothing is invoiced again under another name" {
+  with_server(() => {
+    van2 = serve_both_spellings()
+    close(10)
+    record("sol", "Sol")
+    expect statement(1) == apart
+
+    decide("van2-1", "bill", 2)
+    close(20)
+    record("sol", "Luna")
+    close(22)
+    hand_in(van2, [goods_return("van2-3", 23, "van2-2", rice(3))])
+    record("sol", "sol")
+    close(28)
+    expect statement(1) == apart
+    expect statement(2) == ["Sol rice: billed 2, to_invoice 2"]
+    expect statement(3) == []
+    expect statement(4) == ["sol rice: returned 3, matched -1, billed -2, to_invoice -3"]
   })
 }

@@ -71,7 +71,7 @@ pub fn hand_in(device: TestClient, batch: [Document]) {
 
 pub fn close(day: Int) { expect close_on(day).status() == 201 }
 
-fn decide(order_id: Str, action: Str, quantity: Int) {
+pub fn decide(order_id: Str, action: Str, quantity: Int) {
   body = json.object().put("order", order_id).put("product", "rice").put("action", action)
   reply = office()
     .with_header("idempotency-key", "{order_id} {action} {quantity}")

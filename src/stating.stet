@@ -3,11 +3,12 @@ import sql { Row }
 import server/db { Tx }
 import ./access
 import ./documents { Product }
-import ./families
+import ./families { Family }
 import ./ids { DocumentId }
 import ./invoicing { Stated }
 import ./items { Key, Part }
 import ./long_work
+import ./spellings
 
 pub data Line is Row { key: Key, part: Part }
 
@@ -18,7 +19,8 @@ pub data Cutoff is Row { ends_at: Moment, decided_until: Moment? = none }
 data NetBills is Row { order_id: DocumentId, product: Product, quantity: Int }
 data StatedLine is Row { order_id: DocumentId, product: Product, stated: Stated }
 
-// What the next statement says of one batch of orders.
+// What the next statement says of one batch of orders. The earlier totals are found by order, so it
+// makes no difference which name they were invoiced under.
 pub fn lines_of(edit tx: Tx, batch: [DocumentId], cutoff: Cutoff) -> List<Line> {
   bills = tx.all<NetBills>("""
     select order_id, product,
@@ -35,10 +37,13 @@ pub fn lines_of(edit tx: Tx, batch: [DocumentId], cutoff: Cutoff) -> List<Line> 
     """)
     .group_by(row => row.order_id)
 
+  loaded = families.load_until(edit tx, batch, cutoff.ends_at)
+  names = spellings.right_names(edit tx, loaded.map(written_name))
+
   var lines = List<Line>()
-  for family in families.load_until(edit tx, batch, cutoff.ends_at) {
+  for family in loaded {
     (order_id, ordered_at) = (family.order.id, family.order.at)
-    :order(order) = family.order.content else panic("a family's order is an order")
+    customer = names[written_name(family)]
     stated = invoicing.state_order(
       family.members,
       Map.of(bills.get(order_id) else [], row => (row.product, row.quantity)),
@@ -46,13 +51,18 @@ pub fn lines_of(edit tx: Tx, batch: [DocumentId], cutoff: Cutoff) -> List<Line> 
     )
     for product, amounts in stated {
       lines.push(Line {
-        key: Key { customer: order.customer, product },
+        key: Key { customer, product },
         part: Part { order_id, ordered_at, amounts },
       })
     }
   }
 
   lines
+}
+
+fn written_name(family: Family) -> Text {
+  :order(order) = family.order.content else panic("a family's order is an order")
+  order.customer
 }
 
 // No other order can have a line in the next statement.
