@@ -128,12 +128,16 @@ Statements is tables.Shared { name = "statement" }
 pub type StatementLines {}
 StatementLines is tables.Shared { name = "statement_line" }
 
+pub type StatementPairs {}
+StatementPairs is tables.Shared { name = "statement_pair" }
+
 pub type Waiting {}
 Waiting is tables.Shared { name = "waiting" }
 
 // A start writes these for the periods that an earlier version closed, so they need no caller.
 pub fn statements() -> sql.Writable<Statements, sql.Everyone> { Statements.rows() }
 pub fn statement_lines() -> sql.Writable<StatementLines, sql.Everyone> { StatementLines.rows() }
+pub fn statement_pairs() -> sql.Writable<StatementPairs, sql.Everyone> { StatementPairs.rows() }
 pub fn waiting() -> sql.Writable<Waiting, sql.Everyone> { Waiting.rows() }
 
 pub type Pairs {}

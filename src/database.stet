@@ -282,5 +282,26 @@ pub Migrations is db.Schema {
       "pair",
       "not exists (select 1 from pair other where other.customer = pair.spelling)",
     ),
+    // The pairs that stood as each period closed.
+    db.step(
+      "create_statement_pair",
+      """
+        create table statement_pair (
+          period_id bigint not null,
+          spelling text collate "C" not null,
+          customer text collate "C" not null,
+          primary key (period_id, spelling));
+        create trigger statement_gains_no_pair after insert on statement_pair
+          referencing new table as added for each statement execute function refuse_finished_statement()
+        """,
+    ),
+    db_rules.on_update("statement_pair_is_never_changed", "statement_pair", "false"),
+    db_rules.on_delete("statement_pair_is_never_deleted", "statement_pair", "false"),
+    // This stops a copy of an earlier version from closing a period under the wrong names.
+    db_rules.on_insert(
+      "period_closes_with_its_pairs",
+      "period",
+      "(select count(*) from statement_pair where period_id = new.id) = (select count(*) from pair)",
+    ),
   ]
 }

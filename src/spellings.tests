@@ -7,7 +7,7 @@ import server/test_db
 import ./documents { Document }
 import ./main { with_server }
 import ./samples { delivery, goods_return, oil, on_day, order_by, rice }
-import ./scenes { add_device, office, spell, test_keys, upload }
+import ./scenes { add_device, close_on, office, spell, test_keys, upload }
 import ./statements { close, decide, draft, hand_in, orders_in, read_pages, statement }
 
 with scenarios
@@ -252,5 +252,61 @@ test "a pair leaves closed statements alone, and nothing is invoiced again under
     expect statement(2) == ["Sol rice: billed 2, to_invoice 2"]
     expect statement(3) == []
     expect statement(4) == ["sol rice: returned 3, matched -1, billed -2, to_invoice -3"]
+  })
+}
+
+fn filtered(period: Int) -> List<List<Text>> {
+  ["Sol", "sol", "Luna"].map(name => statement(period, "customer={name}"))
+}
+
+test "a closed statement's filter takes the spellings that stood at its close, for good" {
+  with_server(() => {
+    _ = serve_both_spellings()
+    record("sol", "Sol")
+    close(10)
+    record("sol", "sol")
+    close(20)
+    for (spelling, customer) in [("sol", "Sol"), ("sol", "Luna"), ("Sol", "Luna"), ("sol", "sol")] {
+      record(spelling, customer)
+      expect statement(1) == together and filtered(1) == [together, together, []]
+      expect filtered(2) == [[], ["sol rice: unsettled 2"], []]
+    }
+  })
+}
+
+test "a pair that races a close is in all of its statement, or in none of it" {
+  with_server(() => {
+    _ = serve_both_spellings()
+    statuses = simulate(only: [], () => {
+      tasks.map_index(2, i => (if i == 0 { close_on(10) } else { spell("sol", "Sol") }).status())
+    })
+
+    expect statuses == [201, 200]
+    expect filtered(1) == [together, together, []] or filtered(1) == [[apart[0]], [apart[1]], []]
+  })
+}
+
+// As a copy of the version before spellings does.
+fn close_without_pairs() {
+  db.transaction(tx => {
+    tx.execute("""
+      insert into period (id, starts_at, ends_at) values (2, {on_day(10)}, {on_day(20)})
+      """)
+    tx.execute("insert into statement (period_id) values (2)")
+  })
+}
+
+test "the database refuses to change a statement's pairs, or to close without them" {
+  with_server(() => {
+    record("sol", "Sol")
+    close(10)
+    with db.Pool = db.new_pool(), Db = test_db.of_scene() {
+      expect db.execute("update statement_pair set customer = 'Luna'") fails error.Error { .. }
+      expect db.execute("delete from statement_pair") fails error.Error { .. }
+      expect db.execute("insert into statement_pair values (1, 'a', 'A')") fails error.Error { .. }
+      expect close_without_pairs() fails error.Error { status: 500, .. }
+      _ = db.execute("delete from pair")
+      expect close_without_pairs() succeeds
+    }
   })
 }

@@ -64,7 +64,9 @@ fn show_statement(
   long_work.begin(edit tx)
   (after, limit) = (items.start_of(paging.page()), paging.page().limit)
   var lines = access.statement_lines().where("period_id = {id}")
-  if filter.customer is some(customer) { lines = lines.where("customer = {customer}") }
+  if filter.customer is some(spelling) {
+    lines = lines.where("customer = {name_at_close(edit tx, id, spelling)}")
+  }
 
   found = tx.all<Key>("""
     select distinct customer, product from {lines}
@@ -87,4 +89,10 @@ fn show_statement(
 
   shown = List.filled_by(keys.size, i => Item(keys[i], parts[i].map(row => row.part)))
   items.page_of(shown, has_more: found.size > limit)
+}
+
+// Today's pairs could change what a closed statement has for a customer, so they don't count.
+fn name_at_close(edit tx: Tx, period_id: Int, spelling: Str) -> Text {
+  pairs = access.statement_pairs().where("period_id = {period_id}")
+  tx.one<Text>("select customer from {pairs} where spelling = {spelling}") else spelling
 }

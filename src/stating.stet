@@ -1,4 +1,5 @@
-// Works out a statement's lines, and stores them with its waiting list as its period closes.
+// Works out a statement's lines, and stores them with its waiting list and the pairs of spellings
+// as its period closes.
 import sql { Row }
 import server/db { Tx }
 import ./access
@@ -93,6 +94,10 @@ pub fn write(edit tx: Tx, period_id: Int, cutoff: Cutoff) {
 
   mark_stated(edit tx, order_ids.filter(id => not unsettled.has(id)), cutoff)
   write_waiting(edit tx, period_id, cutoff.ends_at)
+  tx.execute("""
+    insert into {access.statement_pairs()} (period_id, spelling, customer)
+    select {period_id}::bigint, spelling, customer from {access.pairs()}
+    """)
   tx.execute("insert into {access.statements()} (period_id) values ({period_id})")
 }
 
