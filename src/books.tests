@@ -7,15 +7,16 @@ pub data Line { order: Int, product: Int }
 pub type Action = bill | collect | credit
 pub data Decision { line: Line, action: Action, quantity: Int }
 pub data Report { device: Int, day: Int, last_number: Int, is_final: Bool }
+pub data Pair { spelling: Text, customer: Text }
 
 // Each paper comes with its position, which stands for its device and number.
 pub data Batch { device: Int, papers: List<(Int, Paper)> }
 
-pub type Step = upload(Batch) | decide(Decision) | report(Report) | close(Int)
+pub type Step = upload(Batch) | decide(Decision) | report(Report) | close(Int) | spell(Pair)
 
 // A period's documents are written down as it closes, and never looked at again. `decided` is how
-// many decisions had been recorded by then.
-pub data Period { end_day: Int, positions: List<Int>, decided: Int }
+// many decisions had been recorded by then, and `pairs` are those that stood.
+pub data Period { end_day: Int, positions: List<Int>, decided: Int, pairs: List<Pair> }
 
 pub data Books {
   arrived: Map<Int, Paper> = Map(),
@@ -24,6 +25,7 @@ pub data Books {
   awaited: Map<Line, Int> = Map(),  // The units that drivers have been sent to fetch.
   reports: List<Report> = [],
   periods: List<Period> = [],
+  pairs: List<Pair> = [],
 }
 
 // A test's clock starts on this day, counting from the first of February.
@@ -36,6 +38,7 @@ pub fn Books.apply(edit self, step: Step) -> Text {
     :decide(decision) => @decide(decision)
     :report(report) => @report(report)
     :close(day) => @close(day)
+    :spell(pair) => @spell(pair)
   }
 }
 
@@ -219,5 +222,25 @@ pub fn Books.period_until(self, day: Int) -> Period {
     @arrived[position].day < day and not @periods.any(period => period.positions.has(position))
   })
 
-  Period { end_day: day, positions, decided: @decisions.size }
+  Period { end_day: day, positions, decided: @decisions.size, pairs: @pairs }
+}
+
+// ## Spellings
+
+// It makes the change, and gives up if any name is then on both sides of the list.
+fn Books.spell(edit self, pair: Pair) -> Text {
+  var after = @pairs.filter(other => other.spelling != pair.spelling)
+  if pair.spelling != pair.customer { after.push(pair) }
+  if after.any(one => after.any(other => one.spelling == other.customer)) { return "409 chained" }
+
+  @pairs = after.sorted_by(each => each.spelling[..])
+  "200 {pair.spelling} to {pair.customer}"
+}
+
+pub fn right_name(pairs: [Pair], name: Str) -> Text {
+  pairs.first_where(pair => pair.spelling == name)?.customer else name
+}
+
+pub fn Books.customer_of(self, order: Int) -> Text {
+  right_name(@pairs, model.customers[order % 2])
 }

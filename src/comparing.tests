@@ -14,7 +14,8 @@ import ./invoices
 import ./main { with_server }
 import ./model { Paper, id_at }
 import ./samples { cancellation, delivery, goods_return, on_day, order_by }
-import ./scenes { add_device, close_on, office, report, test_keys, upload }
+import ./scenes { add_device, close_on, office, report, spell, test_keys, upload }
+import ./spellings
 import ./statements
 
 with scenarios
@@ -56,6 +57,7 @@ fn send(clients: [TestClient], step: Step, key: Int) -> Text {
     }
     :report(sent) => report(clients[sent.device], on_day(sent.day), sent.last_number, sent.is_final)
     :close(day) => close_on(day)
+    :spell(pair) => spell(pair.spelling, pair.customer)
   }
 
   (status, document) = (reply.status(), json.parse(reply.body))
@@ -71,6 +73,7 @@ fn send(clients: [TestClient], step: Step, key: Int) -> Text {
     :decide(_) => "{status} {standing_in(body)}"
     :report(_) => "{status} missing {missing_in(body)}"
     :close(_) => "{status} period {body.at("id").int()}"
+    :spell(_) => "{status} {spellings.pair_in(body)}"
   }
 }
 
@@ -173,8 +176,8 @@ pub fn shown_orders() -> List<Text> {
   facts.sorted()
 }
 
-// Each of these describes the decisions, the devices, the periods with their statements, a draft
-// and the late documents.
+// Each of these describes the decisions, the devices, the periods with their statements, a draft,
+// the names and the late documents.
 fn expected_accounts(books: Books) -> List<Text> {
   var facts = books.decisions.map(each => {
     "{id_at(each.line.order)} {model.products[each.line.product]}: {each.action.name} {each.quantity}"
@@ -199,8 +202,32 @@ fn expected_accounts(books: Books) -> List<Text> {
     facts.push("waiting: {invoices.waiting(books, books.periods[..i + 1])}")
   }
 
-  facts += invoices.statement(books, books.periods + [books.period_until(next_end + 1)])
-  facts + ["late: {books.late.keys().map(id_at).sorted()}"]
+  with_draft = books.periods + [books.period_until(next_end + 1)]
+  facts += invoices.statement(books, with_draft)
+  facts += invoices.filtered(books, with_draft, "Sol")
+  if not books.periods.is_empty() { facts += invoices.filtered(books, books.periods, "bodega") }
+  facts + expected_names(books) + ["late: {books.late.keys().map(id_at).sorted()}"]
+}
+
+fn expected_names(books: Books) -> List<Text> {
+  listed_lines = books.lines().filter(line => {
+    model.outcome(books.arrived, line.order, line.product).open > 0
+      or not books.standing(line).is_settled()
+  })
+
+  owners = listed_lines.map(line => "{id_at(line.order)} is {books.customer_of(line.order)}'s")
+  books.pairs.map(pair => "{pair.spelling} to {pair.customer}") + Set.of(owners).keys().sorted()
+}
+
+fn shown_names() -> List<Text> {
+  var owners = Set<Text>()
+  for (path, id) in [("/orders", "id"), ("/excess", "order")] {
+    owners.extend(
+      listed(path, "items", each => "{each.at(id).text()} is {each.at("customer").text()}'s")
+    )
+  }
+
+  spellings.listed() + owners.keys().sorted()
 }
 
 fn shown_accounts() -> List<Text> {
@@ -227,8 +254,13 @@ fn shown_accounts() -> List<Text> {
     facts.push("waiting: {statements.waiting(i + 1)}")
   }
 
-  facts += items_in("/statement?ends_at={(ends.last() else on_day(1)) + 48h}&limit=3")
-  facts + ["late: {ids_in("late=true")}"]
+  draft = "/statement?ends_at={(ends.last() else on_day(1)) + 48h}"
+  facts += items_in("{draft}&limit=3") + items_in("{draft}&customer=Sol")
+  if not ends.is_empty() {
+    facts += items_in("/periods/{ends.size}/statement?customer=bodega")
+  }
+
+  facts + shown_names() + ["late: {ids_in("late=true")}"]
 }
 
 fn listed(path: Str, field: Str, describe: fn(Node) -> Text fails json.Error) -> List<Text> {
@@ -274,7 +306,7 @@ test "the server agrees with the model through decisions, reports, closes and la
   with_server(() => {
     clients = model.devices.map(name => add_device(name))
     var books = Books {}
-    for i, step in drawing.random_steps(seed, 40) {
+    for i, step in drawing.random_steps(seed, 45) {
       expect send(clients, step, i) == books.apply(step)
       expect shown_orders() == expected_orders(books)
       expect shown_accounts() == expected_accounts(books)
@@ -296,13 +328,17 @@ test "statements agree with the model, whether closes stored them or a start wor
 
     expect shown_accounts() == expected_accounts(books)
 
-    // This is how the migrations leave an earlier version's database.
+    // This is how the migrations leave an earlier version's database, which has no pairs.
+    books.pairs.clear()
+    for edit period in books.periods { period.pairs.clear() }
     kill()
     with db.Pool = db.new_pool(), Db = test_db.of_scene() {
       _ = db.execute("alter table statement disable trigger user")
       _ = db.execute("alter table statement_line disable trigger user")
       _ = db.execute("alter table waiting disable trigger user")
-      _ = db.execute("truncate statement, statement_line, waiting")
+      _ = db.execute("alter table statement_pair disable trigger user")
+      _ = db.execute("truncate statement, statement_line, waiting, statement_pair")
+      _ = db.execute("delete from pair")
       _ = db.execute("update sales_order set needs_statement = true")
     }
 
@@ -332,7 +368,7 @@ test "steps that are sent at once behave as if they took turns" (seed: u64) {
   set_time_limit(120s)
   with_server(() => {
     clients = model.devices.map(name => add_device(name))
-    first = 4 + Int(seed % 20)
+    first = 4 + Int(seed % 23)
     steps = drawing.random_steps(seed, first + 5)
     var books = Books {}
     for i, step in steps[..first] { expect send(clients, step, i) == books.apply(step) }

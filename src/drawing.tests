@@ -1,22 +1,23 @@
-// Draws a run of uploads, decisions, reports and closes. It looks at the books as it goes, since
-// steps that were drawn blindly would nearly all be refused.
+// Draws a run of uploads, decisions, reports, pairs and closes. It looks at the books as it goes,
+// since steps that were drawn blindly would nearly all be refused.
 import random { Rng }
-import ./books { Action, Batch, Books, Decision, Line, Report, Step, number_at, today }
+import ./books { Action, Batch, Books, Decision, Line, Pair, Report, Step, number_at, today }
 import ./invoices
 import ./model { Paper }
 
 const papers_each = 8
 
-// `closes` is how often a close is tried, against 14 other steps.
+// `closes` is how often a close is tried, against 16 other steps.
 pub fn random_steps(seed: u64, count: Int, closes: Int = 1) -> List<Step> {
   var rng = random.new(seed), books = Books {}, steps = List<Step>()
   papers = model.random_papers(edit rng, 3 * papers_each)
   while steps.size < count {
-    next: List<Step> = match rng.below(14 + closes) {
+    next: List<Step> = match rng.below(16 + closes) {
       0..=3 => [random_upload(edit rng, books, papers)]
       4..=8 => random_decisions(edit rng, books)
       9..=10 => [random_report(edit rng, books)]
       11..=13 => take_goods_back(edit rng, books, papers)
+      14..=15 => [random_pair(edit rng)]
       else => try_to_close(edit rng, books, papers)
     }
 
@@ -29,7 +30,7 @@ pub fn random_steps(seed: u64, count: Int, closes: Int = 1) -> List<Step> {
 }
 
 // A longer run, with more periods.
-pub fn steps_with_many_closes(seed: u64) -> List<Step> { random_steps(seed, 70, closes: 3) }
+pub fn steps_with_many_closes(seed: u64) -> List<Step> { random_steps(seed, 77, closes: 3) }
 
 fn batch_of(device: Int, numbers: [Int], papers: [Paper]) -> Batch {
   positions = numbers.map(number => device + 3 * (number - 1))
@@ -108,6 +109,10 @@ fn random_report(edit rng: Rng, books: Books) -> Step {
   :report(Report { device, day: random_day(edit rng), last_number, is_final: rng.below(2) == 0 })
 }
 
+fn random_pair(edit rng: Rng) -> Step {
+  :spell(Pair { spelling: model.names[rng.below(3)], customer: model.names[rng.below(3)] })
+}
+
 // The office asks the devices that are in the way for what it needs, and gets most of it.
 fn try_to_close(edit rng: Rng, books: Books, papers: [Paper]) -> List<Step> {
   closed_until = books.periods.last()?.end_day else 1
@@ -152,6 +157,11 @@ fn events(before: Books, step: Step, after: Books) -> List<Text> {
     events.push(if step is :upload(_) { "back by a number" } else { "back by a report" })
   }
 
+  if after.pairs.size < before.pairs.size { events.push("pair removed") }
+  if after.pairs != before.pairs and before.periods.any(period => not period.pairs.is_empty()) {
+    events.push("pairs changed after a close")
+  }
+
   for line in before.lines() {
     (was, now) = (before.standing(line), after.standing(line))
     if step is :upload(_) and now.to_collect < was.to_collect { events.push("collected") }
@@ -166,7 +176,7 @@ test "twenty drawn runs reach every refusal, and each case that's hard to come b
   var reached = List<Text>()
   for seed in 0..20 {
     var books = Books {}
-    for step in random_steps(u64(seed), 40) {
+    for step in random_steps(u64(seed), 45) {
       before = copy books
       reached.push(books.apply(step))
       reached.append(events(before, step, books))
@@ -182,7 +192,10 @@ test "twenty drawn runs reach every refusal, and each case that's hard to come b
     "409 already_closed",
     "409 not_ended",
     "409 blocked",
+    "409 chained",
     "201 period 3",
+    "pair removed",
+    "pairs changed after a close",
     "bill",
     "collect",
     "credit",
@@ -214,6 +227,14 @@ test "twenty runs with many closes reach each case of a statement that's hard to
     }
   }
 
-  wanted = ["matched -", "billed 1", "billed -", "unsettled -", "; ", "counted after waiting"]
+  wanted = [
+    "matched -",
+    "billed 1",
+    "billed -",
+    "unsettled -",
+    "; ",
+    "counted after waiting",
+    "Luna",
+  ]
   expect wanted.filter(each => not stated.any(text => text.contains(each))) == []
 }

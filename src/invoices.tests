@@ -1,7 +1,7 @@
 // A plain model of statements. It stores none, and works each out from the papers and the decisions
 // that were written down at the closes. Each function is about the last of the `periods` it's
 // given.
-import ./books { Books, Line, Period }
+import ./books { Books, Line, Period, right_name }
 import ./model { id_at }
 
 // The books as if only what counts had ever arrived or been decided.
@@ -12,6 +12,7 @@ fn counted(books: Books, periods: [Period]) -> Books {
       at => (at, books.arrived[at]),
     ),
     decisions: books.decisions[..periods.last()?.decided else 0],
+    pairs: periods.last()?.pairs else [],
   }
 }
 
@@ -58,10 +59,12 @@ pub fn statement(books: Books, periods: [Period]) -> List<Text> {
   (before, now) = (counted(books, periods[..periods.size - 1]), counted(books, periods))
   lines = now.lines().sorted_by(line => (now.arrived[line.order].day, line.order % 3, line.order))
   var items = List<Text>()
-  for customer, customer_name in model.customers {
+  for customer in model.names {
     for product, product_name in model.products {
       var sums = [0; 6], orders = List<Text>()
-      for line in lines.filter(line => line.order % 2 == customer and line.product == product) {
+      for line in lines.filter(line => line.product == product) {
+        if now.customer_of(line.order) != customer { continue }
+
         var figures = totals(now, line)
         for i, earlier in totals(before, line)[..5] { figures[i] -= earlier }
         if figures == [0; 6] { continue }
@@ -71,10 +74,15 @@ pub fn statement(books: Books, periods: [Period]) -> List<Text> {
       }
 
       if not orders.is_empty() {
-        items.push("{customer_name} {product_name}: {describe(sums)} ({orders.join("; ")})")
+        items.push("{customer} {product_name}: {describe(sums)} ({orders.join("; ")})")
       }
     }
   }
 
   items
+}
+
+pub fn filtered(books: Books, periods: [Period], spelling: Str) -> List<Text> {
+  customer = right_name(counted(books, periods).pairs, spelling)
+  statement(books, periods).filter(item => item.starts_with("{customer} "))
 }

@@ -13,6 +13,9 @@ pub const devices: List<Text> = ["van1", "van2", "van3"]
 // In code point order. An order's customer goes by its position.
 pub const customers: List<Text> = ["Sol", "bodega"]
 
+// In code point order too. A pair of spellings may also have a name that's on no order.
+pub const names: List<Text> = ["Luna", "Sol", "bodega"]
+
 pub fn id_at(position: Int) -> Text { "{devices[position % 3]}-{position / 3 + 1}" }
 
 // The dates are few and unrelated to the sources, so there are ties and clocks that are wrong. One

@@ -1,4 +1,5 @@
 // The ticket's cases are here, dated February 2027 like the other tests.
+import json
 import keys
 import tasks
 import server/db { Db }
@@ -13,13 +14,13 @@ import ./statements { close, decide, draft, hand_in, orders_in, read_pages, stat
 with scenarios
 with Keys, keys.KeyChecks = test_keys()
 
-pub fn listed(query: Str = "") -> List<Text> {
-  read_pages("/spellings?{query}", pair => {
-    "{pair.at("spelling").text()} to {pair.at("customer").text()}"
-  })
+pub fn pair_in(node: json.Node) -> Text {
+  "{node.at("spelling").text()} to {node.at("customer").text()}"
 }
 
-pub fn record(spelling: Str, customer: Str) { expect spell(spelling, customer).status() == 200 }
+pub fn listed(query: Str = "") -> List<Text> { read_pages("/spellings?{query}", pair_in) }
+
+fn record(spelling: Str, customer: Str) { expect spell(spelling, customer).status() == 200 }
 
 // ## The list
 
