@@ -116,12 +116,28 @@ def largest_period():
         lorry.upload(lorry.written[start : start + BATCH])
     lorry.report(is_final=True)
 
-    draft = list(every_item(f"/statement?ends_at={end}"))
+    def read_draft(customers):
+        items = list(every_item(f"/statement?ends_at={end}"))
+        keys = [(item["customer"], item["product"]) for item in items]
+        assert keys == sorted(set(keys)) and len(keys) == 1 + 8 * customers
+        assert sum(item["to_invoice"] for item in items) == 25_000 * 36
+        return items
+
+    def parts(items):
+        return {(part["order"], item["product"]): part for item in items for part in item["orders"]}
+
+    # Half of the shops turn out to be other shops, and the hotel gets the longest name there is.
+    unpaired = read_draft(customers=1001)
+    pairs = {"Hotel": "🏨" * 200} | {f"Shop {i}": f"Shop {i - 1000}" for i in range(1000, 2000, 2)}
+    for spelling, customer in pairs.items():
+        expect(200, OFFICE, "POST", "/spellings", {"spelling": spelling, "customer": customer})
+    assert [(pair["spelling"], pair["customer"]) for pair in every_item("/spellings")] == sorted(pairs.items())
+    draft = read_draft(customers=501)
+    assert parts(draft) == parts(unpaired)
+
     expect(201, OFFICE, "POST", "/periods", {"ends_at": end})
     assert list(every_item("/periods/2/statement")) == draft
-    keys = [(item["customer"], item["product"]) for item in draft]
-    assert keys == sorted(set(keys)) and len(keys) == 1 + 8 * 1001
-    assert sum(item["to_invoice"] for item in draft) == 25_000 * 36
+    assert list(every_item("/periods/2/statement?customer=Hotel")) == draft[-8:]
     assert list(every_item("/periods/2/waiting")) == []
 
 
