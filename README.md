@@ -15,6 +15,8 @@ Before it serves, a new version works out again each order that was stored by ea
 
 It also works out the statement of each period that closed before there were statements, one period at a time. A copy from before then answers 500 to a close, and won't start again.
 
+A copy from before there were spellings ignores them, and answers 500 to a close while any pair stands. So stop those copies before the office records one.
+
 ## An example
 Two drivers fill the same order, and one of the deliveries is uploaded before the order is.
 
@@ -77,9 +79,10 @@ Every caller sends a bearer token. A list comes as `items`. If it has a `next`, 
 | `POST /decisions`, `GET /decisions` | The office | Records that part of a line is to `bill`, `collect` or `credit`, which needs an `Idempotency-Key` header, or lists those records. Filter by `order` |
 | `GET /blockers?ends_at=…` | The office | The devices that are preventing a close, each with `needs_report` and its `missing` numbers |
 | `POST /periods`, `GET /periods` | The office | Closes the period that runs up to `ends_at`, or lists the closed ones. 409 `blocked` has the blockers |
-| `GET /periods/:id/statement` | The office | What to invoice for a closed period. Filter by `customer`, spelled exactly |
+| `GET /periods/:id/statement` | The office | What to invoice for a closed period. Filter by `customer` |
 | `GET /periods/:id/waiting` | The office | The deliveries and returns, of that period or an earlier one, that its statement couldn't count |
 | `GET /statement?ends_at=…` | The office | A draft: the statement that a close at that time would give now, even if it's blocked or still to come. It has the same filter, and gets 409 `already_closed` as a close would |
+| `POST /spellings`, `GET /spellings` | The office | Records that a `spelling` stands for a `customer`, or lists those pairs by `spelling`, in code point order |
 | `GET /healthz` | Anyone, with no token | Whether the server is up |
 
 ## Statements
@@ -91,6 +94,13 @@ A statement has an item for each `customer` and `product`, in that order, by Uni
 | `billed` | The bills less the credits, kept between 0 and the line's `excess` less its `over_returned`, and then less what earlier statements had |
 | `to_invoice` | `matched` plus `billed`. If it's negative, a credit note is owed |
 | `unsettled` | That `excess` less `over_returned`, less all that's been `billed` so far. It shows in every statement until it's 0 |
+
+## Spellings
+Drivers type names by hand, so `Sol` also turns up as `sol`. While the pair `{"spelling": "sol", "customer": "Sol"}` stands, every order for `sol` is `Sol`'s in the orders, the excess list, drafts and the statements that close. The `customer` filter takes either name. Names are compared exactly, and documents stay as they were written.
+
+Sending a spelling again replaces its pair, and sending it as its own `customer` removes it. A pair that would make a name both a `spelling` and a `customer` gets 409 `chained`.
+
+A closed statement never changes, so it and its filter go by the pairs that stood at its close. Look through the draft for misspellings before you close.
 
 NOTES.md has the finer rules.
 
@@ -144,7 +154,7 @@ The numbers are those of the rules in NOTES.md. A proof covers every input of a 
 - *Only tested:* that a start works out every such order, keeps its bills and calls off a collection whose excess has gone, and that later starts leave it alone.
 
 **11. Closed statements**
-- *Checked by the database:* a period can't close without a statement, and from then on no row of that statement or its waiting list is added, changed or deleted.
+- *Checked by the database:* a period can't close without a statement, and from then on no row of that statement, its waiting list or its copy of the pairs is added, changed or deleted.
 - *Only tested:* which documents are on a waiting list, the statements of periods that had already closed, and that a draft is what a close would store.
 
 **12 and 13. What's invoiced**
@@ -152,12 +162,18 @@ The numbers are those of the rules in NOTES.md. A proof covers every input of a 
 - *Proved,* of one line: `delivered`, `returned` and `matched` bring the earlier totals up to the line's, and the total `billed` is the bills less the credits, kept between 0 and the excess less what was over-returned.
 - *Only tested:* fetching those, that a close finds every order with something to show, and adding the orders up into items and pages.
 
+**14 and 15. Spellings**
+- *Checked by the database:* no name is both a `spelling` and a `customer`, and a period closes only with a copy of as many pairs as then stand.
+- *Only tested:* that a pair changes an order's name and nothing else, that nothing is invoiced again under a new name, the filter, and which pairs get `chained`.
+
 **Requests at the same time**
 - *Proved:* each of the service's own writes comes after its transaction has taken the lock that they all share, and that transaction reads nothing before it asks for the lock. Signing in and an idempotency key's lookup come earlier, but a device's token is looked up again under the lock, before it reaches its own documents or progress.
 - *Only tested:* that the lock holds the others off, that a replaced token fails that second lookup, and what happens in crashes and lost replies.
 
-**The tests.** src/comparing.tests draws runs of uploads, decisions, reports, closes and late documents. After each step it compares the reply, and the lists that the office sees, including statements and a draft, with a plain model. It also sends five steps at once, and looks for an order of them that explains the outcome. An upload, a bill and a close are each tried under simulated faults. test/fleet.py runs two real servers with twenty devices uploading at once, a period of 50,000 documents, and the largest requests.
+**The tests.** src/comparing.tests draws runs of uploads, decisions, reports, pairs, closes and late documents. After each step it compares the reply, and the lists that the office sees, including statements and a draft, with a plain model. It also sends five steps at once, and looks for an order of them that explains the outcome. An upload, a bill and a close are each tried under simulated faults. test/fleet.py runs two real servers with twenty devices uploading at once, a period of 50,000 documents and 500 pairs, and the largest requests.
 
 **Size.** On four cores, twenty devices uploaded 200,000 documents, which were then read back, in under 40 seconds. An upload works out each order that it touches from all of that order's documents, which took 3 seconds for one with 800,000 delivered lines. A request may compute for 5 seconds, so a device whose batch fails with a 5xx should try again with smaller ones. An order has no size limit, but at about 350,000 different products a large batch of its deliveries gets 500. If a page's orders have about 800,000 lines in all, `GET /orders` gets 507 until the caller passes a smaller `limit`. An upgrade took about 20 seconds for 40,000 small orders and two very large ones.
 
 A period with 50,000 documents of 8 lines took 5 to 20 seconds to close, and other writes wait meanwhile. An upgrade takes about as long for each such period that had closed. A page of its statement took under 10 ms, and a page of its draft about 20 ms. A draft's page works out each of its orders in full and looks through each of its customers' lines, so it took 0.2 seconds when one customer had 200,000 different products, and up to 3 seconds when one order did. A page has all of its items' orders: one with 400,000 took 2 seconds, or 6 as a draft. A close, a statement and a draft may each use 30 minutes and 1 GiB, and a page that needs more can be read with a smaller `limit`.
+
+A pair took about 3 ms to record, and rewrites no order. With 5,000 pairs on such a period, a draft's page still took about 20 ms.
