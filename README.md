@@ -105,49 +105,51 @@ A closed statement never changes, so it and its filter go by the pairs that stoo
 NOTES.md has the finer rules.
 
 ## What's proved, and what's tested
-The numbers are those of the rules in NOTES.md. A proof covers every input of a call that returns. It knows which statements are sent, but not what they do, so the SQL and the JSON are only tested.
+The numbers are those of the rules in NOTES.md. A proof holds for every input, but doesn't show that a request will finish.
+
+All the proofs share one gap: they take what's read from the database on trust, and don't cover how a result is stored or shown. So the SQL and the JSON are only tested, and so is most of the code that hands a proved calculation its input and uses its answer.
 
 **1. Arrival order**
-- *Proved:* an order's documents give the same figures, the same cause and the same excess on each note, in whatever order they're listed. That takes their ids to be different, which is the table's key.
+- *Proved:* an order's documents give the same figures, the same cause and the same excess on each note, in whatever order they're listed.
 - *Only tested:* fetching all of an order's documents, and saving the result.
 
 **2. No delivery is discarded**
-- *Proved:* of the documents that were fetched, each counts in its order unless a source is missing or of the wrong kind. Every delivered unit is counted as matched, excess or returned, every ordered unit as matched, open or canceled, and no line is both open and in excess. An order is marked open just when one of its lines is.
-- *Proved:* a line lists every note that has its product. All of its excess is on the latest of them, none carries more than was kept of it, and the cause fits the figures and the notes.
-- *Only tested:* that each of those documents is counted just once and with all its lines, that a cancellation puts no excess on an earlier note, and the list of held documents with its reasons.
+- *Proved:* each document counts in its order unless a source is missing or of the wrong kind. Every delivered unit is counted as matched, excess or returned, every ordered unit as matched, open or canceled, and no line is both open and in excess. An order is marked open just when one of its lines is.
+- *Proved:* a line lists every delivery note that has its product. All of its excess is put on those notes, latest first, and none carries more than the customer kept from it. The cause fits the figures and the notes.
+- *Only tested:* that each document is counted just once and with all its lines, that a cancellation puts no excess on an earlier note, and the list of held documents with its reasons.
 
 **3. Nothing is lost, changed or counted twice**
-- *Proved:* given the stored documents that it looked up, an upload gets `number_reused` just when two different documents have one number. It answers 200 only after inserting each new document once, as it was sent.
+- *Proved:* an upload gets `number_reused` just when two different documents have one number. It answers 200 only after inserting each new document once, as it was sent.
 - *Checked by the database:* a document is never changed or deleted, and no two have one id.
-- *Only tested:* that lookup, and that a document reads back as it was written.
+- *Only tested:* looking up the documents that are already stored, and that a document reads back as it was written.
 
 **4. When a period closes**
-- *Proved:* the route closes a period only if each device that it read is complete, and has reported past the end or retired. A device's complete run only grows over numbers that have arrived, and its `missing` ranges have just the others, up to its highest. No report lowers that highest number, or counts for a time that's still to come.
-- *Proved:* only a final report that's the latest, and has the device's highest number, retires it. A higher number or a later ordinary report puts it back in use.
+- *Proved:* a period closes only if each device has no missing numbers, and has reported past the end or retired. A number only stops being missing when its document arrives, and `missing` lists just those that haven't, up to the device's highest. No report lowers that highest number, or counts for a time that's still to come.
+- *Proved:* a device is retired only by a final report that's its latest and has its highest number. A higher number or a later ordinary report puts it back in use.
 - *Checked by the database:* a period closes only if each device has reported past the end or retired, and has as many documents as its highest number.
 - *Only tested:* loading and saving a device's progress, the list of blockers, and that a period which is ready does close.
 
 **5. Closed periods**
-- *Proved:* a document that's dated before the closing time that the upload read is booked at that time, which begins the next period. Any other is booked at its own date.
+- *Proved:* a new document that's dated in a closed period goes in the next period to close. Any other goes by its own date.
 - *Checked by the database:* a closed period is never changed or deleted, and no document is added to one.
 - *Only tested:* reading the latest period, and listing a period's documents.
 
 **6. Decisions**
-- *Proved,* of one decision on the line that was read: a bill or a collection never takes the total of the two above the line's excess, and excess that hasn't been billed always can be. Whatever has been billed beyond the excess is shown as due for credit, and can be credited.
-- *Proved,* given a line's figures with and without an upload's returns: returns that leave the excess as it was leave its collection too, and what they take off the excess is no longer to be collected.
+- *Proved:* no bill or collection takes what's billed plus what's to be collected above the line's excess. Excess that hasn't been billed can always be billed. Whatever has been billed beyond the excess is shown as due for credit, and can be credited.
+- *Proved:* if an upload's returns don't change the excess, they don't change what's to be collected. Whatever they take off the excess is no longer to be collected.
 - *Checked by the database,* at each decision: a line's `billed` is its recorded bills less its credits, and only moves toward its excess. A decision is never changed or deleted.
-- *Only tested:* finding an upload's returns and saving what's left to collect, that undecided excess can be collected, that `GET /excess` lists just the unsettled lines, and that a retry bills once.
+- *Only tested:* finding an upload's returns, that the rest of a collection stands after part of it comes back, that undecided excess can be collected, that `GET /excess` lists just the unsettled lines, and that a retry bills once.
 
 **7. Who may do what**
 - *Proved:* an upload's documents get the name of the device that was signed in.
 - *Only tested:* signing in, who may call each route, that only a token's hash is stored, and that a device can't tell what the office has billed.
 
 **8. Canceled orders**
-- *Proved,* of the documents that were fetched: a canceled order's `matched` is the least that the customer has held at any time since, kept between nothing and what was ordered.
+- *Proved:* a canceled order's `matched` is the least that the customer has held at any time since the cancellation, but never less than 0 or more than was ordered.
 
 **9. Missing numbers**
-- *Proved,* given the progress and the numbers that were read: a device's progress is never saved with a higher highest number and over 100,000 missing, and no other save is refused. A report or an upload that gets `too_many_missing` has saved neither progress nor documents.
-- *Only tested:* reading those, that a batch's own numbers are counted among them, and the reply's `number`.
+- *Proved:* a report or an upload that's otherwise good gets `too_many_missing` just when it would raise the device's highest number and leave over 100,000 missing. It then saves nothing.
+- *Only tested:* finding which numbers have arrived, that a batch's own count as arrived, and the reply's `number`.
 
 **10. Earlier versions' figures**
 - *Checked by the database:* an order can't be written under an earlier version of the rules.
@@ -158,16 +160,17 @@ The numbers are those of the rules in NOTES.md. A proof covers every input of a 
 - *Only tested:* which documents are on a waiting list, the statements of periods that had already closed, and that a draft is what a close would store.
 
 **12 and 13. What's invoiced**
-- *Proved,* of one order, given the documents, the bills and the earlier totals that were fetched: for each of its products, all that's been invoiced plus `unsettled` is what was delivered less what came back. All that's been invoiced is never more than that, or than 0 if more came back than was delivered.
-- *Proved,* of one line: `delivered`, `returned` and `matched` bring the earlier totals up to the line's, and the total `billed` is the bills less the credits, kept between 0 and the excess less what was over-returned.
-- *Only tested:* fetching those, that a close finds every order with something to show, and adding the orders up into items and pages.
+- *Proved:* for each order and product, all that's been invoiced plus `unsettled` is what the customer has kept: what was delivered less what came back. All that's been invoiced is never more than they've kept, or more than 0 if too much came back. This holds for each order and not for each name, so after a pair changes, a credit note can go under another name than its invoice did.
+- *Proved:* the calculation of one line's six figures follows the table under Statements.
+- *Only tested:* that each line's calculation is given the right figures and bills. So it isn't proved that what's due gets invoiced rather than left `unsettled`, or that excess is invoiced only once the office has billed it.
+- *Only tested:* which documents and decisions count in a period, that a close finds every order with something to show, and adding the orders up into items and pages.
 
 **14 and 15. Spellings**
 - *Checked by the database:* no name is both a `spelling` and a `customer`, and a period closes only with a copy of as many pairs as then stand.
 - *Only tested:* that a pair changes an order's name and nothing else, that nothing is invoiced again under a new name, the filter, and which pairs get `chained`.
 
 **Requests at the same time**
-- *Proved:* each of the service's own writes comes after its transaction has taken the lock that they all share, and that transaction reads nothing before it asks for the lock. Signing in and an idempotency key's lookup come earlier, but a device's token is looked up again under the lock, before it reaches its own documents or progress.
+- *Proved:* each of the service's own changes asks for one shared lock before it reads or writes. Only signing in and looking up an idempotency key come earlier. A device's token is looked up again under the lock, before its upload or report is saved.
 - *Only tested:* that the lock holds the others off, that a replaced token fails that second lookup, and what happens in crashes and lost replies.
 
 **The tests.** src/comparing.tests draws runs of uploads, decisions, reports, pairs, closes and late documents. After each step it compares the reply, and the lists that the office sees, including statements and a draft, with a plain model. It also sends five steps at once, and looks for an order of them that explains the outcome. An upload, a bill and a close are each tried under simulated faults. test/fleet.py runs two real servers with twenty devices uploading at once, a period of 50,000 documents and 500 pairs, and the largest requests.
