@@ -41,3 +41,8 @@ pub fn goods_return(own: Str, day: Int, source: Str, take lines: List<Line>) -> 
 pub fn void(own: Str, day: Int) -> Document {
   Document { id: id(own), at: on_day(day), content: :void }
 }
+
+// The same document, from a device whose clock says `at`.
+pub fn redated(document: Document, at: Str) -> Document {
+  Document { ..document, at: time.parse(at) else panic("a test's time is valid") }
+}

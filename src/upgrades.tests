@@ -13,7 +13,9 @@ import ./documents { Document }
 import ./main
 import ./matching { Figures }
 import ./model { id_at }
-import ./samples { cancellation, delivery, goods_return, on_day, order, order_by, rice }
+import ./samples {
+  cancellation, delivery, goods_return, on_day, order, order_by, redated, rice, void,
+}
 import ./scenes { add_device, office, test_keys, upload, with_token }
 import ./settling { Action, Decided }
 import ./statements { billed_4, close, statement }
@@ -241,6 +243,25 @@ test "the database refuses an order from a copy that still has earlier rules" {
       expect store_order_by(orders.rules_version - 1) fails error.Error { status: 500, .. }
       expect store_order_by(orders.rules_version) succeeds
     }
+  })
+}
+
+// ## Dates
+
+test "a document that was stored with a wild date still counts, and may be sent again" {
+  before_upgrade(() => {
+    stored = [
+      order("van1-1", 1, rice(10)),
+      redated(delivery("van1-2", 2, "van1-1", rice(6)), "2062-12-02T12:00:00Z"),
+      redated(delivery("van1-3", 3, "van1-1", rice(3)), "2000-01-01T12:00:00Z"),
+    ]
+    store_documents(stored)
+    start_serving()
+    expect upload(signed_in("van1"), stored + [void("van1-4", 4)]).body
+      == `{"stored":1,"repeated":3,"held":0}`
+
+    shown = office().get("/orders/van1-1")
+    expect shown.int_at("lines.0.matched") == 9 and shown.int_at("lines.0.open") == 1
   })
 }
 

@@ -1,0 +1,87 @@
+// A document's date has to be from 2020 on, and at most 24 hours ahead of the server's clock.
+import keys
+import server/scenarios { Reply }
+import ./documents { Document }
+import ./main { with_server }
+import ./samples { cancellation, delivery, goods_return, on_day, order_by, redated, rice, void }
+import ./scenes { add_device, close_on, office, report, test_keys, upload }
+import ./statements { close, statement }
+
+with scenarios
+with Keys, keys.KeyChecks = test_keys()
+
+fn outcome(reply: Reply) -> Text {
+  if reply.status() != 409 { return "{reply.status()}" }
+  "{reply.text_at("code")} {reply.json_at("numbers")}"
+}
+
+const far_ahead: Str = "2062-12-02T12:00:00Z"
+const long_ago: Str = "2000-01-01T12:00:00Z"
+
+test "a batch with a date far ahead is refused whole, and is invoiced once it's corrected" {
+  with_server(() => {
+    van = add_device("van1")
+    ordered = order_by("Sol", "van1-1", 1, rice(10))
+    (delivered, returned) =
+      (delivery("van1-2", 2, "van1-1", rice(10)), goods_return("van1-3", 3, "van1-2", rice(4)))
+    mistaken = [ordered, redated(delivered, far_ahead), redated(returned, far_ahead)]
+    expect outcome(upload(van, mistaken)) == "clock_ahead [2,3]"
+    expect office().get("/documents").int_at("items.size") == 0
+
+    expect upload(van, [ordered]).status() == 200
+    expect report(van, on_day(10), 3).status() == 200
+    expect close_on(10).json_at("blockers.0.missing") == `[{"from":2,"to":3}]`
+
+    expect upload(van, [delivered, returned]).status() == 200
+    close(10)
+    expect statement(1) == ["Sol rice: delivered 10, returned 4, matched 6, to_invoice 6"]
+  })
+}
+
+test "a van whose clock has reset can neither fill a canceled order nor cancel one" {
+  with_server(() => {
+    (van1, van2) = (add_device("van1"), add_device("van2"))
+    _ = upload(van1, [order_by("Sol", "van1-1", 1, rice(10)), cancellation("van1-2", 2, "van1-1")])
+    delivered = delivery("van2-1", 3, "van1-1", rice(10))
+    for document in [delivered, cancellation("van2-1", 3, "van1-1")] {
+      expect outcome(upload(van2, [redated(document, long_ago)])) == "clock_behind [1]"
+    }
+
+    expect upload(van2, [delivered]).status() == 200
+    listed = office().get("/excess")
+    expect listed.int_at("items.0.undecided") == 10
+    expect listed.text_at("items.0.cause") == "after_cancellation"
+  })
+}
+
+fn void_at(number: Int, at: Moment) -> Document { Document { ..void("van1-{number}", 1), at } }
+
+test "the limits are 24 hours ahead of the server's clock, and the start of 2020 in UTC" {
+  with_server(() => {
+    van = add_device("van1")
+    expect outcome(upload(van, [void_at(1, Clock.now() + 23h)])) == "200"
+    expect outcome(upload(van, [void_at(2, Clock.now() + 25h)])) == "clock_ahead [2]"
+
+    body = `{"documents":[{"kind":"void","number":2,"at":"WHEN"}]}`
+    for (at, expected) in [
+      ("2020-01-01T00:30:00+01:00", "clock_behind [2]"),
+      ("2019-12-31T23:59:59.999999999Z", "clock_behind [2]"),
+      ("2020-01-01T00:00:00Z", "200"),
+    ] {
+      expect outcome(van.post("/documents", body.replace("WHEN", at))) == expected
+    }
+  })
+}
+
+test "a reused number comes first, then a date ahead, a date behind and too many missing" {
+  with_server(() => {
+    van = add_device("van1")
+    _ = upload(van, [void("van1-1", 1)])
+    (behind, wild) = (redated(void("van1-7", 1), long_ago), void("van1-1000000000", 1))
+    ahead = redated(wild, far_ahead)
+    expect outcome(upload(van, [behind, ahead, void("van1-1", 2)])) == "number_reused [1]"
+    expect outcome(upload(van, [behind, ahead])) == "clock_ahead [1000000000]"
+    expect outcome(upload(van, [behind, wild])) == "clock_behind [7]"
+    expect upload(van, [wild]).text_at("code") == "too_many_missing"
+  })
+}
