@@ -31,6 +31,9 @@ pub data Books {
 // A test's clock starts on this day, counting from the first of February.
 pub const today = 29
 
+// The first of January 2020.
+pub const first_day = -2587
+
 // Returns the reply's status, and its code or its counts.
 pub fn Books.apply(edit self, step: Step) -> Text {
   match step {
@@ -54,6 +57,13 @@ fn Books.upload(edit self, batch: Batch) -> Text {
 
   if not reused.is_empty() { return "409 number_reused {reused}" }
 
+  new = after.keys().filter(position => not @arrived.has(position))
+  ahead = new.filter(position => after[position].day > today + 1).map(number_at)
+  if not ahead.is_empty() { return "409 clock_ahead {ahead}" }
+
+  behind = new.filter(position => after[position].day < first_day).map(number_at)
+  if not behind.is_empty() { return "409 clock_behind {behind}" }
+
   filed = Books { ..copy self, arrived: copy after }
   if @refusal_of(filed, batch.device) is some(refusal) { return refusal }
 
@@ -71,7 +81,6 @@ fn Books.upload(edit self, batch: Batch) -> Text {
     @awaited[line] = max(wanted - fetched, 0)
   }
 
-  new = after.keys().filter(position => not @arrived.has(position))
   for position in new {
     if @periods.any(period => after[position].day < period.end_day) { @late.add(position) }
   }

@@ -78,8 +78,11 @@ fn send(clients: [TestClient], step: Step, key: Int) -> Text {
 }
 
 fn refusal_in(body: Node) -> Text {
+  if body.at("numbers").has_value() {
+    return "{body.at("code").text()} {body.at("numbers").items().map(number => number.int())}"
+  }
+
   match body.at("code").text() {
-    "number_reused" => "number_reused {body.at("numbers").items().map(number => number.int())}"
     "too_many_missing" => "too_many_missing {body.at("number").int()}"
     "blocked" =>
       "blocked {body.at("blockers").items().map(each => each.at("name").text()).join(" ")}"

@@ -1,6 +1,10 @@
 // A document's date has to be from 2020 on, and at most 24 hours ahead of the server's clock.
+import json
 import keys
+import random
+import time
 import server/scenarios { Reply }
+import server/test_db
 import ./documents { Document }
 import ./main { with_server }
 import ./samples { cancellation, delivery, goods_return, on_day, order_by, redated, rice, void }
@@ -83,5 +87,52 @@ test "a reused number comes first, then a date ahead, a date behind and too many
     expect outcome(upload(van, [behind, ahead])) == "clock_ahead [1000000000]"
     expect outcome(upload(van, [behind, wild])) == "clock_behind [7]"
     expect upload(van, [wild]).text_at("code") == "too_many_missing"
+  })
+}
+
+test "a batch is stored just when its new dates are within the limits, and else leaves no trace" (
+  seed: u64,
+) {
+  set_time_limit(120s)
+  with_server(() => {
+    var rng = random.new(seed), stored = List<Document>()
+    van = add_device("van1")
+    earliest = time.parse("2020-01-01T00:00:00Z") else panic("it's a time")
+    for _ in 0..8 {
+      latest = Clock.now() + 24h
+      new = List.filled_by(1 + rng.below(3), i => {
+        own = "van1-{stored.size + i + 1}"
+        kinds = [
+          order_by("Sol", own, 1, rice(1)),
+          cancellation(own, 1, "van1-1"),
+          delivery(own, 1, "van1-1", rice(1)),
+          goods_return(own, 1, "van1-2", rice(1)),
+          void(own, 1),
+        ]
+
+        // The server's clock moves on a little before it's read.
+        off = 1s * rng.below(10.pow(1 + rng.below(9)))
+        dates = [earliest - 1us - off, earliest + off, latest - off, latest + 1s + off]
+        Document { ..kinds[rng.below(kinds.size)], at: dates[rng.below(dates.size)] }
+      })
+
+      ahead = new.filter(each => each.at > latest).map(each => each.id.number)
+      behind = new.filter(each => each.at < earliest).map(each => each.id.number)
+      before = test_db.read_rows()
+      reply = upload(van, stored + new)
+      if ahead.is_empty() and behind.is_empty() {
+        expect reply.int_at("stored") == new.size
+        stored += new
+      } else {
+        (code, numbers) = if ahead.is_empty() {
+          ("clock_behind", behind)
+        } else {
+          ("clock_ahead", ahead)
+        }
+
+        expect outcome(reply) == "{code} {json.encode(numbers)}"
+        expect test_db.read_rows() == before
+      }
+    }
   })
 }

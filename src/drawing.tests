@@ -1,7 +1,9 @@
 // Draws a run of uploads, decisions, reports, pairs and closes. It looks at the books as it goes,
 // since steps that were drawn blindly would nearly all be refused.
 import random { Rng }
-import ./books { Action, Batch, Books, Decision, Line, Pair, Report, Step, number_at, today }
+import ./books {
+  Action, Batch, Books, Decision, Line, Pair, Report, Step, first_day, number_at, today,
+}
 import ./invoices
 import ./model { Paper }
 
@@ -39,8 +41,10 @@ fn batch_of(device: Int, numbers: [Int], papers: [Paper]) -> Batch {
 
 fn wild_number(edit rng: Rng) -> Int { 200_000 + rng.below(999_800_001) }
 
+const wild_days: List<Int> = [-9900, first_day - 1, today + 2, 13_000]
+
 // It may repeat numbers or skip some. One in eight also has a number on a paper of another date,
-// and one in twelve has a wild number.
+// one in twelve has a wild number, and one in six has wild dates on about half of its papers.
 fn random_upload(edit rng: Rng, books: Books, papers: [Paper]) -> Step {
   device = rng.below(3)
   reach = min(books.highest(device) + 3, papers_each)
@@ -53,6 +57,12 @@ fn random_upload(edit rng: Rng, books: Books, papers: [Paper]) -> Step {
 
   if rng.below(12) == 0 {
     batch.papers.push((device + 3 * (wild_number(edit rng) - 1), papers[0]))
+  }
+
+  if rng.below(6) == 0 {
+    for edit each in batch.papers {
+      if rng.below(2) == 0 { each.1.day = wild_days[rng.below(wild_days.size)] }
+    }
   }
 
   :upload(batch)
@@ -189,6 +199,8 @@ test "twenty drawn runs reach every refusal, and each case that's hard to come b
     "409 too_many_missing",
     "409 too_much",
     "409 clock_ahead",
+    "409 clock_ahead [",
+    "409 clock_behind",
     "409 already_closed",
     "409 not_ended",
     "409 blocked",

@@ -74,6 +74,15 @@ claim before Tx.save<access.Devices, sql.Everyone, reports.DeviceRow>(
   }
 }
 
+// No document is stored with a date before 2020, or over 24 hours ahead of the server's clock.
+claim before register.add(_, _, added) inside db.change {
+  any Clock.now returned now {
+    every document in added {
+      Moment.from_seconds(1_577_836_800) <= document.at <= now + 24h
+    }
+  }
+}
+
 // Other kinds of route could read first, and start their transaction afterward. The work at startup
 // only looks first to see whether there's any.
 claim never uses db.change except [Verbs.change, upgrades.catch_up]
