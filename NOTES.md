@@ -19,6 +19,7 @@
 13. In all, a customer is never invoiced for more than those documents say they've kept. That's counted order by order, and never as less than nothing, so an over-return lowers the invoice only once the office has credited it.
 14. A pair of spellings changes whose order it is, and never its quantities. Nothing is invoiced twice or dropped because of one.
 15. No name is ever both a `spelling` and a `customer` in the list.
+16. No new document is stored with a date before 2020, or over 24 hours ahead of the server's clock, and a refused batch leaves no trace.
 
 ## Other rules
 - There's one wholesaler. Any device may read, deliver or cancel any order, and take back any delivery.
@@ -28,6 +29,7 @@
 - An order may grow to any size.
 - The office can't correct a document that names the wrong source. It stays in the held list, and a device writes a new one.
 - A batch that has a NUL character in a name or a product, or a date before 4714 BC, gets a 400 that names the document, since Postgres can't store those.
+- A refusal's `numbers` are in the order of the batch.
 - A return reopens an order, unless that's canceled. It comes off any excess first, whichever of the order's deliveries it names.
 - A cancellation is for the whole order. If there are several, the earliest counts. It affects the deliveries that are dated after it, by the devices' own clocks and never by when they were uploaded. One dated at the same instant still fills the order.
 - A canceled order covers only the least that the customer has held of each product from the cancellation on, and never more than was ordered or less than nothing. So a later return comes off any excess first, and the rest of it shrinks the order for good.

@@ -17,6 +17,8 @@ It also works out the statement of each period that closed before there were sta
 
 A copy from before there were spellings ignores them, and answers 500 to a close while any pair stands. So stop those copies before the office records one.
 
+A copy from before there were limits on dates stores a document with any date, for as long as it runs.
+
 ## An example
 Two drivers fill the same order, and one of the deliveries is uploaded before the order is.
 
@@ -61,7 +63,11 @@ Each device numbers all of its documents in one series, from 1. A document's id 
 
 An upload has at most 1,000 documents and 2 MB, and a document at most 1,000 lines. A device should keep each document until an upload that has it gets a 200, and may always send it again.
 
-A device may have at most 100,000 numbers missing. A report or an upload that would raise its highest number, and leave more than that missing, gets 409 `too_many_missing` and changes nothing. A batch's own documents count as arrived. The reply has that highest `number`, so that the device can send the rest without it. `number_reused` and `clock_ahead` come first. A request that doesn't raise the highest number is never refused for this, even from a device that's already over the limit.
+A new document's `at` has to be from 2020 on, in UTC, and at most 24 hours ahead of the server's clock. A batch with one that's further ahead gets 409 `clock_ahead`, and with one that's earlier, 409 `clock_behind`. Nothing is stored, and `numbers` lists the documents that the refusal is for. The device should set its clock, correct those dates, and send the batch again under the same numbers. Meanwhile it can send the rest without them, and they hold up a close like any missing number. A date between the limits is taken at its word. A document that's already stored counts, and may be sent again, whatever its date.
+
+A device may have at most 100,000 numbers missing. A report or an upload that would raise its highest number, and leave more than that missing, gets 409 `too_many_missing` and changes nothing. A batch's own documents count as arrived. The reply has that highest `number`, so that the device can send the rest without it. A request that doesn't raise the highest number is never refused for this, even from a device that's already over the limit.
+
+If several refusals apply, the order is any 400, `number_reused`, `clock_ahead`, `clock_behind` and `too_many_missing`.
 
 ## Routes
 Every caller sends a bearer token. A list comes as `items`. If it has a `next`, pass that as `after` for the next 100. An error is `{"error": …}`, often with a `code`.
@@ -168,6 +174,10 @@ All the proofs share one gap: they take what's read from the database on trust, 
 **14 and 15. Spellings**
 - *Checked by the database:* no name is both a `spelling` and a `customer`, and a period closes only with a copy of as many pairs as then stand.
 - *Only tested:* that a pair changes an order's name and nothing else, that nothing is invoiced again under a new name, the filter, and which pairs get `chained`.
+
+**16. Dates**
+- *Proved:* no document is added to the register with a date outside the limits. A batch is refused for its dates only if a new document is outside them, and then nothing is saved. The check gives the right code, with just the numbers that it's for.
+- *Only tested:* the order of the refusals, and that a stored document with such a date still counts.
 
 **Requests at the same time**
 - *Proved:* each of the service's own changes asks for one shared lock before it reads or writes. Only signing in and looking up an idempotency key come earlier. A device's token is looked up again under the lock, before its upload or report is saved.

@@ -1,4 +1,5 @@
 // Short ways to write documents in a test. `day` is a day of February 2027.
+import json
 import time
 import ./documents { Cancellation, Delivery, Document, Line, Order, Return }
 import ./ids { DocumentId }
@@ -44,5 +45,5 @@ pub fn void(own: Str, day: Int) -> Document {
 
 // The same document, from a device whose clock says `at`.
 pub fn redated(document: Document, at: Str) -> Document {
-  Document { ..document, at: time.parse(at) else panic("a test's time is valid") }
+  Document { ..document, at: json.try_decode<Moment>(json.quote(at)) else panic("it's a time") }
 }

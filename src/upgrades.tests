@@ -265,6 +265,17 @@ test "a document that was stored with a wild date still counts, and may be sent 
   })
 }
 
+test "a repeat of a stored document is recognized whatever its clock said" {
+  times = ["1970-01-01T00:00:00Z", "0000-01-01T00:00:00+14:00", "9999-12-31T23:59:59.999999-12:00"]
+  stored = List.filled_by(times.size, i => redated(void("van1-{i + 1}", 1), times[i]))
+  before_upgrade(() => {
+    store_documents(stored)
+    start_serving()
+    expect upload(signed_in("van1"), stored).body == `{"stored":0,"repeated":3,"held":0}`
+    expect office().get("/documents").int_at("items.size") == 3
+  })
+}
+
 // ## Statements
 
 // The devices have all retired, and the close is made a day after the period's end.

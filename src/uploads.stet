@@ -26,7 +26,7 @@ data Batch is Json { documents: Uploads }
 
 // `held` counts those of the stored documents that are waiting for a source.
 data Receipt is Json { stored: Int, repeated: Int, held: Int }
-data Reused is Json { error: Text, code: Text, numbers: List<Number> }
+data Refusal is Json { error: Text, code: Text, numbers: List<Number> }
 
 // A batch is stored whole or not at all, so after a 200 the device knows that all of it is safe.
 fn upload(device: Device, edit tx: Tx, batch: Batch) -> http.Response {
@@ -44,15 +44,18 @@ fn upload(device: Device, edit tx: Tx, batch: Batch) -> http.Response {
     any find_new(_, _) returned found { found.0 == added and found.1.is_empty() }
   }
 
-  // It only answers 200 once it has. Otherwise a number was reused or too high, and nothing is
-  // saved.
+  // It only answers 200 once it has. Otherwise a number was reused or too high, or a new document
+  // has a wild date, and nothing is saved.
   claim before http.json(status, _) {
     if status == 200 {
       register.add returned _
     } else {
       register.add never called
         and Tx.save never called
-        and (reports.save failed _ or any find_new(_, _) returned found { not found.1.is_empty() })
+        and (reports.save failed _ or any find_new(_, _) returned found {
+          not found.1.is_empty()
+            or any Clock.now returned now { check_dates(found.0, now) is not none }
+        })
     }
   }
 
@@ -66,12 +69,14 @@ fn upload(device: Device, edit tx: Tx, batch: Batch) -> http.Response {
 
   (new, reused) = find_new(sent, register.find_all(edit tx, sent.map(document => document.id)))
   if not reused.is_empty() {
-    return http.json(409, json.encode(Reused {
+    return http.json(409, json.encode(Refusal {
       error: "These numbers belong to other documents, so nothing was stored.",
       code: "number_reused",
       numbers: reused,
     }))
   }
+
+  if check_dates(new, Clock.now()) is some(refusal) { return http.json(409, json.encode(refusal)) }
 
   numbers = new.map(document => document.id.number)
   reports.note_upload(edit tx, device, numbers) catch TooManyMissing(refusal) {
@@ -88,6 +93,43 @@ fn upload(device: Device, edit tx: Tx, batch: Batch) -> http.Response {
     repeated: sent.size - new.size,
     held: waiting,
   }))
+}
+
+const start_of_2020 = Moment.from_seconds(1_577_836_800)
+
+// A stored date can't be corrected, and it decides a document's period and whether it came before a
+// cancellation. So one that can't be right goes back to its device.
+fn check_dates(new: [Document], now: Moment) -> Refusal? {
+  claim (result is none) == new.all(document => start_of_2020 <= document.at <= now + 24h)
+
+  // The device is told just the numbers that the refusal is for.
+  claim if result is some(refusal) {
+    is_ahead = new.any(document => document.at > now + 24h)
+    refusal.code == (if is_ahead { "clock_ahead" } else { "clock_behind" })
+      and every number: Number {
+        refusal.numbers.has(number) == any document in new {
+          document.id.number == number
+            and if is_ahead { document.at > now + 24h } else { document.at < start_of_2020 }
+        }
+      }
+  }
+
+  ahead = new.filter(document => document.at > now + 24h)
+  if not ahead.is_empty() {
+    return Refusal {
+      error: "These documents are dated over 24 hours ahead, so nothing was stored. Correct their dates.",
+      code: "clock_ahead",
+      numbers: ahead.map(document => document.id.number),
+    }
+  }
+
+  behind = new.filter(document => document.at < start_of_2020)
+  if behind.is_empty() { return none }
+  Refusal {
+    error: "These documents are dated before 2020, so nothing was stored. Correct their dates.",
+    code: "clock_behind",
+    numbers: behind.map(document => document.id.number),
+  }
 }
 
 // Whether a different document has this one's id.

@@ -49,14 +49,14 @@ test "of two documents sent at once under one number, only one is stored" {
   })
 }
 
-test "a repeat is recognized whatever its clock said" {
+test "a repeat is recognized however its date is written" {
   with_server(() => {
     van = add_device("van1")
     times = [
       "2027-02-01T08:00:00.123456789-05:00",
-      "1970-01-01T00:00:00Z",
-      "0000-01-01T00:00:00+14:00",
-      "9999-12-31T23:59:59.999999-12:00",
+      "2020-01-01T00:00:00Z",
+      "2020-01-01T14:00:00+14:00",
+      "2027-02-28T23:59:59.999999-12:00",
     ]
     for index, at in times {
       body = `{"documents":[{"kind":"void","number":` + "{index + 1}" + `,"at":"` + at + `"}]}`
@@ -94,13 +94,17 @@ test "a batch with a value that Postgres can't store is refused whole, and told 
   })
 }
 
-test "any document that an upload's types allow is stored, and reads back the same" (
-  at: Moment,
+// Nearly all Moments are outside the limits on dates, so `is_recent` brings one inside them.
+test "any document that an upload's types and dates allow is stored, and reads back the same" (
+  any_time: Moment,
+  is_recent: Bool,
   in_name: Char,
   in_product: Char,
   is_order: Bool,
 ) {
   set_time_limit(120s)
+  within_limits = start_of_2020 + 1us * any_time.micros().floor_mod((24h * 2600).micros())
+  at = if is_recent { within_limits } else { any_time }
   (name, line) = ("Sol{in_name}", documents.Line { product: "rice{in_product}", quantity: 1 })
   common = json.object().put("number", 1).put("at", at).put("lines", List.filled(1, line))
   sent = if is_order {
@@ -114,6 +118,10 @@ test "any document that an upload's types allow is stored, and reads back the sa
     reply = van.post("/documents", body)
     if json.try_decode<Upload>(sent) is none {
       expect reply.status() == 400 and reply.text_at("field") == "documents[0]"
+    } else if at > Clock.now() + 24h {
+      expect reply.text_at("code") == "clock_ahead"
+    } else if at < start_of_2020 {
+      expect reply.text_at("code") == "clock_behind"
     } else {
       expect reply.status() == 200 and van.post("/documents", body).int_at("repeated") == 1
     }
