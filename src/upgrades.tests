@@ -10,6 +10,7 @@ import server/test_db
 import ./books { Batch, Books, Decision, Line }
 import ./comparing { document_for }
 import ./documents { Document }
+import ./long_work
 import ./main
 import ./matching { Figures }
 import ./model { id_at }
@@ -170,6 +171,18 @@ test "more orders than fit in a batch are all worked out, and a later start leav
     written = test_db.rows("select xmin from sales_order order by id")
     start_serving()
     expect test_db.rows("select xmin from sales_order order by id") == written
+  })
+}
+
+test "an upgrade reads each document a few times, even if they're all on one order" {
+  main.with_server(() => {
+    deliveries = List.filled_by(400, i => delivery("desk-{i + 2}", 2, "desk-1", rice(1)))
+    expect upload(add_device("desk"), [order("desk-1", 1, rice(10))] + deliveries).status() == 200
+    with db.Pool = db.new_pool(), Db = test_db.of_scene() {
+      _ = db.execute("update sales_order set rules_version = 0")
+      _ = db.execute("analyze")
+      expect long_work.rows_read_by(tx => { expect rematch_batch(edit tx) }) <= 20 * deliveries.size
+    }
   })
 }
 
