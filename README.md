@@ -183,10 +183,10 @@ All the proofs share one gap: they take what's read from the database on trust, 
 - *Proved:* each of the service's own changes asks for one shared lock before it reads or writes. Only signing in and looking up an idempotency key come earlier. A device's token is looked up again under the lock, before its upload or report is saved.
 - *Only tested:* that the lock holds the others off, that a replaced token fails that second lookup, and what happens in crashes and lost replies.
 
-**The tests.** src/comparing.tests draws runs of uploads, decisions, reports, pairs, closes and late documents. After each step it compares the reply, and the lists that the office sees, including statements and a draft, with a plain model. It also sends five steps at once, and looks for an order of them that explains the outcome. An upload, a bill and a close are each tried under simulated faults. test/fleet.py runs two real servers with twenty devices uploading at once, a period of 50,000 documents and 500 pairs, and the largest requests.
+**The tests.** src/comparing.tests draws runs of uploads, decisions, reports, pairs, closes and late documents. After each step it compares the reply, and the lists that the office sees, including statements and a draft, with a plain model. It also sends five steps at once, and looks for an order of them that explains the outcome. An upload, a bill and a close are each tried under simulated faults. test/fleet.py runs two real servers with twenty devices uploading at once, a period of 50,000 documents and 500 pairs, and the largest requests. src/long_work.tests counts the rows that a close reads, for drawn spreads of documents, and slow/closes.py times closes that Postgres's statistics misjudge.
 
 **Size.** On four cores, twenty devices uploaded 200,000 documents, which were then read back, in under 40 seconds. An upload works out each order that it touches from all of that order's documents, which took 3 seconds for one with 800,000 delivered lines. A request may compute for 5 seconds, so a device whose batch fails with a 5xx should try again with smaller ones. An order has no size limit, but at about 350,000 different products a large batch of its deliveries gets 500. If a page's orders have about 800,000 lines in all, `GET /orders` gets 507 until the caller passes a smaller `limit`. An upgrade took about 20 seconds for 40,000 small orders and two very large ones.
 
-A period with 50,000 documents of 8 lines took 5 to 20 seconds to close, and other writes wait meanwhile. An upgrade takes about as long for each such period that had closed. A page of its statement took under 10 ms, and a page of its draft about 20 ms. A draft's page works out each of its orders in full and looks through each of its customers' lines, so it took 0.2 seconds when one customer had 200,000 different products, and up to 3 seconds when one order did. A page has all of its items' orders: one with 400,000 took 2 seconds, or 6 as a draft. A close, a statement and a draft may each use 30 minutes and 1 GiB, and a page that needs more can be read with a smaller `limit`.
+A period with 50,000 documents of 8 lines took up to 5 seconds to close, whether they were on one order or on 25,000, and however lately they'd been uploaded. Other writes wait meanwhile. An upgrade takes about as long for each such period that had closed. A page of its statement took under 10 ms, and a page of its draft about 20 ms. A draft's page works out each of its orders in full and looks through each of its customers' lines, so it took 0.2 seconds when one customer had 200,000 different products, and up to 3 seconds when one order did. A page has all of its items' orders: one with 400,000 took 2 seconds, or 6 as a draft. A close, a statement and a draft may each use 30 minutes and 1 GiB, and a page that needs more can be read with a smaller `limit`.
 
 A pair took about 3 ms to record, and rewrites no order. With 5,000 pairs on such a period, a draft's page still took about 20 ms.

@@ -88,9 +88,10 @@ pub const orders_per_batch = 100
 // An order may be of any size, so a batch also ends once it has this many.
 const followers_per_batch = 500
 
-// Splits the orders into batches whose families can be loaded together.
+// Splits the orders into batches whose families can be loaded together. Call `long_work.begin`
+// first, or this may read every document once for each delivery.
 pub fn in_batches(edit tx: Tx, order_ids: [DocumentId]) -> List<List<DocumentId>> {
-  // Unlike a join, these subqueries use the index even when the table has no statistics.
+  // Unlike a join, these subqueries only read the documents of the orders that are wanted.
   sized = tx.all<SizedOrder>("""
     select wanted.id, (
       select coalesce(sum(1 + (select count(*) from {access.documents()} back where back.source = note.id)), 0)

@@ -6,6 +6,7 @@ import ./access
 import ./collections
 import ./families
 import ./ids { DocumentId }
+import ./long_work
 import ./orders
 import ./register
 import ./stating { Cutoff }
@@ -42,6 +43,7 @@ fn rematch_batch(edit tx: Tx) -> Bool {
 }
 
 fn next_batch(edit tx: Tx) -> List<DocumentId> {
+  long_work.begin(edit tx)
   stale = tx.all<DocumentId>("""
     select id from {access.orders()} where rules_version < {orders.rules_version}
     order by rules_version, id limit {families.orders_per_batch}
