@@ -5,9 +5,11 @@ import server/db { Db }
 import server/scenarios { Reply, TestClient, anonymous }
 import server/test_db
 import server/two_worlds
+import ./comparing
 import ./main { with_server }
-import ./samples { cancellation, delivery, goods_return, order, rice }
-import ./scenes { add_device, office, test_keys, upload }
+import ./samples { cancellation, delivery, goods_return, on_day, order, rice }
+import ./scenes { add_device, office, report, test_keys, upload }
+import ./statements { close, draft, read_pages, statement }
 
 with scenarios
 with Keys, keys.KeyChecks = test_keys()
@@ -49,6 +51,58 @@ test "a return that turns up after the bill puts the line back on the list" {
     expect office().get("/excess").int_at("items.0.to_credit") == 5
     expect send(office(), "b", :credit, 5).int_at("billed") == 0
     expect office().get("/excess").int_at("items.size") == 0
+  })
+}
+
+test "a mistaken bill can be taken back, and its goods collected instead" {
+  with_server(() => {
+    van = van_with_excess()
+    expect send(office(), "a", :bill, 5).status() == 201
+    expect send(office(), "b", :credit, 6).text_at("code") == "too_much"
+    expect send(office(), "c", :credit, 5).body
+      == `{"billed":0,"to_collect":0,"undecided":5,"to_credit":0}`
+    expect office().get("/excess").int_at("items.0.undecided") == 5
+    expect send(office(), "d", :credit, 1).text_at("code") == "too_much"
+    expect send(office(), "e", :collect, 5).status() == 201
+    expect read_pages("/decisions?", each => each.at("action").text())
+      == ["bill", "credit", "collect"]
+
+    _ = report(van, on_day(20), 2)
+    close(10)
+    expect statement(1) == ["Bodega Sol rice: delivered 15, matched 10, to_invoice 10, unsettled 5"]
+  })
+}
+
+test "a bill that's taken back after its period has closed comes off the next statement" {
+  with_server(() => {
+    _ = report(van_with_excess(), on_day(20), 2)
+    expect send(office(), "a", :bill, 5).status() == 201
+    close(10)
+    expect send(office(), "b", :credit, 5).status() == 201
+    taken_back = "Bodega Sol rice: billed -5, to_invoice -5, unsettled 5"
+    expect draft(20) == [taken_back]
+
+    close(20)
+    expect statement(1) == ["Bodega Sol rice: delivered 15, matched 10, billed 5, to_invoice 15"]
+    expect statement(2) == [taken_back]
+  })
+}
+
+test "a credit leaves a collection as it was, and may go beyond what's due for credit" {
+  with_server(() => {
+    van = add_device("van1")
+    _ = upload(van, [order("van1-1", 1, rice(10)), delivery("van1-2", 2, "van1-1", rice(18))])
+    expect send(office(), "a", :bill, 5).status() == 201
+    expect send(office(), "b", :collect, 3).status() == 201
+    expect send(office(), "c", :credit, 2).body
+      == `{"billed":3,"to_collect":3,"undecided":2,"to_credit":0}`
+
+    _ = upload(van, [goods_return("van1-3", 3, "van1-2", rice(7))])
+    expect comparing.shown_orders()
+      .has("van1-1 rice: 3 billed, 0 to collect, 0 undecided, 2 to credit")
+    expect send(office(), "d", :credit, 4).text_at("code") == "too_much"
+    expect send(office(), "e", :credit, 3).body
+      == `{"billed":0,"to_collect":0,"undecided":1,"to_credit":0}`
   })
 }
 
@@ -195,7 +249,7 @@ test "a device can't tell what the office has billed" {
     )
     expect van.get("/orders/van1-1").int_at("lines.0.excess") == 5
 
-    closing = json.object().put("ends_at", samples.on_day(3)).finish()
+    closing = json.object().put("ends_at", on_day(3)).finish()
     expect [van, anonymous()].map(each => each.post("/periods", closing).status()) == [403, 401]
   })
 }
