@@ -151,7 +151,11 @@ fn Books.decide(edit self, decision: Decision) -> Text {
         left.undecided -= 1
         left.to_collect += 1
       }
-      :credit if left.to_credit > 0 => left.to_credit -= 1
+      :credit if left.to_credit > 0 => {
+        left.to_credit -= 1
+        left.billed -= 1
+      }
+      :credit if left.billed > 0 => left.billed -= 1
       else => return "409 too_much"
     }
   }

@@ -9,7 +9,7 @@ import ./comparing
 import ./main { with_server }
 import ./samples { cancellation, delivery, goods_return, on_day, order, rice }
 import ./scenes { add_device, office, report, test_keys, upload }
-import ./statements { close, draft, read_pages, statement }
+import ./statements { close, draft, hand_in, read_pages, statement }
 
 with scenarios
 with Keys, keys.KeyChecks = test_keys()
@@ -201,6 +201,43 @@ test "a document only shrinks a collection, and only as far as it ends the exces
           min(wanted, excess)
         }
     }
+  })
+}
+
+test "each statement has the decisions since the last, whether or not a document came too" (
+  seed: u64,
+) {
+  set_time_limit(120s)
+  with_server(() => {
+    var rng = random.new(seed), billed = 0, invoiced = 0
+    van = add_device("van1")
+    hand_in(van, [order("van1-1", 1, rice(10)), delivery("van1-2", 2, "van1-1", rice(12))])
+    for period in 1..=6 {
+      for i in 0..rng.below(4) {
+        (action, quantity) = (Action.all[rng.below(3)], 1 + rng.below(2))
+        status = send(office(), "key{period}-{i}", action, quantity).status()
+        if action == :collect { continue }
+
+        after = if action == :bill { billed + quantity } else { billed - quantity }
+        expect status == if 0 <= after <= 2 { 201 } else { 409 }
+        if status == 201 { billed = after }
+      }
+
+      close(2 + period)
+      items = json.parse(office().get("/periods/{period}/statement").body)
+      invoiced += items.at("items").items().map(item => item.at("to_invoice").int()).sum()
+      expect invoiced == 10 + billed
+    }
+  })
+}
+
+test "when two clerks take one bill back at once, only one of them does" {
+  with_server(() => {
+    _ = van_with_excess()
+    _ = send(office(), "a", :bill, 5)
+    statuses = tasks.map_index(2, i => send(office(), "key{i}", :credit, 4).status())
+    expect statuses.sorted() == [201, 409]
+    expect office().get("/excess").int_at("items.0.billed") == 1
   })
 }
 

@@ -68,17 +68,20 @@ fn random_upload(edit rng: Rng, books: Books, papers: [Paper]) -> Step {
   :upload(batch)
 }
 
-// Most are about a line that's unsettled, and for about as much as there is to decide.
+// Most are about a line that's unsettled or billed, and for about as much as there is to decide.
 fn random_decisions(edit rng: Rng, books: Books) -> List<Step> {
   if rng.below(10) == 0 {
     line = Line { order: rng.below(4), product: rng.below(2) }
     return [:decide(Decision { line, action: Action.all[rng.below(3)], quantity: 1 })]
   }
 
-  unsettled = books.lines().filter(line => not books.standing(line).is_settled())
-  line = rng.choice(unsettled) else return []
+  decidable = books.lines().filter(line => {
+    not books.standing(line).is_settled() or books.standing(line).billed > 0
+  })
+
+  line = rng.choice(decidable) else return []
   now = books.standing(line)
-  fitting: Action = if now.to_credit > 0 {
+  fitting: Action = if now.to_credit > 0 or now.is_settled() or now.billed > rng.below(6) {
     :credit
   } else if rng.below(5) < 2 {
     :bill
@@ -87,7 +90,8 @@ fn random_decisions(edit rng: Rng, books: Books) -> List<Step> {
   }
 
   action = if rng.below(8) == 0 { Action.all[rng.below(3)] } else { fitting }
-  quantity = 1 + rng.below(now.undecided + now.to_collect + now.to_credit + 1)
+  most = if action == :credit { now.billed } else { now.undecided + now.to_collect }
+  quantity = 1 + rng.below(max(most, now.to_credit) + 1)
   [:decide(Decision { line, action, quantity })]
 }
 
@@ -151,6 +155,10 @@ fn events(before: Books, step: Step, after: Books) -> List<Text> {
   var events = List<Text>()
   if after.decisions.size > before.decisions.size and step is :decide(decision) {
     events.push(decision.action.name)
+    if decision.action == :credit and decision.quantity > before.standing(decision.line).to_credit {
+      is_collecting = after.standing(decision.line).to_collect > 0
+      events.push(if is_collecting { "taken back beside a collection" } else { "taken back alone" })
+    }
   }
 
   if after.periods.size > before.periods.size and after.periods.last() is some(period) {
@@ -212,6 +220,8 @@ test "twenty drawn runs reach every refusal, and each case that's hard to come b
     "collect",
     "credit",
     "collected",
+    "taken back alone",
+    "taken back beside a collection",
     "billed too much",
     "late paper closed",
     "closed with a retired device",

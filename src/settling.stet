@@ -72,9 +72,16 @@ pub fn decide(figures: Figures, decided: Decided, action: Action, quantity: Quan
     after.billed + standing(figures, after).to_collect <= figures.excess - figures.over_returned
   }
 
-  // Nor are they credited for goods that they still hold.
+  // Nor are they credited for goods that were never billed, unless too much has come back.
   claim if result is some(after) and action == :credit {
-    after.billed >= figures.excess - figures.over_returned
+    after.billed >= 0 or after.billed >= figures.excess - figures.over_returned
+  }
+
+  // A credit goes to what's due first. The rest is undecided again, and no driver is sent for it.
+  claim if result is some(after) and action == :credit {
+    (was, now) = (standing(figures, decided), standing(figures, after))
+    now.to_collect == was.to_collect
+      and now.undecided == was.undecided + max(quantity - was.to_credit, 0)
   }
 
   // Excess that hasn't been billed always can be.
@@ -82,9 +89,9 @@ pub fn decide(figures: Figures, decided: Decided, action: Action, quantity: Quan
     result is not none
   }
 
-  // And whatever was billed beyond it can always be credited.
+  // And whatever stands billed, or is beyond the excess, can always be credited.
   claim if action == :credit
-      and decided.billed - quantity >= figures.excess - figures.over_returned {
+      and decided.billed - quantity >= min(figures.excess - figures.over_returned, 0) {
     result is not none
   }
 
