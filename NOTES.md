@@ -9,7 +9,7 @@
 3. A document that was accepted is never lost, changed or counted twice, however often it's uploaded.
 4. A period closes only when every device has reported past its end with no missing numbers.
 5. The documents of a closed period never change.
-6. The office never bills or collects the same excess twice, and is told when it has billed too much.
+6. No excess stands billed or to be collected twice, and the office is told when it has billed too much. A credit never takes back more than is billed or due for credit.
 7. A device writes only under its own name and by its current token, and only the office bills, collects, closes, reads a statement, or reads or changes the list of spellings.
 8. A canceled order never has more matched than the customer held at any time since the cancellation.
 9. No request takes a device's missing numbers above 100,000, or further above it, and a refused one leaves no trace.

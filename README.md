@@ -91,6 +91,9 @@ Every caller sends a bearer token. A list comes as `items`. If it has a `next`, 
 | `POST /spellings`, `GET /spellings` | The office | Records that a `spelling` stands for a `customer`, or lists those pairs by `spelling`, in code point order |
 | `GET /healthz` | Anyone, with no token | Whether the server is up |
 
+## Decisions
+A `credit` may be for as much as the line's `billed`, or its `to_credit` if that's more, so it can take back a mistaken bill while the customer still holds the goods. Whatever it takes back beyond `to_credit` is `undecided` again, and can be billed or collected. It leaves `to_collect` as it was. The bill and the credit both stay on record, and a credit after a close goes in the next statement. A decision for more than there is gets 409 `too_much`.
+
 ## Statements
 A statement has an item for each `customer` and `product`, in that order, by Unicode code point. An item has six figures, and its `orders`, oldest first, each with its `order` and its own six. An order whose six are all 0 is left out, and so is an item with no orders. Only the documents of that period and earlier ones count, and the decisions that were recorded before it closed.
 
@@ -141,9 +144,10 @@ All the proofs share one gap: they take what's read from the database on trust, 
 - *Only tested:* reading the latest period, and listing a period's documents.
 
 **6. Decisions**
-- *Proved:* no bill or collection takes what's billed plus what's to be collected above the line's excess. Excess that hasn't been billed can always be billed. Whatever has been billed beyond the excess is shown as due for credit, and can be credited.
+- *Proved:* no bill or collection takes what's billed plus what's to be collected above the line's excess. Excess that hasn't been billed can always be billed. Whatever has been billed beyond the excess is shown as due for credit.
+- *Proved:* a credit is accepted just when it's for no more than is billed, or than is due for credit. It leaves what's to be collected as it was, and what it takes back beyond what was due is undecided again.
 - *Proved:* if an upload's returns don't change the excess, they don't change what's to be collected. Whatever they take off the excess is no longer to be collected.
-- *Checked by the database,* at each decision: a line's `billed` is its recorded bills less its credits, and only moves toward its excess. A decision is never changed or deleted.
+- *Checked by the database,* at each decision: a line's `billed` is its recorded bills less its credits, and never rises above its excess, or falls below both that and 0. A decision is never changed or deleted.
 - *Only tested:* finding an upload's returns, that the rest of a collection stands after part of it comes back, that undecided excess can be collected, that `GET /excess` lists just the unsettled lines, and that a retry bills once.
 
 **7. Who may do what**

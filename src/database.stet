@@ -303,5 +303,39 @@ pub Migrations is db.Schema {
       "period",
       "(select count(*) from statement_pair where period_id = new.id) = (select count(*) from pair)",
     ),
+    // A credit may now take `billed` down to 0, or to the excess if that's below 0.
+    db.step(
+      "credit_may_take_back_a_bill",
+      """
+        create or replace function check_billed() returns trigger language plpgsql as $$
+        begin
+          if (select billed from order_line where order_id = new.order_id and product = new.product) <> (
+            select coalesce(sum(case action when 'bill' then quantity when 'credit' then -quantity end), 0)
+            from decision where order_id = new.order_id and product = new.product)
+          then raise 'a line''s billed has to be the sum of its decisions';
+          end if;
+          if tg_table_name = 'order_line' then
+            if new.billed not between least(old.billed, new.excess - new.over_returned, 0)
+              and greatest(old.billed, new.excess - new.over_returned)
+            then raise 'a line''s billed may only rise toward its excess, or fall toward that or 0';
+            end if;
+          end if;
+          return null;
+        end $$
+        """,
+    ),
+    // Taking a bill back changes what's invoiced, even of an order that had nothing left to show.
+    db.step(
+      "decision_needs_statement",
+      """
+        create function mark_decided_order() returns trigger language plpgsql as $$
+        begin
+          update sales_order set needs_statement = true where id = new.order_id and not needs_statement;
+          return null;
+        end $$;
+        create trigger decision_needs_statement after insert on decision
+          for each row execute function mark_decided_order()
+        """,
+    ),
   ]
 }

@@ -313,8 +313,15 @@ test "the database keeps what's billed equal to the decisions, and within the ex
       expect record(:bill, 5, billed: 5) succeeds
 
       _ = upload(van, [goods_return("van1-3", 3, "van1-2", rice(2))])
-      expect record(:credit, 3, billed: 2) fails error.Error { .. }
+      expect record(:credit, 6, billed: -1) fails error.Error { .. }
       expect record(:credit, 2, billed: 3) succeeds
+      expect record(:credit, 3, billed: 0) succeeds
+      expect record(:bill, 4, billed: 4) fails error.Error { .. }
+
+      // One more has now come back than was delivered.
+      _ = upload(van, [goods_return("van1-4", 3, "van1-2", rice(14))])
+      expect record(:credit, 2, billed: -2) fails error.Error { .. }
+      expect record(:credit, 1, billed: -1) succeeds
     }
   })
 }

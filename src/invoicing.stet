@@ -4,9 +4,8 @@
 // even a new version's rules, is put right by the next statement.
 import json { Json }
 import sql { Row }
-import ./documents { Document, Product, Quantity }
+import ./documents { Document, Product }
 import ./matching { Figures, held }
-import ./settling { Action, Decided }
 
 // `unsettled` is a balance. The others are what a statement adds to the earlier ones.
 pub data Amounts is Json, Row {
@@ -45,20 +44,6 @@ fn state_line(figures: Figures, net_bills: Int, earlier: Stated) -> Amounts {
     billed: billed - earlier.billed,
     to_invoice: figures.matched + billed - earlier.matched - earlier.billed,
     unsettled: excess - billed,
-  }
-}
-
-// This is why a close can skip a settled order that has only had decisions since.
-pub proof fn decision_leaves_settled_line(
-  figures: Figures,
-  decided: Decided,
-  action: Action,
-  quantity: Quantity,
-  earlier: Stated,
-) {
-  claim if settling.decide(figures, decided, action, quantity) is some(after)
-      and state_line(figures, decided.billed, earlier).unsettled == 0 {
-    state_line(figures, after.billed, earlier) == state_line(figures, decided.billed, earlier)
   }
 }
 

@@ -45,13 +45,13 @@ pub fn standing(figures: Figures, decided: Decided) -> Standing {
 }
 
 // The most that an action may be for. Goods that were to be collected may be billed instead, as
-// when the customer won't give them up.
+// when the customer won't give them up. A bill may be taken back, as when it was a mistake.
 pub fn limit(figures: Figures, decided: Decided, action: Action) -> Int {
   now = standing(figures, decided)
   match action {
     :bill => now.undecided + now.to_collect
     :collect => min(now.undecided, figures.excess - now.to_collect)
-    :credit => now.to_credit
+    :credit => max(now.billed, now.to_credit)
   }
 }
 
@@ -101,7 +101,7 @@ pub fn decide(figures: Figures, decided: Decided, action: Action, quantity: Quan
   (billed, to_collect) = match action {
     :bill => (now.billed + quantity, now.to_collect - max(quantity - now.undecided, 0))
     :collect => (now.billed, now.to_collect + quantity)
-    :credit => (now.billed - quantity, 0)
+    :credit => (now.billed - quantity, now.to_collect)
   }
 
   Decided { billed, collect_until: figures.returned + to_collect }

@@ -42,7 +42,7 @@ test "a bill takes undecided goods first, and calls off the collection of any ot
 
 test "billed goods that come back are to be credited, and can't be collected" {
   decided = after(line(15), [(:bill, 5)])
-  expect decide(line(15), decided, each(Action.all), 1) is none
+  expect decide(line(15), decided, each(Action.bill, Action.collect), 1) is none
   expect standing(line(15, 2), decided).to_credit == 2
   expect decide(line(15, 2), decided, :credit, 2)?.billed == 3
 }
