@@ -1,0 +1,66 @@
+// A filter that's empty or misspelled is refused, since the list would have everyone's items.
+import keys
+import server/scenarios { Reply }
+import ./main { with_server }
+import ./samples { delivery, on_day, order_by, rice }
+import ./scenes { add_device, office, test_keys }
+import ./statements { close, decide, hand_in, read_pages }
+
+with scenarios
+with Keys, keys.KeyChecks = test_keys()
+
+// Sol and Luna each have an item in statement 1 and in the draft to the 20th, and a decision.
+fn serve_two_customers() {
+  for (van, customer) in [("van1", "Sol"), ("van2", "Luna")] {
+    hand_in(add_device(van), [
+      order_by(customer, "{van}-1", 1, rice(10)),
+      delivery("{van}-2", 2, "{van}-1", rice(5)),
+      delivery("{van}-3", 12, "{van}-1", rice(6)),
+    ])
+    decide("{van}-1", "bill", 1)
+  }
+
+  close(10)
+}
+
+fn refused_field(reply: Reply) -> Text {
+  expect reply.status() == 400
+  reply.text_at("field")
+}
+
+fn customers_in(path: Str) -> List<Text> { read_pages(path, item => item.at("customer").text()) }
+
+test "a statement or a draft whose filter is empty or misspelled is refused" {
+  with_server(() => {
+    serve_two_customers()
+    for path in ["/periods/1/statement?", "/statement?ends_at={on_day(20)}&"] {
+      expect refused_field(office().get("{path}customer=")) == "customer"
+      expect refused_field(office().get("{path}costumer=Sol")) == "costumer"
+      expect customers_in("{path}customer=Sol&limit=1") == ["Sol"]
+      expect customers_in(path) == ["Luna", "Sol"]
+    }
+  })
+}
+
+test "so is such a list of documents or decisions" {
+  with_server(() => {
+    serve_two_customers()
+    expect refused_field(office().get("/documents?device=")) == "device"
+    expect refused_field(office().get("/documents?period=")) == "period"
+    expect refused_field(office().get("/decisions?order=")) == "order"
+    expect refused_field(office().get("/decisions?ordr=van1-1")) == "ordr"
+  })
+}
+
+test "`after` may still be empty, and the other routes ignore what they don't have" {
+  with_server(() => {
+    serve_two_customers()
+    for path in ["/periods/1/statement", "/documents", "/decisions"] {
+      expect office().get("{path}?after=").body == office().get(path).body
+    }
+
+    for path in ["/orders", "/excess", "/periods/1/waiting", "/documents/van1-1"] {
+      expect office().get("{path}?customer=").body == office().get(path).body
+    }
+  })
+}
