@@ -1,5 +1,6 @@
 // A filter that's empty or misspelled is refused, since the list would have everyone's items.
 import keys
+import random { Rng }
 import server/scenarios { Reply }
 import ./main { with_server }
 import ./samples { delivery, on_day, order_by, rice }
@@ -61,6 +62,61 @@ test "`after` may still be empty, and the other routes ignore what they don't ha
 
     for path in ["/orders", "/excess", "/periods/1/waiting", "/documents/van1-1"] {
       expect office().get("{path}?customer=").body == office().get(path).body
+    }
+  })
+}
+
+// Each filter that some route has, with a value that leaves part of that route's list out.
+const filters: List<(Text, Text)> = [
+  ("customer", "Sol"),
+  ("device", "van1"),
+  ("period", "1"),
+  ("late", "true"),
+  ("order", "van1-1"),
+]
+
+// It may have a letter missing, be in capitals, or have any other character after it.
+fn misspell(edit rng: Rng, name: Str, extra: Char) -> Text {
+  at = rng.below(name.size)
+  match rng.below(3) {
+    0 => "{name[..at]}{name[at + 1..]}"
+    1 => name.upper_ascii()
+    else => "{name}{extra}"
+  }
+}
+
+test "a parameter either narrows the list or is refused by name" (seed: u64, extra: Char) {
+  set_time_limit(120s)
+  routes: List<(Text, List<Text>)> = [
+    ("/periods/1/statement?", ["customer"]),
+    ("/statement?ends_at={on_day(20)}&", ["customer"]),
+    ("/documents?", ["device", "period", "late"]),
+    ("/decisions?", ["order"]),
+  ]
+  with_server(() => {
+    var rng = random.new(seed)
+    serve_two_customers()
+    for (path, own) in routes {
+      whole = office().get(path).int_at("items.size")
+      for (filter, value) in filters {
+        for name in [filter, misspell(edit rng, filter, extra)] {
+          // A client may escape any letter.
+          sent = if rng.below(2) == 0 {
+            name.percent_encode()
+          } else {
+            "%{Int(name[0]).hex(2)}{name[1..].percent_encode()}"
+          }
+
+          for rest in ["", "=", "={value}"] {
+            reply = office().get("{path}{sent}{rest}")
+            if own.has(name) and rest.size > 1 {
+              expect reply.int_at("items.size") < whole
+            } else {
+              expect refused_field(reply) == name
+            }
+          }
+        }
+      }
     }
   })
 }
