@@ -1,7 +1,7 @@
 # Notes
 
 ## Open questions about the spec
-- The spellings ticket has statements show the right name while a pair stands, but rule 11 says that a closed statement never changes. Rule 11 wins: a closed statement keeps the names and items that it closed with, and its `customer` filter goes by the pairs of that moment. So a pair that's recorded after a close doesn't merge that period's two invoices, and each is still found under its own spelling alone. Should the filter, at least, follow later pairs? The same request would then no longer always get the same answer.
+None.
 
 ## Rules that must always hold
 1. The same documents give the same open quantities and the same excess, in whatever order they arrive.
@@ -14,12 +14,13 @@
 8. A canceled order never has more matched than the customer held at any time since the cancellation.
 9. No request takes a device's missing numbers above 100,000, or further above it, and a refused one leaves no trace.
 10. The same documents give an order the same figures, whichever version stored them.
-11. A closed period's statement and waiting list never change, whatever is uploaded, decided or upgraded later.
+11. A closed period's statement and waiting list never change, whatever is uploaded, decided or upgraded later. The statement and its filter go by the pairs that stood at its close.
 12. Nothing is invoiced twice or dropped. For each order and product, all `to_invoice` so far plus the latest `unsettled` is what was delivered less what came back, by the documents that count.
 13. In all, a customer is never invoiced for more than those documents say they've kept. That's counted order by order, and never as less than nothing, so an over-return lowers the invoice only once the office has credited it.
 14. A pair of spellings changes whose order it is, and never its quantities. Nothing is invoiced twice or dropped because of one.
 15. No name is ever both a `spelling` and a `customer` in the list.
 16. No new document is stored with a date before 2020, or over 24 hours ahead of the server's clock, and a refused batch leaves no trace.
+17. A filtered statement never shows another customer's items.
 
 ## Other rules
 - There's one wholesaler. Any device may read, deliver or cancel any order, and take back any delivery.

@@ -72,6 +72,8 @@ If several refusals apply, the order is any 400, `number_reused`, `clock_ahead`,
 ## Routes
 Every caller sends a bearer token. A list comes as `items`. If it has a `next`, pass that as `after` for the next 100. An error is `{"error": …}`, often with a `code`.
 
+On a statement, a draft, `GET /documents` and `GET /decisions`, an empty filter, or a parameter that the route doesn't have, gets a 400 whose `field` names it.
+
 | Route | Caller | What it does |
 |-|-|-|
 | `POST /documents` | A device | Stores a batch, whole or not at all. 409 `number_reused` lists any numbers that belong to different documents |
@@ -182,6 +184,9 @@ All the proofs share one gap: they take what's read from the database on trust, 
 **16. Dates**
 - *Proved:* no document is added to the register with a date outside the limits. A batch is refused for its dates only if a new document is outside them, and then nothing is saved. The check gives the right code, with just the numbers that it's for.
 - *Only tested:* the order of the refusals, and that a stored document with such a date still counts.
+
+**17. Filters**
+- *Only tested:* that a filtered statement has just that customer's items, and that an empty or unknown parameter is refused.
 
 **Requests at the same time**
 - *Proved:* each of the service's own changes asks for one shared lock before it reads or writes. Only signing in and looking up an idempotency key come earlier. A device's token is looked up again under the lock, before its upload or report is saved.

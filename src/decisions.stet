@@ -8,6 +8,7 @@ import server/owned
 import server/verbs { Verbs }
 import ./access { Office }
 import ./documents { Product, Quantity }
+import ./filters
 import ./ids { DocumentId }
 import ./matching { Figures }
 import ./settling { Action, Decided, Standing }
@@ -57,9 +58,16 @@ Decision is Row {
   at as "decided_at"
 }
 
-data Filter is http.Query { order: DocumentId? = none }
+data Filter { order: DocumentId? = none }
+Filter is http.Query { null_is_none = false }
 
-fn list_decisions(office: Office, filter: Filter, paging: owned.Wanted<100>) -> Page<Decision> {
+fn list_decisions(
+  office: Office,
+  request: http.Request,
+  filter: Filter,
+  paging: owned.Wanted<100>,
+) -> Page<Decision> {
+  filters.refuse_others(request, ["order"])
   var rows = access.decisions(office)
   if filter.order is some(order) { rows = rows.where("order_id = {order}") }
   db.page<Decision>(rows, "id", paging.page())

@@ -40,6 +40,8 @@ test "a statement or a draft whose filter is empty or misspelled is refused" {
       expect customers_in("{path}customer=Sol&limit=1") == ["Sol"]
       expect customers_in(path) == ["Luna", "Sol"]
     }
+
+    expect refused_field(office().get("/statement?end_at={on_day(20)}")) == "end_at"
   })
 }
 

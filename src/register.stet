@@ -9,6 +9,7 @@ import server/owned
 import server/verbs { Verbs }
 import ./access { Device, Office }
 import ./documents { Content, Document, Kind }
+import ./filters
 import ./ids { DeviceName, DocumentId, Number }
 
 pub fn add_routes(edit router: http.Router<access.Identity>) {
@@ -130,15 +131,19 @@ pub fn show_all(edit tx: Tx, wanted: [DocumentId]) -> List<DocumentView> {
   ).map(Stored.view)
 }
 
-data Filter is http.Query { device: DeviceName? = none, period: Int? = none, late: Bool = false }
+data Filter { device: DeviceName? = none, period: Int? = none, late: Bool = false }
+Filter is http.Query { null_is_none = false }
+
 data Span is Row { id: Int, starts_at: Moment?, ends_at: Moment }
 
 fn list_documents(
   _: Office,
   edit tx: Tx,
+  request: http.Request,
   filter: Filter,
   paging: owned.Wanted<100>,
 ) -> Page<DocumentView> {
+  filters.refuse_others(request, ["device", "period", "late"])
   var rows = access.documents()
   if filter.device is some(device) { rows = rows.where("device = {device}") }
   if filter.late { rows = rows.where("booked_at > written_at") }

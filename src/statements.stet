@@ -7,6 +7,7 @@ import server/owned
 import server/verbs { Verbs }
 import ./access { Office }
 import ./drafts
+import ./filters
 import ./ids { DeviceName, DocumentId, Number }
 import ./items { Item, Key, Part }
 import ./long_work
@@ -35,15 +36,20 @@ fn list_waiting(_: Office, edit tx: Tx, id: Int, paging: owned.Wanted<100>) -> P
   Page { items: register.show_all(edit tx, ids), next: page.next }
 }
 
-data Filter is http.Query { customer: Text? = none }
+type Customer = Text where not it.is_empty(), "can't be empty"
+data Filter { customer: Customer? = none }
+Filter is http.Query { null_is_none = false }
 
 fn show_draft(
   _: Office,
   edit tx: Tx,
-  wanted: WantedEnd,
+  request: http.Request,
+  end: http.Later<WantedEnd>,
   filter: Filter,
   paging: owned.Wanted<100>,
 ) -> Page<Item> {
+  filters.refuse_others(request, ["ends_at", "customer"])
+  wanted = end.read()
   _ = periods.period_before(edit tx, wanted.ends_at)
   long_work.begin(edit tx)
   drafts.page(edit tx, wanted.ends_at, filter.customer, paging.page())
@@ -56,10 +62,12 @@ data StoredPart is Row { position: Int, part: Part }
 fn show_statement(
   _: Office,
   edit tx: Tx,
+  request: http.Request,
   id: Int,
   filter: Filter,
   paging: owned.Wanted<100>,
 ) -> Page<Item> {
+  filters.refuse_others(request, ["customer"])
   check_closed(edit tx, id)
   long_work.begin(edit tx)
   (after, limit) = (items.start_of(paging.page()), paging.page().limit)
