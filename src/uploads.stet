@@ -95,21 +95,24 @@ fn upload(device: Device, edit tx: Tx, batch: Batch) -> http.Response {
   }))
 }
 
+spec fn is_ahead(document: Document, now: Moment) -> Bool { document.at > now + 24h }
+spec fn is_behind(document: Document) -> Bool { document.at < Moment.from_seconds(1_577_836_800) }
+
 const start_of_2020 = Moment.from_seconds(1_577_836_800)
 
 // A stored date can't be corrected, and it decides a document's period and whether it came before a
 // cancellation. So one that can't be right goes back to its device.
 fn check_dates(new: [Document], now: Moment) -> Refusal? {
-  claim (result is none) == new.all(document => start_of_2020 <= document.at <= now + 24h)
+  claim (result is none) != new.any(document => is_ahead(document, now) or is_behind(document))
 
   // The device is told just the numbers that the refusal is for.
   claim if result is some(refusal) {
-    is_ahead = new.any(document => document.at > now + 24h)
-    refusal.code == (if is_ahead { "clock_ahead" } else { "clock_behind" })
+    has_ahead = new.any(document => is_ahead(document, now))
+    refusal.code == (if has_ahead { "clock_ahead" } else { "clock_behind" })
       and every number: Number {
         refusal.numbers.has(number) == any document in new {
           document.id.number == number
-            and if is_ahead { document.at > now + 24h } else { document.at < start_of_2020 }
+            and if has_ahead { is_ahead(document, now) } else { is_behind(document) }
         }
       }
   }
