@@ -4,23 +4,19 @@
 None.
 
 ## Rules that must always hold
-1. The same documents give the same open quantities and the same excess, in whatever order they arrive.
+1. The same documents give an order the same figures, including its open quantities and its excess, in whatever order they arrive and whichever version stored them.
 2. A signed delivery is never discarded because it exceeds an order. Until its order arrives it's shown as held, and then every unit that the customer has kept is either matched or shown as excess.
 3. A document that was accepted is never lost, changed or counted twice, however often it's uploaded.
 4. A period closes only when every device has reported past its end with no missing numbers.
-5. The documents of a closed period never change.
+5. A closed period's documents, statement and waiting list never change, whatever is uploaded, decided or upgraded later. The statement and its filter go by the pairs that stood at its close.
 6. No excess stands billed or to be collected twice, and the office is told when it has billed too much. A credit never takes back more than is billed or due for credit.
 7. A device writes only under its own name and by its current token, and only the office bills, collects, closes, reads a statement, or reads or changes the list of spellings.
 8. A canceled order never has more matched than the customer held at any time since the cancellation.
 9. No request takes a device's missing numbers above 100,000, or further above it, and a refused one leaves no trace.
-10. The same documents give an order the same figures, whichever version stored them.
-11. A closed period's statement and waiting list never change, whatever is uploaded, decided or upgraded later. The statement and its filter go by the pairs that stood at its close.
-12. Nothing is invoiced twice or dropped. For each order and product, all `to_invoice` so far plus the latest `unsettled` is what was delivered less what came back, by the documents that count.
-13. In all, a customer is never invoiced for more than those documents say they've kept. That's counted order by order, and never as less than nothing, so an over-return lowers the invoice only once the office has credited it.
-14. A pair of spellings changes whose order it is, and never its quantities. Nothing is invoiced twice or dropped because of one.
-15. No name is ever both a `spelling` and a `customer` in the list.
-16. No new document is stored with a date before 2020, or over 24 hours ahead of the server's clock, and a refused batch leaves no trace.
-17. A filtered statement never shows another customer's items.
+10. Nothing is invoiced twice or dropped, whatever the pairs of spellings say, since a pair changes whose order it is and never its quantities. For each order and product, all `to_invoice` so far plus the latest `unsettled` is what was delivered less what came back, by the documents that count. All `to_invoice` so far is never more than the customer has kept. What they've kept never counts as less than nothing, so an over-return lowers the invoice only once the office has credited it.
+11. No name is ever both a `spelling` and a `customer` in the list.
+12. No new document is stored with a date before 2020, or over 24 hours ahead of the server's clock, and a refused batch leaves no trace.
+13. A filtered statement never shows another customer's items.
 
 ## Other rules
 - There's one wholesaler. Any device may read, deliver or cancel any order, and take back any delivery.

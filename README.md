@@ -120,9 +120,11 @@ The numbers are those of the rules in NOTES.md. A proof holds for every input, b
 
 All the proofs share one gap: they take what's read from the database on trust, and don't cover how a result is stored or shown. So the SQL and the JSON are only tested, and so is most of the code that hands a proved calculation its input and uses its answer.
 
-**1. Arrival order**
+**1. The same documents give the same figures**
 - *Proved:* an order's documents give the same figures, the same cause and the same excess on each note, in whatever order they're listed.
+- *Checked by the database:* an order can't be written under an earlier version of the rules.
 - *Only tested:* fetching all of an order's documents, and saving the result.
+- *Only tested:* that a start works out every order that earlier rules stored, keeps its bills and calls off a collection whose excess has gone, and that later starts leave it alone.
 
 **2. No delivery is discarded**
 - *Proved:* each document counts in its order unless a source is missing or of the wrong kind. Every delivered unit is counted as matched, excess or returned, every ordered unit as matched, open or canceled, and no line is both open and in excess. An order is marked open just when one of its lines is.
@@ -142,8 +144,8 @@ All the proofs share one gap: they take what's read from the database on trust, 
 
 **5. Closed periods**
 - *Proved:* a new document that's dated in a closed period goes in the next period to close. Any other goes by its own date.
-- *Checked by the database:* a closed period is never changed or deleted, and no document is added to one.
-- *Only tested:* reading the latest period, and listing a period's documents.
+- *Checked by the database:* a closed period is never changed or deleted, and no document is added to one. A period can't close without a statement and a copy of as many pairs as then stand. From then on no row of that statement, its waiting list or its copy of the pairs is added, changed or deleted.
+- *Only tested:* reading the latest period, listing a period's documents, which documents are on a waiting list, the statements of periods that had already closed, and that a draft is what a close would store.
 
 **6. Decisions**
 - *Proved:* no bill or collection takes what's billed plus what's to be collected above the line's excess. Excess that hasn't been billed can always be billed. Whatever has been billed beyond the excess is shown as due for credit.
@@ -163,30 +165,23 @@ All the proofs share one gap: they take what's read from the database on trust, 
 - *Proved:* a report or an upload that's otherwise good gets `too_many_missing` just when it would raise the device's highest number and leave over 100,000 missing. It then saves nothing.
 - *Only tested:* finding which numbers have arrived, that a batch's own count as arrived, and the reply's `number`.
 
-**10. Earlier versions' figures**
-- *Checked by the database:* an order can't be written under an earlier version of the rules.
-- *Only tested:* that a start works out every such order, keeps its bills and calls off a collection whose excess has gone, and that later starts leave it alone.
-
-**11. Closed statements**
-- *Checked by the database:* a period can't close without a statement, and from then on no row of that statement, its waiting list or its copy of the pairs is added, changed or deleted.
-- *Only tested:* which documents are on a waiting list, the statements of periods that had already closed, and that a draft is what a close would store.
-
-**12 and 13. What's invoiced**
+**10. What's invoiced**
 - *Proved:* for each order and product, all that's been invoiced plus `unsettled` is what the customer has kept: what was delivered less what came back. All that's been invoiced is never more than they've kept, or more than 0 if too much came back. This holds for each order and not for each name, so after a pair changes, a credit note can go under another name than its invoice did.
 - *Proved:* the calculation of one line's six figures follows the table under Statements.
 - *Only tested:* that each line's calculation is given the right figures and bills. So it isn't proved that what's due gets invoiced rather than left `unsettled`, or that excess is invoiced only once the office has billed it.
 - *Only tested:* which documents and decisions count in a period, that a close finds every order with something to show, and adding the orders up into items and pages.
+- *Only tested:* that a pair changes an order's name and nothing else, and that nothing is invoiced again under a new name.
 
-**14 and 15. Spellings**
-- *Checked by the database:* no name is both a `spelling` and a `customer`, and a period closes only with a copy of as many pairs as then stand.
-- *Only tested:* that a pair changes an order's name and nothing else, that nothing is invoiced again under a new name, the filter, and which pairs get `chained`.
+**11. Spellings**
+- *Checked by the database:* no name is both a `spelling` and a `customer`.
+- *Only tested:* which pairs get `chained`.
 
-**16. Dates**
+**12. Dates**
 - *Proved:* no document is added to the register with a date outside the limits. A batch is refused for its dates only if a new document is outside them, and then nothing is saved. The check gives the right code, with just the numbers that it's for.
 - *Only tested:* the order of the refusals, and that a stored document with such a date still counts.
 
-**17. Filters**
-- *Only tested:* that a filtered statement has just that customer's items, and that an empty or unknown parameter is refused.
+**13. Filters**
+- *Only tested:* that a filtered statement has just that customer's items, under either of their names, and that an empty or unknown parameter is refused.
 
 **Requests at the same time**
 - *Proved:* each of the service's own changes asks for one shared lock before it reads or writes. Only signing in and looking up an idempotency key come earlier. A device's token is looked up again under the lock, before its upload or report is saved.
