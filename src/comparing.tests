@@ -11,12 +11,13 @@ import ./books { Books, Line, Standing, Step }
 import ./documents { Document }
 import ./drawing
 import ./invoices
-import ./main { with_server }
 import ./model { Paper, id_at }
 import ./samples { cancellation, delivery, goods_return, on_day, order_by }
-import ./scenes { add_device, close_on, office, report, spell, test_keys, upload }
+import ./scenes {
+  add_device, close_on, office, orders_in, read_pages, report, spell, start_serving, summary,
+  test_keys, upload, waiting, with_server,
+}
 import ./spellings
-import ./statements
 
 with scenarios
 with Keys, keys.KeyChecks = test_keys()
@@ -254,7 +255,7 @@ fn shown_accounts() -> List<Text> {
   for i, end in ends {
     facts.push("until {end}: {ids_in("period={i + 1}")}")
     facts += items_in("/periods/{i + 1}/statement?")
-    facts.push("waiting: {statements.waiting(i + 1)}")
+    facts.push("waiting: {waiting(i + 1)}")
   }
 
   draft = "/statement?ends_at={(ends.last() else on_day(1)) + 48h}"
@@ -272,7 +273,7 @@ fn listed(path: Str, field: Str, describe: fn(Node) -> Text fails json.Error) ->
 }
 
 fn items_in(path: Str) -> List<Text> {
-  statements.read_pages(path, item => "{statements.summary(item)} ({statements.orders_in(item)})")
+  read_pages(path, item => "{summary(item)} ({orders_in(item)})")
 }
 
 fn ids_in(query: Str) -> List<Text> {
@@ -345,8 +346,7 @@ test "statements agree with the model, whether closes stored them or a start wor
       _ = db.execute("update sales_order set needs_statement = true")
     }
 
-    start([])
-    expect becomes_true(1m, () => anonymous().get("/healthz").end is :status(200))
+    start_serving()
     expect shown_accounts() == expected_accounts(books)
   })
 }

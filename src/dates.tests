@@ -6,10 +6,10 @@ import time
 import server/scenarios { Reply }
 import server/test_db
 import ./documents { Document }
-import ./main { with_server }
 import ./samples { cancellation, delivery, goods_return, on_day, order_by, redated, rice, void }
-import ./scenes { add_device, close_on, office, report, test_keys, upload }
-import ./statements { close, statement }
+import ./scenes {
+  add_device, close_on, must_close_on, office, report, statement, test_keys, upload, with_server,
+}
 
 with scenarios
 with Keys, keys.KeyChecks = test_keys()
@@ -37,7 +37,7 @@ test "a batch with a date far ahead is refused whole, and is invoiced once it's 
     expect close_on(10).json_at("blockers.0.missing") == `[{"from":2,"to":3}]`
 
     expect upload(van, [delivered, returned]).status() == 200
-    close(10)
+    must_close_on(10)
     expect statement(1) == ["Sol rice: delivered 10, returned 4, matched 6, to_invoice 6"]
   })
 }

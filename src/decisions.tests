@@ -6,10 +6,11 @@ import server/scenarios { Reply, TestClient, anonymous }
 import server/test_db
 import server/two_worlds
 import ./comparing
-import ./main { with_server }
 import ./samples { cancellation, delivery, goods_return, on_day, order, rice }
-import ./scenes { add_device, office, report, test_keys, upload }
-import ./statements { close, draft, hand_in, read_pages, statement }
+import ./scenes {
+  add_device, draft, must_close_on, must_hand_in, office, read_pages, report, statement, test_keys,
+  upload, with_server,
+}
 
 with scenarios
 with Keys, keys.KeyChecks = test_keys()
@@ -68,7 +69,7 @@ test "a mistaken bill can be taken back, and its goods collected instead" {
       == ["bill", "credit", "collect"]
 
     _ = report(van, on_day(20), 2)
-    close(10)
+    must_close_on(10)
     expect statement(1) == ["Bodega Sol rice: delivered 15, matched 10, to_invoice 10, unsettled 5"]
   })
 }
@@ -77,12 +78,12 @@ test "a bill that's taken back after its period has closed comes off the next st
   with_server(() => {
     _ = report(van_with_excess(), on_day(20), 2)
     expect send(office(), "a", :bill, 5).status() == 201
-    close(10)
+    must_close_on(10)
     expect send(office(), "b", :credit, 5).status() == 201
     taken_back = "Bodega Sol rice: billed -5, to_invoice -5, unsettled 5"
     expect draft(20) == [taken_back]
 
-    close(20)
+    must_close_on(20)
     expect statement(1) == ["Bodega Sol rice: delivered 15, matched 10, billed 5, to_invoice 15"]
     expect statement(2) == [taken_back]
   })
@@ -211,7 +212,7 @@ test "each statement has the decisions since the last, whether or not a document
   with_server(() => {
     var rng = random.new(seed), billed = 0, invoiced = 0
     van = add_device("van1")
-    hand_in(van, [order("van1-1", 1, rice(10)), delivery("van1-2", 2, "van1-1", rice(12))])
+    must_hand_in(van, [order("van1-1", 1, rice(10)), delivery("van1-2", 2, "van1-1", rice(12))])
     for period in 1..=6 {
       for i in 0..rng.below(4) {
         (action, quantity) = (Action.all[rng.below(3)], 1 + rng.below(2))
@@ -223,7 +224,7 @@ test "each statement has the decisions since the last, whether or not a document
         if status == 201 { billed = after }
       }
 
-      close(2 + period)
+      must_close_on(2 + period)
       items = json.parse(office().get("/periods/{period}/statement").body)
       invoiced += items.at("items").items().map(item => item.at("to_invoice").int()).sum()
       expect invoiced == 10 + billed

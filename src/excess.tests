@@ -1,10 +1,9 @@
 import keys
 import server/scenarios
-import ./main { with_server }
 import ./comparing
 import ./documents { Document }
 import ./samples { cancellation, delivery, goods_return, oil, order, rice }
-import ./scenes { add_device, office, test_keys, upload }
+import ./scenes { add_device, office, test_keys, upload, with_server }
 
 with scenarios
 with Keys, keys.KeyChecks = test_keys()

@@ -2,9 +2,8 @@ import keys
 import server/db { Db }
 import server/scenarios
 import server/test_db
-import ./main { with_server }
 import ./samples { delivery, goods_return, id, on_day, order, rice }
-import ./scenes { add_device, test_keys, upload }
+import ./scenes { add_device, test_keys, upload, with_server }
 
 with scenarios
 with Keys, keys.KeyChecks = test_keys()

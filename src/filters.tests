@@ -2,10 +2,10 @@
 import keys
 import random { Rng }
 import server/scenarios { Reply }
-import ./main { with_server }
 import ./samples { delivery, on_day, order_by, rice }
-import ./scenes { add_device, office, test_keys }
-import ./statements { close, decide, hand_in, read_pages }
+import ./scenes {
+  add_device, decide, must_close_on, must_hand_in, office, read_pages, test_keys, with_server,
+}
 
 with scenarios
 with Keys, keys.KeyChecks = test_keys()
@@ -13,7 +13,7 @@ with Keys, keys.KeyChecks = test_keys()
 // Sol and Luna each have an item in statement 1 and in the draft to the 20th, and a decision.
 fn serve_two_customers() {
   for (van, customer) in [("van1", "Sol"), ("van2", "Luna")] {
-    hand_in(add_device(van), [
+    must_hand_in(add_device(van), [
       order_by(customer, "{van}-1", 1, rice(10)),
       delivery("{van}-2", 2, "{van}-1", rice(5)),
       delivery("{van}-3", 12, "{van}-1", rice(6)),
@@ -21,7 +21,7 @@ fn serve_two_customers() {
     decide("{van}-1", "bill", 1)
   }
 
-  close(10)
+  must_close_on(10)
 }
 
 fn refused_field(reply: Reply) -> Text {

@@ -1,8 +1,7 @@
 import keys
 import server/scenarios
-import ./main { with_server }
 import ./samples { cancellation, delivery, goods_return, order, rice, void }
-import ./scenes { add_device, office, test_keys, upload }
+import ./scenes { add_device, office, test_keys, upload, with_server }
 
 with scenarios
 with Keys, keys.KeyChecks = test_keys()

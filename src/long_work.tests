@@ -7,9 +7,8 @@ import server/scenarios
 import server/test_db
 import ./documents { Document }
 import ./drafts
-import ./main { with_server }
 import ./samples { delivery, goods_return, on_day, order_by, rice }
-import ./scenes { add_device, report, test_keys, upload }
+import ./scenes { add_device, report, test_keys, upload, with_server }
 import ./stating { Cutoff }
 
 with scenarios

@@ -3,18 +3,14 @@ import codec
 import json
 import tasks
 import server/access_test { Customer }
-import server/db { Schema }
 import server/scenarios { Reply, anonymous, kill, start }
-import server/test_db
 import ./comparing
 import ./documents { Document }
 import ./samples { cancellation, delivery, goods_return, oil, on_day, order, rice }
-import ./scenes { add_device, close_on, office, report, test_keys, upload }
+import ./scenes { add_device, close_on, office, report, test_keys, upload, with_server }
 
 with scenarios
 with Keys, KeyChecks = test_keys()
-
-pub fn with_server(scene: fn()) { test_db.run(main, database.Migrations.steps, scene) }
 
 test "only the office registers a device, and each name only once" {
   with_server(() => {

@@ -5,9 +5,8 @@ import sha256
 import tasks
 import server/scenarios
 import ./comparing { document_for }
-import ./main { with_server }
 import ./samples { cancellation, delivery, goods_return, oil, order, rice }
-import ./scenes { add_device, office, test_keys, upload }
+import ./scenes { add_device, office, test_keys, upload, with_server }
 import ./model
 
 with scenarios

@@ -4,9 +4,8 @@ import server/db { Db }
 import server/scenarios
 import server/test_db
 import ./documents
-import ./main { with_server }
 import ./samples { delivery, on_day, order, rice, void }
-import ./scenes { add_device, close_on, office, report, test_keys, upload }
+import ./scenes { add_device, close_on, office, report, test_keys, upload, with_server }
 
 with scenarios
 with Keys, keys.KeyChecks = test_keys()

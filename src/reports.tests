@@ -6,9 +6,8 @@ import tasks
 import server/db { Db }
 import server/scenarios { Reply, TestClient, set_peer, wait }
 import server/test_db
-import ./main { with_server }
 import ./samples { on_day, void }
-import ./scenes { add_device, close_on, office, report, test_keys, upload, with_token }
+import ./scenes { add_device, close_on, office, report, test_keys, upload, with_server, with_token }
 
 with scenarios
 with Keys, keys.KeyChecks = test_keys()

@@ -1,17 +1,34 @@
 // Helpers for the tests that run the real server beside an empty database.
+//
+// One that sends a request returns its reply. One whose name begins with `must_` expects that to
+// succeed. Days are those of samples.tests.
 import format { Flat }
-import json
+import json { Node }
 import keys { FakeKeys }
-import server/scenarios { Reply, TestClient, as_user }
+import server/db { Schema }
+import server/scenarios { Reply, TestClient, anonymous, as_user, becomes_true, start }
+import server/test_db
+import ./database
 import ./documents { Document, Upload }
+import ./main
 import ./progress { Report }
 import ./samples { on_day }
+
+// ## The server and its callers
 
 const office_token: Str = "the office's token for tests"
 
 // The test database accepts any client, so its password is empty.
 pub fn test_keys() -> FakeKeys {
   FakeKeys.with_keys([("DATABASE_URL", "".bytes), ("OFFICE_TOKEN", office_token.bytes)])
+}
+
+pub fn with_server(scene: fn()) { test_db.run(main.main, database.Migrations.steps, scene) }
+
+// Starts the server, and waits for any upgrade to end.
+pub fn start_serving() {
+  start([])
+  expect becomes_true(1m, () => anonymous().get("/healthz").end is :status(200))
 }
 
 pub fn with_token(name: Str, token: Str) -> TestClient {
@@ -25,6 +42,8 @@ pub fn add_device(name: Str) -> TestClient {
   with_token(name, reply.text_at("token"))
 }
 
+// ## Requests
+
 // Sends the documents in one batch, under the numbers in their ids.
 pub fn upload(device: TestClient, batch: [Document]) -> Reply {
   uploads =
@@ -36,12 +55,80 @@ pub fn report(device: TestClient, at: Moment, last_number: Int, is_final: Bool =
   device.post("/reports", json.encode(Report { at, last_number, is_final }))
 }
 
+pub fn must_retire(device: TestClient, last_number: Int) {
+  expect report(device, on_day(29), last_number, is_final: true).status() == 200
+}
+
+// Uploads the documents, and reports that the last of them is the device's last.
+pub fn must_hand_in(device: TestClient, batch: [Document]) {
+  expect upload(device, batch).status() == 200
+  must_retire(device, batch[batch.size - 1].id.number)
+}
+
+pub fn decide(order_id: Str, action: Str, quantity: Int) {
+  body = json.object().put("order", order_id).put("product", "rice").put("action", action)
+  reply = office()
+    .with_header("idempotency-key", "{order_id} {action} {quantity}")
+    .post("/decisions", body.put("quantity", quantity).finish())
+  expect reply.status() == 201
+}
+
 pub fn spell(spelling: Str, customer: Str) -> Reply {
   body = json.object().put("spelling", spelling).put("customer", customer)
   office().post("/spellings", body.finish())
 }
 
+pub fn must_spell(spelling: Str, customer: Str) { expect spell(spelling, customer).status() == 200 }
+
 // Closes the period that ends as this day begins.
 pub fn close_on(day: Int) -> Reply {
   office().post("/periods", json.object().put("ends_at", on_day(day)).finish())
+}
+
+pub fn must_close_on(day: Int) { expect close_on(day).status() == 201 }
+
+// ## What the office sees
+
+// Follows `next` to the end, and describes each item. `path` has to have a query.
+pub fn read_pages(path: Str, describe: fn(Node) -> Text fails json.Error) -> List<Text> {
+  var described = List<Text>(), after = ""
+  loop {
+    page = json.parse(office().get("{path}&after={after}").body)
+    described.append(page.at("items").items().map(describe))
+    after = page.at("next").opt_text() else return described
+  }
+}
+
+const figure_names: List<Text> = [
+  "delivered", "returned", "matched", "billed", "to_invoice", "unsettled",
+]
+
+// Leaves out those that are 0.
+fn figures_in(node: Node) -> Text {
+  var shown = List<Text>()
+  for name in figure_names {
+    if node.at(name).int() != 0 { shown.push("{name} {node.at(name).int()}") }
+  }
+
+  shown.join(", ")
+}
+
+pub fn summary(item: Node) -> Text {
+  "{item.at("customer").text()} {item.at("product").text()}: {figures_in(item)}"
+}
+
+pub fn orders_in(item: Node) -> Text {
+  item.at("orders").items().map(each => "{each.at("order").text()} {figures_in(each)}").join("; ")
+}
+
+pub fn statement(period: Int, query: Str = "") -> List<Text> {
+  read_pages("/periods/{period}/statement?{query}", summary)
+}
+
+pub fn draft(day: Int, query: Str = "") -> List<Text> {
+  read_pages("/statement?ends_at={on_day(day)}&{query}", summary)
+}
+
+pub fn waiting(period: Int, query: Str = "") -> List<Text> {
+  read_pages("/periods/{period}/waiting?{query}", item => item.at("id").text())
 }

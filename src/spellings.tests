@@ -6,10 +6,11 @@ import server/db { Db }
 import server/scenarios { TestClient }
 import server/test_db
 import ./documents { Document }
-import ./main { with_server }
 import ./samples { delivery, goods_return, oil, on_day, order_by, rice }
-import ./scenes { add_device, close_on, office, spell, test_keys, upload }
-import ./statements { close, decide, draft, hand_in, orders_in, read_pages, statement }
+import ./scenes {
+  add_device, close_on, decide, draft, must_close_on, must_hand_in, must_spell, office, orders_in,
+  read_pages, spell, statement, test_keys, upload, with_server,
+}
 
 with scenarios
 with Keys, keys.KeyChecks = test_keys()
@@ -19,8 +20,6 @@ pub fn pair_in(node: json.Node) -> Text {
 }
 
 pub fn listed(query: Str = "") -> List<Text> { read_pages("/spellings?{query}", pair_in) }
-
-fn record(spelling: Str, customer: Str) { expect spell(spelling, customer).status() == 200 }
 
 // ## The list
 
@@ -32,7 +31,7 @@ test "a pair is recorded once, and can be replaced or removed" {
     }
 
     expect office().get("/spellings").body == `{"items":[{"spelling":"sol","customer":"Sol"}]}`
-    record("sol", "Luna")
+    must_spell("sol", "Luna")
     expect listed() == ["sol to Luna"]
 
     reply = spell("sol", "sol")
@@ -43,15 +42,15 @@ test "a pair is recorded once, and can be replaced or removed" {
 
 test "a pair that would make a chain is refused" {
   with_server(() => {
-    record("sol", "Sol")
+    must_spell("sol", "Sol")
     for (spelling, customer) in [("SOL", "sol"), ("Sol", "Bodega Sol"), ("Sol", "sol")] {
       reply = spell(spelling, customer)
       expect reply.status() == 409 and reply.text_at("code") == "chained"
     }
 
-    record("Sol", "Sol")
+    must_spell("Sol", "Sol")
     expect listed() == ["sol to Sol"]
-    record("SOL", "Sol")
+    must_spell("SOL", "Sol")
     expect spell("sol", "SOL").text_at("code") == "chained"
     expect listed() == ["SOL to Sol", "sol to Sol"]
   })
@@ -69,8 +68,8 @@ test "of two pairs that would make a chain and are sent at once, one is refused"
 
 test "the database refuses a name that's both a spelling and a customer" {
   with_server(() => {
-    record("sol", "Sol")
-    record("luna", "Luna")
+    must_spell("sol", "Sol")
+    must_spell("luna", "Luna")
     with db.Pool = db.new_pool(), Db = test_db.of_scene() {
       expect db.execute("insert into pair values ('SOL', 'sol')") fails error.Error { .. }
       expect db.execute("insert into pair values ('Sol', 'Bodega')") fails error.Error { .. }
@@ -111,7 +110,7 @@ test "pages of any size have every pair once, in code point order" {
       "🌞".repeat(200),
       "🌟",
     ]
-    for name in names.reversed() { record(name, "Sol") }
+    for name in names.reversed() { must_spell(name, "Sol") }
     for limit in [1, 4, 100] {
       expect listed("limit={limit}") == names.map(name => "{name} to Sol")
     }
@@ -123,8 +122,14 @@ test "pages of any size have every pair once, in code point order" {
 // Returns van2, whose order has the spelling `sol`. Both vans have reported.
 fn serve_both_spellings() -> TestClient {
   (van1, van2) = (add_device("van1"), add_device("van2"))
-  hand_in(van1, [order_by("Sol", "van1-1", 1, rice(10)), delivery("van1-2", 3, "van1-1", rice(10))])
-  hand_in(van2, [order_by("sol", "van2-1", 2, rice(5)), delivery("van2-2", 3, "van2-1", rice(7))])
+  must_hand_in(van1, [
+    order_by("Sol", "van1-1", 1, rice(10)),
+    delivery("van1-2", 3, "van1-1", rice(10)),
+  ])
+  must_hand_in(van2, [
+    order_by("sol", "van2-1", 2, rice(5)),
+    delivery("van2-2", 3, "van2-1", rice(7)),
+  ])
   van2
 }
 
@@ -135,18 +140,18 @@ test "an order and its excess have the right name while the pair stands, and the
     before = paths.map(path => office().get(path).body)
     expect before.all(body => body.contains(`"customer":"sol"`))
 
-    record("sol", "Sol")
+    must_spell("sol", "Sol")
     expect paths.map(path => office().get(path).body)
       == before.map(body => body.replace(`"sol"`, `"Sol"`))
 
-    record("sol", "sol")
+    must_spell("sol", "sol")
     expect paths.map(path => office().get(path).body) == before
   })
 }
 
 test "an order that's uploaded after its pair has the right name" {
   with_server(() => {
-    record("sol", "Sol")
+    must_spell("sol", "Sol")
     van = add_device("van1")
     _ = upload(van, [order_by("sol", "van1-1", 1, rice(4)), order_by("SOL", "van1-2", 2, rice(1))])
     shown = van.get("/orders")
@@ -158,7 +163,7 @@ test "an order that's uploaded after its pair has the right name" {
 test "a document stays as its driver wrote it, and can be sent again" {
   with_server(() => {
     van2 = serve_both_spellings()
-    record("sol", "Sol")
+    must_spell("sol", "Sol")
     expect office().get("/documents/van2-1").text_at("customer") == "sol"
     reply = upload(van2, [order_by("sol", "van2-1", 2, rice(5))])
     expect reply.status() == 200 and reply.int_at("repeated") == 1
@@ -179,7 +184,7 @@ test "a customer has one item for the orders of all its spellings, in a draft an
     _ = serve_both_spellings()
     expect draft(10) == apart
 
-    record("sol", "Sol")
+    must_spell("sol", "Sol")
     path = "/statement?ends_at={on_day(10)}"
     expect draft(10) == together
     expect read_pages(path, orders_in) == [
@@ -189,7 +194,7 @@ test "a customer has one item for the orders of all its spellings, in a draft an
     expect draft(10, "customer=SOL") == []
 
     drafted = office().get(path).body
-    close(10)
+    must_close_on(10)
     expect office().get("/periods/1/statement").body == drafted
   })
 }
@@ -197,13 +202,13 @@ test "a customer has one item for the orders of all its spellings, in a draft an
 test "a draft follows a pair that's replaced or removed" {
   with_server(() => {
     _ = serve_both_spellings()
-    record("sol", "Sol")
-    record("sol", "Luna")
+    must_spell("sol", "Sol")
+    must_spell("sol", "Luna")
     luna = "Luna rice: delivered 7, matched 5, to_invoice 5, unsettled 2"
     expect draft(10) == [luna, apart[0]]
     expect draft(10, "customer=sol") == [luna] and draft(10, "customer=Sol") == [apart[0]]
 
-    record("sol", "sol")
+    must_spell("sol", "sol")
     expect listed() == [] and draft(10) == apart
   })
 }
@@ -217,9 +222,9 @@ test "pages of any size have each item once, wherever its spellings sort" {
       batch.push(delivery("van1-{batch.size + 1}", 2, own, rice(1) + oil(1)))
     }
 
-    hand_in(add_device("van1"), batch)
+    must_hand_in(add_device("van1"), batch)
     for (spelling, customer) in [("A", "D"), ("F", "D"), ("E", "AA"), ("B", "Z"), ("G", "BB")] {
-      record(spelling, customer)
+      must_spell(spelling, customer)
     }
 
     all = [("AA", 1), ("C", 1), ("D", 3), ("Z", 1)].flat_map(((customer, n)) => {
@@ -230,7 +235,7 @@ test "pages of any size have each item once, wherever its spellings sort" {
 
     for limit in [1, 3, 100] { expect draft(10, "limit={limit}") == all }
     expect draft(10, "limit=1&customer=F") == all[4..6]
-    close(10)
+    must_close_on(10)
     for limit in [1, 3, 100] { expect statement(1, "limit={limit}") == all }
   })
 }
@@ -238,17 +243,17 @@ test "pages of any size have each item once, wherever its spellings sort" {
 test "a pair leaves closed statements alone, and nothing is invoiced again under another name" {
   with_server(() => {
     van2 = serve_both_spellings()
-    close(10)
-    record("sol", "Sol")
+    must_close_on(10)
+    must_spell("sol", "Sol")
     expect statement(1) == apart
 
     decide("van2-1", "bill", 2)
-    close(20)
-    record("sol", "Luna")
-    close(22)
-    hand_in(van2, [goods_return("van2-3", 23, "van2-2", rice(3))])
-    record("sol", "sol")
-    close(28)
+    must_close_on(20)
+    must_spell("sol", "Luna")
+    must_close_on(22)
+    must_hand_in(van2, [goods_return("van2-3", 23, "van2-2", rice(3))])
+    must_spell("sol", "sol")
+    must_close_on(28)
     expect statement(1) == apart
     expect statement(2) == ["Sol rice: billed 2, to_invoice 2"]
     expect statement(3) == []
@@ -263,12 +268,12 @@ fn filtered(period: Int) -> List<List<Text>> {
 test "a closed statement's filter takes the spellings that stood at its close, for good" {
   with_server(() => {
     _ = serve_both_spellings()
-    record("sol", "Sol")
-    close(10)
-    record("sol", "sol")
-    close(20)
+    must_spell("sol", "Sol")
+    must_close_on(10)
+    must_spell("sol", "sol")
+    must_close_on(20)
     for (spelling, customer) in [("sol", "Sol"), ("sol", "Luna"), ("Sol", "Luna"), ("sol", "sol")] {
-      record(spelling, customer)
+      must_spell(spelling, customer)
       expect statement(1) == together and filtered(1) == [together, together, []]
       expect filtered(2) == [[], ["sol rice: unsettled 2"], []]
     }
@@ -299,8 +304,8 @@ fn close_without_pairs() {
 
 test "the database refuses to change a statement's pairs, or to close without them" {
   with_server(() => {
-    record("sol", "Sol")
-    close(10)
+    must_spell("sol", "Sol")
+    must_close_on(10)
     with db.Pool = db.new_pool(), Db = test_db.of_scene() {
       expect db.execute("update statement_pair set customer = 'Luna'") fails error.Error { .. }
       expect db.execute("delete from statement_pair") fails error.Error { .. }

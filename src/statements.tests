@@ -1,96 +1,31 @@
 // The ticket's cases are here, dated February 2027 like the other tests. Periods 1, 2 and 3 end on
 // the 10th, the 20th and the 28th.
-import json { Node }
 import keys
 import server/db { Db }
 import server/scenarios { Reply, TestClient }
 import server/test_db
 import ./documents { Document }
-import ./main { with_server }
 import ./samples { cancellation, delivery, goods_return, oil, on_day, order_by, rice }
-import ./scenes { add_device, close_on, office, report, test_keys, upload }
+import ./scenes {
+  add_device, close_on, decide, draft, must_close_on, must_hand_in, must_retire, office, orders_in,
+  read_pages, statement, test_keys, upload, waiting, with_server,
+}
 
 with scenarios
 with Keys, keys.KeyChecks = test_keys()
-
-// ## Helpers
-
-const figure_names: List<Text> = [
-  "delivered", "returned", "matched", "billed", "to_invoice", "unsettled",
-]
-
-// Leaves out those that are 0.
-fn figures_in(node: Node) -> Text {
-  var shown = List<Text>()
-  for name in figure_names {
-    if node.at(name).int() != 0 { shown.push("{name} {node.at(name).int()}") }
-  }
-
-  shown.join(", ")
-}
-
-// Follows `next` to the end, and describes each item. `path` has to have a query.
-pub fn read_pages(path: Str, describe: fn(Node) -> Text fails json.Error) -> List<Text> {
-  var described = List<Text>(), after = ""
-  loop {
-    page = json.parse(office().get("{path}&after={after}").body)
-    described.append(page.at("items").items().map(describe))
-    after = page.at("next").opt_text() else return described
-  }
-}
-
-pub fn summary(item: Node) -> Text {
-  "{item.at("customer").text()} {item.at("product").text()}: {figures_in(item)}"
-}
-
-pub fn orders_in(item: Node) -> Text {
-  item.at("orders").items().map(each => "{each.at("order").text()} {figures_in(each)}").join("; ")
-}
-
-pub fn statement(period: Int, query: Str = "") -> List<Text> {
-  read_pages("/periods/{period}/statement?{query}", summary)
-}
-
-pub fn draft(day: Int, query: Str = "") -> List<Text> {
-  read_pages("/statement?ends_at={on_day(day)}&{query}", summary)
-}
-
-pub fn waiting(period: Int, query: Str = "") -> List<Text> {
-  read_pages("/periods/{period}/waiting?{query}", item => item.at("id").text())
-}
-
-fn retire(device: TestClient, last_number: Int) {
-  expect report(device, on_day(29), last_number, is_final: true).status() == 200
-}
-
-// Uploads the documents, and reports that the last of them is the device's last.
-pub fn hand_in(device: TestClient, batch: [Document]) {
-  expect upload(device, batch).status() == 200
-  retire(device, batch[batch.size - 1].id.number)
-}
-
-pub fn close(day: Int) { expect close_on(day).status() == 201 }
-
-pub fn decide(order_id: Str, action: Str, quantity: Int) {
-  body = json.object().put("order", order_id).put("product", "rice").put("action", action)
-  reply = office()
-    .with_header("idempotency-key", "{order_id} {action} {quantity}")
-    .post("/decisions", body.put("quantity", quantity).finish())
-  expect reply.status() == 201
-}
 
 // ## Closed periods
 
 test "each delivery is in the statement of its own period" {
   with_server(() => {
-    hand_in(add_device("van1"), [
+    must_hand_in(add_device("van1"), [
       order_by("Sol", "van1-1", 1, rice(10)),
       delivery("van1-2", 5, "van1-1", rice(6)),
       delivery("van1-3", 10, "van1-1", rice(4)),
     ])
     expect office().get("/periods/1/statement").status() == 404
 
-    for day in [10, 20, 28] { close(day) }
+    for day in [10, 20, 28] { must_close_on(day) }
     figures = `"delivered":6,"returned":0,"matched":6,"billed":0,"to_invoice":6,"unsettled":0`
     expect office().get("/periods/1/statement").body
       == `{"items":[{"customer":"Sol","product":"rice",`
@@ -115,19 +50,19 @@ fn fill_twice_and_bill_4() -> (TestClient, TestClient) {
   (van1, van2)
 }
 
-pub const billed_4: Str = "Sol rice: delivered 16, matched 10, billed 4, to_invoice 14, unsettled 2"
+const billed_4: Str = "Sol rice: delivered 16, matched 10, billed 4, to_invoice 14, unsettled 2"
 
 test "excess shows until it's settled, and a bill is taken off once its goods are back" {
   with_server(() => {
     (van1, van2) = fill_twice_and_bill_4()
-    retire(van1, 2)
-    retire(van2, 1)
-    close(10)
-    close(20)
-    hand_in(van2, [goods_return("van2-2", 22, "van2-1", rice(5))])
-    close(28)
+    must_retire(van1, 2)
+    must_retire(van2, 1)
+    must_close_on(10)
+    must_close_on(20)
+    must_hand_in(van2, [goods_return("van2-2", 22, "van2-1", rice(5))])
+    must_close_on(28)
     decide("van1-1", "credit", 3)
-    close(29)
+    must_close_on(29)
     expect statement(1) == [billed_4]
     expect statement(2) == ["Sol rice: unsettled 2"]
     expect statement(3) == ["Sol rice: returned 5, billed -3, to_invoice -3"]
@@ -137,14 +72,14 @@ test "excess shows until it's settled, and a bill is taken off once its goods ar
 
 test "a bill for the next period's excess waits for that period" {
   with_server(() => {
-    hand_in(add_device("van1"), [
+    must_hand_in(add_device("van1"), [
       order_by("Sol", "van1-1", 1, rice(10)),
       delivery("van1-2", 2, "van1-1", rice(10)),
       delivery("van1-3", 12, "van1-1", rice(6)),
     ])
     decide("van1-1", "bill", 6)
-    close(10)
-    close(20)
+    must_close_on(10)
+    must_close_on(20)
     expect statement(1) == ["Sol rice: delivered 10, matched 10, to_invoice 10"]
     expect statement(2) == ["Sol rice: delivered 6, billed 6, to_invoice 6"]
   })
@@ -153,15 +88,15 @@ test "a bill for the next period's excess waits for that period" {
 test "a late cancellation is put right in the next statement" {
   with_server(() => {
     van = add_device("van1")
-    hand_in(van, [
+    must_hand_in(van, [
       order_by("Sol", "van1-1", 1, rice(10)),
       delivery("van1-2", 5, "van1-1", rice(10)),
     ])
-    close(10)
-    hand_in(van, [cancellation("van1-3", 3, "van1-1")])
-    close(20)
+    must_close_on(10)
+    must_hand_in(van, [cancellation("van1-3", 3, "van1-1")])
+    must_close_on(20)
     decide("van1-1", "bill", 10)
-    close(28)
+    must_close_on(28)
     expect statement(1) == ["Sol rice: delivered 10, matched 10, to_invoice 10"]
     expect statement(2) == ["Sol rice: matched -10, to_invoice -10, unsettled 10"]
     expect statement(3) == ["Sol rice: billed 10, to_invoice 10"]
@@ -170,16 +105,16 @@ test "a late cancellation is put right in the next statement" {
 
 test "a document waits for the first period that has its whole chain" {
   with_server(() => {
-    hand_in(add_device("van1"), [order_by("Sol", "van1-1", 11, rice(7))])
-    hand_in(add_device("van2"), [
+    must_hand_in(add_device("van1"), [order_by("Sol", "van1-1", 11, rice(7))])
+    must_hand_in(add_device("van2"), [
       delivery("van2-1", 8, "van1-1", rice(7)),
       goods_return("van2-2", 9, "van2-1", rice(2)),
       delivery("van2-3", 9, "ghost-1", rice(3)),
     ])
     expect office().get("/periods/1/waiting").status() == 404
 
-    close(10)
-    close(20)
+    must_close_on(10)
+    must_close_on(20)
     expect statement(1) == []
     expect statement(2) == ["Sol rice: delivered 7, returned 2, matched 5, to_invoice 5"]
     expect waiting(2) == ["van2-3"]
@@ -187,8 +122,8 @@ test "a document waits for the first period that has its whole chain" {
     expect office().get("/periods/1/waiting").body == office().get("/documents?device=van2").body
 
     // The missing order is late, so it's in period 3.
-    hand_in(add_device("ghost"), [order_by("Luna", "ghost-1", 1, rice(3))])
-    close(28)
+    must_hand_in(add_device("ghost"), [order_by("Luna", "ghost-1", 1, rice(3))])
+    must_close_on(28)
     expect statement(3) == ["Luna rice: delivered 3, matched 3, to_invoice 3"]
     expect waiting(3) == [] and waiting(2) == ["van2-3"]
   })
@@ -196,7 +131,7 @@ test "a document waits for the first period that has its whole chain" {
 
 test "items go by customer, each with its orders, and can be filtered" {
   with_server(() => {
-    hand_in(add_device("van1"), [
+    must_hand_in(add_device("van1"), [
       order_by("Sol", "van1-1", 2, rice(5)),
       order_by("Sol", "van1-2", 1, rice(5)),
       delivery("van1-3", 3, "van1-1", rice(5)),
@@ -206,7 +141,7 @@ test "items go by customer, each with its orders, and can be filtered" {
       delivery("van1-7", 2, "van1-5", rice(3)),
       goods_return("van1-8", 3, "van1-7", rice(4)),
     ])
-    close(10)
+    must_close_on(10)
     bodega = "bodega rice: delivered 3, returned 4, unsettled -1"
     expect statement(1) == ["Sol rice: delivered 7, matched 7, to_invoice 7", bodega]
     expect read_pages("/periods/1/statement?", orders_in)[0]
@@ -214,7 +149,7 @@ test "items go by customer, each with its orders, and can be filtered" {
     expect statement(1, "customer=bodega") == [bodega] and statement(1, "customer=sol") == []
 
     decide("van1-5", "credit", 1)
-    close(20)
+    must_close_on(20)
     expect statement(2) == ["bodega rice: billed -1, to_invoice -1"]
   })
 }
@@ -222,19 +157,19 @@ test "items go by customer, each with its orders, and can be filtered" {
 test "a close leaves a settled order alone, until it gets another document" {
   with_server(() => {
     van = add_device("van1")
-    hand_in(van, [
+    must_hand_in(van, [
       order_by("Sol", "van1-1", 1, rice(10)),
       delivery("van1-2", 2, "van1-1", rice(16)),
     ])
     decide("van1-1", "bill", 6)
-    close(10)
+    must_close_on(10)
     expect test_db.rows("select count(*) from sales_order where needs_statement") == [["0"]]
 
     // The credit counts at once, though its return is only in period 3.
-    hand_in(van, [goods_return("van1-3", 22, "van1-2", rice(6))])
+    must_hand_in(van, [goods_return("van1-3", 22, "van1-2", rice(6))])
     decide("van1-1", "credit", 6)
-    close(20)
-    close(28)
+    must_close_on(20)
+    must_close_on(28)
     expect statement(2) == ["Sol rice: billed -6, to_invoice -6, unsettled 6"]
     expect statement(3) == ["Sol rice: returned 6"]
   })
@@ -252,7 +187,7 @@ fn serve_every_customer() {
     batch.push(delivery("van1-{batch.size + 1}", 2, own, rice(1) + oil(1)))
   }
 
-  hand_in(add_device("van1"), batch)
+  must_hand_in(add_device("van1"), batch)
 }
 
 test "pages of any size have every item once, in code point order" {
@@ -266,7 +201,7 @@ test "pages of any size have every item once, in code point order" {
     for limit in [1, 3, 14, 100] { expect draft(10, "limit={limit}") == all }
     expect draft(10, filtered) == all[6..8]
 
-    close(10)
+    must_close_on(10)
     for limit in [1, 3, 14, 100] { expect statement(1, "limit={limit}") == all }
     expect statement(1, filtered) == all[6..8]
     expect not office().get("/periods/1/statement?limit=14").contains("next")
@@ -278,15 +213,15 @@ test "whatever fails, a period that closed has its whole statement, and the next
   set_time_limit(120s)
   with_server(() => {
     van = add_device("van1")
-    hand_in(van, [
+    must_hand_in(van, [
       order_by("Sol", "van1-1", 1, rice(10)),
       delivery("van1-2", 2, "van1-1", rice(6)),
       delivery("van1-3", 2, "ghost-1", rice(1)),
     ])
     is_confirmed = simulate(() => close_on(10).end is :status(201))
-    if not is_confirmed and office().get("/periods").int_at("items.size") == 0 { close(10) }
+    if not is_confirmed and office().get("/periods").int_at("items.size") == 0 { must_close_on(10) }
 
-    close(20)
+    must_close_on(20)
     expect statement(1) == ["Sol rice: delivered 6, matched 6, to_invoice 6"]
     expect waiting(1) == ["van1-3"] and statement(2) == []
   })
@@ -295,8 +230,8 @@ test "whatever fails, a period that closed has its whole statement, and the next
 test "the database refuses to change a statement or a waiting list" {
   with_server(() => {
     serve_every_customer()
-    hand_in(add_device("van2"), [delivery("van2-1", 2, "ghost-1", rice(1))])
-    close(10)
+    must_hand_in(add_device("van2"), [delivery("van2-1", 2, "ghost-1", rice(1))])
+    must_close_on(10)
     with db.Pool = db.new_pool(), Db = test_db.of_scene() {
       expect db.execute("update statement_line set unsettled = 1") fails error.Error { .. }
       expect db.execute("delete from statement_line") fails error.Error { .. }
@@ -323,7 +258,7 @@ fn copy_lines_to(period: Int) {
 test "a draft is the statement that a close would give, even while that's blocked" {
   with_server(() => {
     (van1, van2) = fill_twice_and_bill_4()
-    retire(van1, 2)
+    must_retire(van1, 2)
     expect close_on(10).text_at("code") == "blocked"
     expect office().get("/periods/1/statement").status() == 404
     expect draft(10) == [billed_4]
@@ -332,8 +267,8 @@ test "a draft is the statement that a close would give, even while that's blocke
 
     path = "/statement?ends_at={on_day(10)}"
     drafted = office().get(path).body
-    retire(van2, 1)
-    close(10)
+    must_retire(van2, 1)
+    must_close_on(10)
     expect office().get("/periods/1/statement").body == drafted
     expect office().get(path).status() == 409
       and office().get(path).text_at("code") == "already_closed"
@@ -355,12 +290,12 @@ test "a draft's pages are the statement's, however many lines in between have no
       batch.push(delivery("van1-{batch.size + 1}", if i % 12 == 3 { 2 } else { 12 }, own, rice(1)))
     }
 
-    hand_in(add_device("van1"), batch)
+    must_hand_in(add_device("van1"), batch)
     path = "/statement?ends_at={on_day(10)}"
     after = office().get("{path}&limit=2").text_at("next")
     queries: List<Text> = ["limit=1", "limit=2", "limit=3", "limit=1&after={after}", "customer=c04"]
     drafted = queries.map(query => office().get("{path}&{query}").body)
-    close(10)
+    must_close_on(10)
     expect queries.map(query => office().get("/periods/1/statement?{query}").body) == drafted
     expect statement(1).size == 3
   })

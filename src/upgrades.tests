@@ -17,9 +17,11 @@ import ./model { id_at }
 import ./samples {
   cancellation, delivery, goods_return, on_day, order, order_by, redated, rice, void,
 }
-import ./scenes { add_device, office, test_keys, upload, with_token }
+import ./scenes {
+  add_device, must_close_on, office, start_serving, statement, test_keys, upload, with_server,
+  with_token,
+}
 import ./settling { Action, Decided }
-import ./statements { billed_4, close, statement }
 import ./database
 
 with scenarios
@@ -29,11 +31,6 @@ with Keys, keys.KeyChecks = test_keys()
 // `start`.
 fn before_upgrade(scene: fn()) {
   test_db.run(main.main, database.Migrations.steps[..20], autostart: false, scene)
-}
-
-fn start_serving() {
-  start([])
-  expect becomes_true(1m, () => anonymous().get("/healthz").end is :status(200))
 }
 
 fn store_documents(stored: [Document]) {
@@ -175,7 +172,7 @@ test "more orders than fit in a batch are all worked out, and a later start leav
 }
 
 test "an upgrade reads each document a few times, even if they're all on one order" {
-  main.with_server(() => {
+  with_server(() => {
     deliveries = List.filled_by(400, i => delivery("desk-{i + 2}", 2, "desk-1", rice(1)))
     expect upload(add_device("desk"), [order("desk-1", 1, rice(10))] + deliveries).status() == 200
     with db.Pool = db.new_pool(), Db = test_db.of_scene() {
@@ -223,7 +220,7 @@ test "a start that's killed partway is finished by the next" {
 // and doesn't run the migrations each time.
 test "two copies may catch up at once, while a third takes an upload" {
   set_time_limit(120s)
-  main.with_server(() => {
+  with_server(() => {
     desk = add_device("desk")
     expect upload(desk, order_with_slow_return()).status() == 200
     make_stale()
@@ -315,6 +312,8 @@ fn store_decision(order_id: Str, action: Action, quantity: Int, day: Int) {
   }
 }
 
+const billed_4: Str = "Sol rice: delivered 16, matched 10, billed 4, to_invoice 14, unsettled 2"
+
 fn store_two_bills_and_two_periods() {
   store_documents([
     order_by("Sol", "van1-1", 1, rice(10)),
@@ -336,7 +335,7 @@ test "periods that an earlier version closed get statements, with the decisions 
   before_upgrade(() => {
     store_two_bills_and_two_periods()
     start_serving()
-    close(28)
+    must_close_on(28)
     expect statement(1) == [billed_4]
     expect statement(2) == ["Sol rice: billed 2, to_invoice 2"]
     expect statement(3) == []
@@ -371,7 +370,7 @@ test "a credit that earlier rules allowed counts after the close that it followe
     store_period(1, none, 10)
     store_decision("van1-1", :credit, 10, day: 12)
     start_serving()
-    close(20)
+    must_close_on(20)
     expect statement(1) == ["Bodega Sol rice: delivered 20, returned 10, billed 10, to_invoice 10"]
     expect statement(2) == ["Bodega Sol rice: billed -10, to_invoice -10, unsettled 10"]
   })
@@ -398,7 +397,7 @@ test "a statement outlasts a change of rules, and the next one has the differenc
     }
 
     start_serving()
-    close(20)
+    must_close_on(20)
     expect statement(1) == ["Bodega Sol rice: delivered 20, returned 10, matched 10, to_invoice 10"]
     expect statement(2) == ["Bodega Sol rice: matched -10, to_invoice -10, unsettled 10"]
   })

@@ -1,9 +1,8 @@
 import keys
 import tasks
 import server/scenarios { anonymous }
-import ./main { with_server }
 import ./samples { delivery, order, rice, void }
-import ./scenes { add_device, office, test_keys }
+import ./scenes { add_device, office, test_keys, with_server }
 
 with scenarios
 with Keys, keys.KeyChecks = test_keys()
