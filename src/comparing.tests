@@ -14,10 +14,9 @@ import ./invoices
 import ./model { Paper, id_at }
 import ./samples { cancellation, delivery, goods_return, on_day, order_by }
 import ./scenes {
-  add_device, close_on, office, orders_in, read_pages, report, spell, start_serving, summary,
-  test_keys, upload, waiting, with_server,
+  add_device, close_on, decide, document_ids, office, orders_in, outcome, pair_in, pairs,
+  read_pages, report, spell, start_serving, summary, test_keys, upload, waiting, with_server,
 }
-import ./spellings
 
 with scenarios
 with Keys, keys.KeyChecks = test_keys()
@@ -42,30 +41,25 @@ pub fn document_for(paper: Paper, position: Int) -> Document {
 }
 
 // Sends the step, and describes its reply as the model does. A decision's `key` has to be new.
-fn send(clients: [TestClient], step: Step, key: Int) -> Text {
+fn take_step(clients: [TestClient], step: Step, key: Int) -> Text {
   reply = match step {
     :upload(batch) => upload(
       clients[batch.device],
       batch.papers.map(((position, paper)) => document_for(paper, position)),
     )
     :decide(decision) => {
-      body = json.object()
-        .put("order", id_at(decision.line.order))
-        .put("product", model.products[decision.line.product])
-        .put("action", decision.action.name)
-        .put("quantity", decision.quantity)
-      office().with_header("idempotency-key", "key{key}").post("/decisions", body.finish())
+      (order, product) = (id_at(decision.line.order), model.products[decision.line.product])
+      decide(office(), "key{key}", decision.action.name, decision.quantity, order, product)
     }
     :report(sent) => report(clients[sent.device], on_day(sent.day), sent.last_number, sent.is_final)
     :close(day) => close_on(day)
     :spell(pair) => spell(pair.spelling, pair.customer)
   }
 
+  if reply.status() >= 300 { return outcome(reply) }
+
   (status, document) = (reply.status(), json.parse(reply.body))
   body = document.root()
-  if status == 409 { return "409 {refusal_in(body)}" }
-  if status >= 300 { return "{status}" }
-
   match step {
     :upload(_) => {
       (stored, repeated) = (body.at("stored").int(), body.at("repeated").int())
@@ -74,20 +68,7 @@ fn send(clients: [TestClient], step: Step, key: Int) -> Text {
     :decide(_) => "{status} {standing_in(body)}"
     :report(_) => "{status} missing {missing_in(body)}"
     :close(_) => "{status} period {body.at("id").int()}"
-    :spell(_) => "{status} {spellings.pair_in(body)}"
-  }
-}
-
-fn refusal_in(body: Node) -> Text {
-  if body.at("numbers").has_value() {
-    return "{body.at("code").text()} {body.at("numbers").items().map(number => number.int())}"
-  }
-
-  match body.at("code").text() {
-    "too_many_missing" => "too_many_missing {body.at("number").int()}"
-    "blocked" =>
-      "blocked {body.at("blockers").items().map(each => each.at("name").text()).join(" ")}"
-    code => code
+    :spell(_) => "{status} {pair_in(body)}"
   }
 }
 
@@ -227,34 +208,35 @@ fn shown_names() -> List<Text> {
   var owners = Set<Text>()
   for (path, id) in [("/orders", "id"), ("/excess", "order")] {
     owners.extend(
-      listed(path, "items", each => "{each.at(id).text()} is {each.at("customer").text()}'s")
+      read_pages(path, each => "{each.at(id).text()} is {each.at("customer").text()}'s")
     )
   }
 
-  spellings.listed() + owners.keys().sorted()
+  pairs() + owners.keys().sorted()
 }
 
 fn shown_accounts() -> List<Text> {
-  var facts = listed("/decisions", "items", each => {
+  var facts = read_pages("/decisions", each => {
     (line, action) =
       ("{each.at("order").text()} {each.at("product").text()}", each.at("action").text())
     "{line}: {action} {each.at("quantity").int()}"
   })
 
-  facts += listed("/devices", "items", device => {
+  facts += read_pages("/devices", device => {
     (name, highest) = (device.at("name").text(), device.at("last_number").int())
     "{name}: up to {highest}, missing {missing_in(device)}, retired {device.at("is_retired").bool()}"
   })
 
-  ends = listed("/periods", "items", period => period.at("ends_at").text())
+  ends = read_pages("/periods", period => period.at("ends_at").text())
     .map(text => time.parse(text) else panic("it's a time"))
-  facts += listed("/blockers?ends_at={(ends.last() else on_day(1)) + 24h}", "blockers", device => {
+  blocked = json.parse(office().get("/blockers?ends_at={(ends.last() else on_day(1)) + 24h}").body)
+  facts += blocked.at("blockers").items().map(device => {
     "{device.at("name").text()} blocks, needing a report: {device.at("needs_report").bool()}"
   })
 
   for i, end in ends {
-    facts.push("until {end}: {ids_in("period={i + 1}")}")
-    facts += items_in("/periods/{i + 1}/statement?")
+    facts.push("until {end}: {document_ids("period={i + 1}").sorted()}")
+    facts += items_in("/periods/{i + 1}/statement")
     facts.push("waiting: {waiting(i + 1)}")
   }
 
@@ -264,20 +246,11 @@ fn shown_accounts() -> List<Text> {
     facts += items_in("/periods/{ends.size}/statement?customer=bodega")
   }
 
-  facts + shown_names() + ["late: {ids_in("late=true")}"]
-}
-
-fn listed(path: Str, field: Str, describe: fn(Node) -> Text fails json.Error) -> List<Text> {
-  body = json.parse(office().get(path).body)
-  body.at(field).items().map(describe)
+  facts + shown_names() + ["late: {document_ids("late=true").sorted()}"]
 }
 
 fn items_in(path: Str) -> List<Text> {
   read_pages(path, item => "{summary(item)} ({orders_in(item)})")
-}
-
-fn ids_in(query: Str) -> List<Text> {
-  listed("/documents?{query}", "items", each => each.at("id").text()).sorted()
 }
 
 // ## The tests
@@ -311,7 +284,7 @@ test "the server agrees with the model through decisions, reports, closes and la
     clients = model.devices.map(name => add_device(name))
     var books = Books {}
     for i, step in drawing.random_steps(seed, 45) {
-      expect send(clients, step, i) == books.apply(step)
+      expect take_step(clients, step, i) == books.apply(step)
       expect shown_orders() == expected_orders(books)
       expect shown_accounts() == expected_accounts(books)
     }
@@ -326,7 +299,7 @@ test "statements agree with the model, whether closes stored them or a start wor
     clients = model.devices.map(name => add_device(name))
     var books = Books {}
     for i, step in drawing.steps_with_many_closes(seed) {
-      expect send(clients, step, i) == books.apply(step)
+      expect take_step(clients, step, i) == books.apply(step)
       wait(1ms)
     }
 
@@ -374,10 +347,10 @@ test "steps that are sent at once behave as if they took turns" (seed: u64) {
     first = 4 + Int(seed % 23)
     steps = drawing.random_steps(seed, first + 5)
     var books = Books {}
-    for i, step in steps[..first] { expect send(clients, step, i) == books.apply(step) }
+    for i, step in steps[..first] { expect take_step(clients, step, i) == books.apply(step) }
 
     racing = steps[first..]
-    calls = tasks.map_index(racing.size, i => (racing[i], send(clients, racing[i], first + i)))
+    calls = tasks.map_index(racing.size, i => (racing[i], take_step(clients, racing[i], first + i)))
     expect is_explained(books, calls, shown_orders() + shown_accounts())
   })
 }

@@ -1,5 +1,4 @@
 // A document's date has to be from 2020 on, and at most 24 hours ahead of the server's clock.
-import json
 import keys
 import random
 import time
@@ -8,16 +7,12 @@ import server/test_db
 import ./documents { Document }
 import ./samples { cancellation, delivery, goods_return, on_day, order_by, redated, rice, void }
 import ./scenes {
-  add_device, close_on, must_close_on, office, report, statement, test_keys, upload, with_server,
+  add_device, close_on, must_close_on, office, outcome, report, statement, test_keys, upload,
+  with_server,
 }
 
 with scenarios
 with Keys, keys.KeyChecks = test_keys()
-
-fn outcome(reply: Reply) -> Text {
-  if reply.status() != 409 { return "{reply.status()}" }
-  "{reply.text_at("code")} {reply.json_at("numbers")}"
-}
 
 const far_ahead: Str = "2062-12-02T12:00:00Z"
 const long_ago: Str = "2000-01-01T12:00:00Z"
@@ -29,7 +24,7 @@ test "a batch with a date far ahead is refused whole, and is invoiced once it's 
     (delivered, returned) =
       (delivery("van1-2", 2, "van1-1", rice(10)), goods_return("van1-3", 3, "van1-2", rice(4)))
     mistaken = [ordered, redated(delivered, far_ahead), redated(returned, far_ahead)]
-    expect outcome(upload(van, mistaken)) == "clock_ahead [2,3]"
+    expect outcome(upload(van, mistaken)) == "409 clock_ahead [2, 3]"
     expect office().get("/documents").int_at("items.size") == 0
 
     expect upload(van, [ordered]).status() == 200
@@ -48,7 +43,7 @@ test "a van whose clock has reset can neither fill a canceled order nor cancel o
     _ = upload(van1, [order_by("Sol", "van1-1", 1, rice(10)), cancellation("van1-2", 2, "van1-1")])
     delivered = delivery("van2-1", 3, "van1-1", rice(10))
     for document in [delivered, cancellation("van2-1", 3, "van1-1")] {
-      expect outcome(upload(van2, [redated(document, long_ago)])) == "clock_behind [1]"
+      expect outcome(upload(van2, [redated(document, long_ago)])) == "409 clock_behind [1]"
     }
 
     expect upload(van2, [delivered]).status() == 200
@@ -64,12 +59,12 @@ test "the limits are 24 hours ahead of the server's clock, and the start of 2020
   with_server(() => {
     van = add_device("van1")
     expect outcome(upload(van, [void_at(1, Clock.now() + 23h)])) == "200"
-    expect outcome(upload(van, [void_at(2, Clock.now() + 25h)])) == "clock_ahead [2]"
+    expect outcome(upload(van, [void_at(2, Clock.now() + 25h)])) == "409 clock_ahead [2]"
 
     body = `{"documents":[{"kind":"void","number":2,"at":"WHEN"}]}`
     for (at, expected) in [
-      ("2020-01-01T00:30:00+01:00", "clock_behind [2]"),
-      ("2019-12-31T23:59:59.999999999Z", "clock_behind [2]"),
+      ("2020-01-01T00:30:00+01:00", "409 clock_behind [2]"),
+      ("2019-12-31T23:59:59.999999999Z", "409 clock_behind [2]"),
       ("2020-01-01T00:00:00Z", "200"),
     ] {
       expect outcome(van.post("/documents", body.replace("WHEN", at))) == expected
@@ -83,9 +78,9 @@ test "a reused number comes first, then a date ahead, a date behind and too many
     _ = upload(van, [void("van1-1", 1)])
     (behind, wild) = (redated(void("van1-7", 1), long_ago), void("van1-1000000000", 1))
     ahead = redated(wild, far_ahead)
-    expect outcome(upload(van, [behind, ahead, void("van1-1", 2)])) == "number_reused [1]"
-    expect outcome(upload(van, [behind, ahead])) == "clock_ahead [1000000000]"
-    expect outcome(upload(van, [behind, wild])) == "clock_behind [7]"
+    expect outcome(upload(van, [behind, ahead, void("van1-1", 2)])) == "409 number_reused [1]"
+    expect outcome(upload(van, [behind, ahead])) == "409 clock_ahead [1000000000]"
+    expect outcome(upload(van, [behind, wild])) == "409 clock_behind [7]"
     expect upload(van, [wild]).text_at("code") == "too_many_missing"
   })
 }
@@ -130,7 +125,7 @@ test "a batch is stored just when its new dates are within the limits, and else 
           ("clock_ahead", ahead)
         }
 
-        expect outcome(reply) == "{code} {json.encode(numbers)}"
+        expect outcome(reply) == "409 {code} {numbers}"
         expect test_db.read_rows() == before
       }
     }

@@ -8,8 +8,8 @@ import server/two_worlds
 import ./comparing
 import ./samples { cancellation, delivery, goods_return, on_day, order, rice }
 import ./scenes {
-  add_device, draft, must_close_on, must_hand_in, office, read_pages, report, statement, test_keys,
-  upload, with_server,
+  add_device, decide, draft, must_close_on, must_hand_in, office, read_pages, report, statement,
+  test_keys, upload, with_server,
 }
 
 with scenarios
@@ -22,19 +22,14 @@ fn van_with_excess() -> TestClient {
   van
 }
 
-fn send(client: TestClient, key: Str, action: Action, quantity: Int) -> Reply {
-  body = json.encode(NewDecision { order: samples.id("van1-1"), product: "rice", action, quantity })
-  client.with_header("idempotency-key", key).post("/decisions", body)
-}
-
 test "a line leaves the list once its excess is billed or has come back" {
   with_server(() => {
     van = van_with_excess()
-    expect send(van, "a", :bill, 2).status() == 403
-    expect send(office(), "a", :bill, 2).int_at("undecided") == 3
-    expect send(office(), "b", :collect, 4).text_at("error")
+    expect decide(van, "a", "bill", 2).status() == 403
+    expect decide(office(), "a", "bill", 2).int_at("undecided") == 3
+    expect decide(office(), "b", "collect", 4).text_at("error")
       == "The most that there is to collect is 3."
-    expect send(office(), "c", :collect, 3).status() == 201
+    expect decide(office(), "c", "collect", 3).status() == 201
     expect office().get("/excess").int_at("items.0.to_collect") == 3
 
     _ = upload(van, [goods_return("van1-3", 3, "van1-2", rice(3))])
@@ -47,10 +42,10 @@ test "a line leaves the list once its excess is billed or has come back" {
 test "a return that turns up after the bill puts the line back on the list" {
   with_server(() => {
     van = van_with_excess()
-    _ = send(office(), "a", :bill, 5)
+    _ = decide(office(), "a", "bill", 5)
     _ = upload(van, [goods_return("van1-3", 3, "van1-2", rice(7))])
     expect office().get("/excess").int_at("items.0.to_credit") == 5
-    expect send(office(), "b", :credit, 5).int_at("billed") == 0
+    expect decide(office(), "b", "credit", 5).int_at("billed") == 0
     expect office().get("/excess").int_at("items.size") == 0
   })
 }
@@ -58,14 +53,14 @@ test "a return that turns up after the bill puts the line back on the list" {
 test "a mistaken bill can be taken back, and its goods collected instead" {
   with_server(() => {
     van = van_with_excess()
-    expect send(office(), "a", :bill, 5).status() == 201
-    expect send(office(), "b", :credit, 6).text_at("code") == "too_much"
-    expect send(office(), "c", :credit, 5).body
+    expect decide(office(), "a", "bill", 5).status() == 201
+    expect decide(office(), "b", "credit", 6).text_at("code") == "too_much"
+    expect decide(office(), "c", "credit", 5).body
       == `{"billed":0,"to_collect":0,"undecided":5,"to_credit":0}`
     expect office().get("/excess").int_at("items.0.undecided") == 5
-    expect send(office(), "d", :credit, 1).text_at("code") == "too_much"
-    expect send(office(), "e", :collect, 5).status() == 201
-    expect read_pages("/decisions?", each => each.at("action").text())
+    expect decide(office(), "d", "credit", 1).text_at("code") == "too_much"
+    expect decide(office(), "e", "collect", 5).status() == 201
+    expect read_pages("/decisions", each => each.at("action").text())
       == ["bill", "credit", "collect"]
 
     _ = report(van, on_day(20), 2)
@@ -77,9 +72,9 @@ test "a mistaken bill can be taken back, and its goods collected instead" {
 test "a bill that's taken back after its period has closed comes off the next statement" {
   with_server(() => {
     _ = report(van_with_excess(), on_day(20), 2)
-    expect send(office(), "a", :bill, 5).status() == 201
+    expect decide(office(), "a", "bill", 5).status() == 201
     must_close_on(10)
-    expect send(office(), "b", :credit, 5).status() == 201
+    expect decide(office(), "b", "credit", 5).status() == 201
     taken_back = "Bodega Sol rice: billed -5, to_invoice -5, unsettled 5"
     expect draft(20) == [taken_back]
 
@@ -93,16 +88,16 @@ test "a credit leaves a collection as it was, and may go beyond what's due for c
   with_server(() => {
     van = add_device("van1")
     _ = upload(van, [order("van1-1", 1, rice(10)), delivery("van1-2", 2, "van1-1", rice(18))])
-    expect send(office(), "a", :bill, 5).status() == 201
-    expect send(office(), "b", :collect, 3).status() == 201
-    expect send(office(), "c", :credit, 2).body
+    expect decide(office(), "a", "bill", 5).status() == 201
+    expect decide(office(), "b", "collect", 3).status() == 201
+    expect decide(office(), "c", "credit", 2).body
       == `{"billed":3,"to_collect":3,"undecided":2,"to_credit":0}`
 
     _ = upload(van, [goods_return("van1-3", 3, "van1-2", rice(7))])
     expect comparing.shown_orders()
       .has("van1-1 rice: 3 billed, 0 to collect, 0 undecided, 2 to credit")
-    expect send(office(), "d", :credit, 4).text_at("code") == "too_much"
-    expect send(office(), "e", :credit, 3).body
+    expect decide(office(), "d", "credit", 4).text_at("code") == "too_much"
+    expect decide(office(), "e", "credit", 3).body
       == `{"billed":0,"to_collect":0,"undecided":1,"to_credit":0}`
   })
 }
@@ -116,7 +111,7 @@ test "a return that takes nothing off the excess doesn't finish its collection" 
       cancellation("van1-3", 4, "van1-1"),
       delivery("van1-4", 5, "van1-1", rice(5)),
     ])
-    expect send(office(), "a", :collect, 5).status() == 201
+    expect decide(office(), "a", "collect", 5).status() == 201
 
     // These were written before the cancellation, so van1-4 is still all excess.
     _ = upload(van, [goods_return("van1-5", 3, "van1-2", rice(5))])
@@ -125,7 +120,7 @@ test "a return that takes nothing off the excess doesn't finish its collection" 
       delivery("van1-6", 3, "van1-1", rice(3)),
       goods_return("van1-7", 3, "van1-6", rice(3)),
     ])
-    expect send(office(), "b", :collect, 1).text_at("code") == "too_much"
+    expect decide(office(), "b", "collect", 1).text_at("code") == "too_much"
 
     _ = upload(van, [goods_return("van1-8", 6, "van1-4", rice(5))])
     expect office().get("/excess").int_at("items.size") == 0
@@ -136,7 +131,7 @@ test "a return that was held counts toward a collection once its delivery arrive
   with_server(() => {
     van = van_with_excess()
     _ = upload(van, [goods_return("van1-4", 4, "van1-3", rice(3))])
-    _ = send(office(), "a", :collect, 5)
+    _ = decide(office(), "a", "collect", 5)
     _ = upload(van, [delivery("van1-3", 3, "van1-1", rice(1))])
     expect excess_and_collection() == (3, 2)
   })
@@ -152,7 +147,7 @@ test "a collection whose excess has gone doesn't pass to the next excess" {
       cancellation("van1-4", 4, "van1-1"),
       delivery("van1-5", 5, "van1-1", rice(5)),
     ])
-    expect send(office(), "a", :collect, 5).status() == 201
+    expect decide(office(), "a", "collect", 5).status() == 201
 
     // The customer held all 10 at this earlier cancellation, but only 5 the day after.
     _ = upload(van, [cancellation("van1-6", 2, "van1-1")])
@@ -180,7 +175,7 @@ test "a document only shrinks a collection, and only as far as it ends the exces
     van = van_with_excess()
     for number in 3..15 {
       if rng.below(2) == 0 {
-        _ = send(office(), "key{number}", :collect, 1 + rng.below(3))
+        _ = decide(office(), "key{number}", "collect", 1 + rng.below(3))
       }
 
       (own, day, lines) = ("van1-{number}", 1 + rng.below(6), rice(1 + rng.below(4)))
@@ -216,7 +211,7 @@ test "each statement has the decisions since the last, whether or not a document
     for period in 1..=6 {
       for i in 0..rng.below(4) {
         (action, quantity) = (Action.all[rng.below(3)], 1 + rng.below(2))
-        status = send(office(), "key{period}-{i}", action, quantity).status()
+        status = decide(office(), "key{period}-{i}", action.name, quantity).status()
         if action == :collect { continue }
 
         after = if action == :bill { billed + quantity } else { billed - quantity }
@@ -235,8 +230,8 @@ test "each statement has the decisions since the last, whether or not a document
 test "when two clerks take one bill back at once, only one of them does" {
   with_server(() => {
     _ = van_with_excess()
-    _ = send(office(), "a", :bill, 5)
-    statuses = tasks.map_index(2, i => send(office(), "key{i}", :credit, 4).status())
+    _ = decide(office(), "a", "bill", 5)
+    statuses = tasks.map_index(2, i => decide(office(), "key{i}", "credit", 4).status())
     expect statuses.sorted() == [201, 409]
     expect office().get("/excess").int_at("items.0.billed") == 1
   })
@@ -245,7 +240,7 @@ test "when two clerks take one bill back at once, only one of them does" {
 test "when two clerks bill one excess at once, only one of them does" {
   with_server(() => {
     _ = van_with_excess()
-    statuses = tasks.map_index(2, i => send(office(), "key{i}", :bill, 4).status())
+    statuses = tasks.map_index(2, i => decide(office(), "key{i}", "bill", 4).status())
     expect statuses.sorted() == [201, 409]
     expect office().get("/decisions").int_at("items.size") == 1
   })
@@ -254,8 +249,8 @@ test "when two clerks bill one excess at once, only one of them does" {
 test "a retry doesn't bill twice, even if a reply is lost" {
   with_server(() => {
     _ = van_with_excess()
-    _ = simulate(only: [:lost_reply], () => send(office(), "a", :bill, 2))
-    expect send(office(), "a", :bill, 2).status() == 201
+    _ = simulate(only: [:lost_reply], () => decide(office(), "a", "bill", 2))
+    expect decide(office(), "a", "bill", 2).status() == 201
     expect office().get("/excess").int_at("items.0.billed") == 2
 
     unkeyed = `{"order":"van1-1","product":"rice","action":"bill","quantity":1}`
@@ -267,10 +262,10 @@ test "whatever fails, a bill that's sent again is made once" {
   set_time_limit(120s)
   with_server(() => {
     _ = van_with_excess()
-    is_accepted = simulate(() => send(office(), "a", :bill, 2).end is :status(201))
+    is_accepted = simulate(() => decide(office(), "a", "bill", 2).end is :status(201))
     if is_accepted { expect office().get("/decisions").int_at("items.size") == 1 }
 
-    expect send(office(), "a", :bill, 2).int_at("billed") == 2
+    expect decide(office(), "a", "bill", 2).int_at("billed") == 2
     expect office().get("/decisions").int_at("items.size") == 1
     expect office().get("/excess").int_at("items.0.undecided") == 3
   })
@@ -283,7 +278,7 @@ test "a device can't tell what the office has billed" {
     _ = worlds.secretly(
       owner: office(),
       outsiders: [van, anonymous()],
-      () => send(office(), "a", :bill, 2),
+      () => decide(office(), "a", "bill", 2),
     )
     expect van.get("/orders/van1-1").int_at("lines.0.excess") == 5
 
@@ -330,7 +325,7 @@ test "the database keeps what's billed equal to the decisions, and within the ex
 test "the database refuses to change or delete a decision" {
   with_server(() => {
     _ = van_with_excess()
-    expect send(office(), "a", :collect, 2).status() == 201
+    expect decide(office(), "a", "collect", 2).status() == 201
     with db.Pool = db.new_pool(), Db = test_db.of_scene() {
       expect db.execute("update decision set quantity = 1") fails error.Error { .. }
       expect db.execute("delete from decision") fails error.Error { .. }

@@ -4,7 +4,7 @@ import random { Rng }
 import server/scenarios { Reply }
 import ./samples { delivery, on_day, order_by, rice }
 import ./scenes {
-  add_device, decide, must_close_on, must_hand_in, office, read_pages, test_keys, with_server,
+  add_device, must_close_on, must_decide, must_hand_in, office, read_pages, test_keys, with_server,
 }
 
 with scenarios
@@ -18,7 +18,7 @@ fn serve_two_customers() {
       delivery("{van}-2", 2, "{van}-1", rice(5)),
       delivery("{van}-3", 12, "{van}-1", rice(6)),
     ])
-    decide("{van}-1", "bill", 1)
+    must_decide("{van}-1", "bill", 1)
   }
 
   must_close_on(10)

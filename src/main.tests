@@ -1,13 +1,12 @@
 // These tests run the real server beside an empty database, on a simulated network and clock.
 import codec
-import json
 import tasks
 import server/access_test { Customer }
 import server/scenarios { Reply, anonymous, kill, start }
 import ./comparing
 import ./documents { Document }
 import ./samples { cancellation, delivery, goods_return, oil, on_day, order, rice }
-import ./scenes { add_device, close_on, office, report, test_keys, upload, with_server }
+import ./scenes { add_device, close_on, decide, office, report, test_keys, upload, with_server }
 
 with scenarios
 with Keys, KeyChecks = test_keys()
@@ -78,10 +77,7 @@ fn set_up_device(name: Str) -> Customer {
   _ = staff.get("/periods/1/waiting")
   _ = staff.get("/statement?ends_at={on_day(40)}&customer=Sol&after={cursor}")
   for (number, action) in [(1, "bill"), (1, "collect"), (2, "credit")] {
-    body =
-      json.object().put("order", "{name}-{number}").put("product", "rice").put("action", action)
-    _ = staff.with_header("idempotency-key", "{name} {action}")
-      .post("/decisions", body.put("quantity", 1).finish())
+    _ = decide(staff, "{name} {action}", action, 1, order: "{name}-{number}")
   }
 
   _ = staff.get("/decisions?order={name}-1")

@@ -5,7 +5,9 @@ import server/scenarios
 import server/test_db
 import ./documents
 import ./samples { delivery, on_day, order, rice, void }
-import ./scenes { add_device, close_on, office, report, test_keys, upload, with_server }
+import ./scenes {
+  add_device, close_on, document_ids, office, report, test_keys, upload, with_server,
+}
 
 with scenarios
 with Keys, keys.KeyChecks = test_keys()
@@ -92,11 +94,6 @@ test "the database refuses a close by a copy that writes no statement" {
   })
 }
 
-fn ids_in(query: Str) -> List<Text> {
-  reply = office().get("/documents?{query}")
-  List.filled_by(reply.int_at("items.size"), i => reply.text_at("items.{i}.id"))
-}
-
 test "a delivery that's dated in a closed period counts, but goes in the next period" {
   with_server(() => {
     van = add_device("van1")
@@ -106,13 +103,14 @@ test "a delivery that's dated in a closed period counts, but goes in the next pe
 
     expect upload(van, [delivery("van1-3", 9, "van1-1", rice(2))]).status() == 200
     expect van.get("/orders/van1-1").int_at("lines.0.open") == 3
-    expect ids_in("period=1") == ["van1-1"] and ids_in("late=true") == ["van1-3"]
+    expect document_ids("period=1") == ["van1-1"] and document_ids("late=true") == ["van1-3"]
     expect office().get("/documents/van1-3").json_at("is_late") == "true"
     expect office().get("/documents?period=2").status() == 404
 
     _ = report(van, on_day(20), 3)
     expect close_on(20).status() == 201
-    expect ids_in("period=1") == ["van1-1"] and ids_in("period=2") == ["van1-2", "van1-3"]
+    expect document_ids("period=1") == ["van1-1"]
+      and document_ids("period=2") == ["van1-2", "van1-3"]
   })
 }
 
@@ -129,7 +127,7 @@ test "an upload that races a close either blocks it or is late" {
 
     // Number 1 never arrives, so a close that came after the upload would have been wrong.
     expect statuses[1] == 200
-    expect statuses[0] == if ids_in("late=true").is_empty() { 409 } else { 201 }
+    expect statuses[0] == if document_ids("late=true").is_empty() { 409 } else { 201 }
   })
 }
 
@@ -149,7 +147,7 @@ test "whatever fails, a close that was confirmed stands, and its documents stay 
     }
 
     expect upload(van, [void("van1-2", 5)]).status() == 200
-    expect ids_in("period=1") == ["van1-1"] and ids_in("late=true") == ["van1-2"]
+    expect document_ids("period=1") == ["van1-1"] and document_ids("late=true") == ["van1-2"]
   })
 }
 

@@ -7,7 +7,9 @@ import server/db { Db }
 import server/scenarios { Reply, TestClient, set_peer, wait }
 import server/test_db
 import ./samples { on_day, void }
-import ./scenes { add_device, close_on, office, report, test_keys, upload, with_server, with_token }
+import ./scenes {
+  add_device, close_on, office, outcome, report, test_keys, upload, with_server, with_token,
+}
 
 with scenarios
 with Keys, keys.KeyChecks = test_keys()
@@ -108,12 +110,6 @@ test "a write that's under way when its token is replaced comes first, or is ref
 }
 
 // ## Too many missing numbers
-
-// The reply's status, with the code and the number of a refusal.
-fn outcome(reply: Reply) -> Text {
-  if reply.status() != 409 { return "{reply.status()}" }
-  "409 {reply.text_at("code")} {reply.int_at("number")}"
-}
 
 fn upload_voids(device: TestClient, numbers: [Int]) -> Text {
   outcome(upload(device, numbers.map(number => void("van1-{number}", 1))))

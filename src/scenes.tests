@@ -65,12 +65,23 @@ pub fn must_hand_in(device: TestClient, batch: [Document]) {
   must_retire(device, batch[batch.size - 1].id.number)
 }
 
-pub fn decide(order_id: Str, action: Str, quantity: Int) {
-  body = json.object().put("order", order_id).put("product", "rice").put("action", action)
-  reply = office()
-    .with_header("idempotency-key", "{order_id} {action} {quantity}")
+// `key` is the request's idempotency key.
+pub fn decide(
+  client: TestClient,
+  key: Str,
+  action: Str,
+  quantity: Int,
+  order: Str = "van1-1",
+  product: Str = "rice",
+) -> Reply {
+  body = json.object().put("order", order).put("product", product).put("action", action)
+  client.with_header("idempotency-key", key)
     .post("/decisions", body.put("quantity", quantity).finish())
-  expect reply.status() == 201
+}
+
+// The office decides about the order's rice.
+pub fn must_decide(order: Str, action: Str, quantity: Int) {
+  expect decide(office(), "{order} {action} {quantity}", action, quantity, order).status() == 201
 }
 
 pub fn spell(spelling: Str, customer: Str) -> Reply {
@@ -87,17 +98,49 @@ pub fn close_on(day: Int) -> Reply {
 
 pub fn must_close_on(day: Int) { expect close_on(day).status() == 201 }
 
+// The reply's status. For a 409, that's followed by the code and by whatever the refusal names.
+pub fn outcome(reply: Reply) -> Text {
+  if reply.status() != 409 { return "{reply.status()}" }
+
+  (code, body) = (reply.text_at("code"), json.parse(reply.body))
+  if body.at("numbers").has_value() {
+    return "409 {code} {body.at("numbers").items().map(number => number.int())}"
+  }
+
+  match code[..] {
+    "too_many_missing" => "409 {code} {body.at("number").int()}"
+    "blocked" =>
+      "409 {code} {body.at("blockers").items().map(each => each.at("name").text()).join(" ")}"
+    else => "409 {code}"
+  }
+}
+
 // ## What the office sees
 
-// Follows `next` to the end, and describes each item. `path` has to have a query.
+// Follows `next` to the end, and describes each item.
 pub fn read_pages(path: Str, describe: fn(Node) -> Text fails json.Error) -> List<Text> {
+  separator = if path.has('?') { "&" } else { "?" }
   var described = List<Text>(), after = ""
   loop {
-    page = json.parse(office().get("{path}&after={after}").body)
+    page = json.parse(office().get("{path}{separator}after={after}").body)
     described.append(page.at("items").items().map(describe))
     after = page.at("next").opt_text() else return described
   }
 }
+
+pub fn document_ids(query: Str) -> List<Text> {
+  read_pages("/documents?{query}", item => item.at("id").text())
+}
+
+pub fn held_documents() -> List<Text> {
+  read_pages("/held", item => "{item.at("id").text()} {item.at("reason").text()}")
+}
+
+pub fn pair_in(node: Node) -> Text {
+  "{node.at("spelling").text()} to {node.at("customer").text()}"
+}
+
+pub fn pairs(query: Str = "") -> List<Text> { read_pages("/spellings?{query}", pair_in) }
 
 const figure_names: List<Text> = [
   "delivered", "returned", "matched", "billed", "to_invoice", "unsettled",

@@ -1,5 +1,4 @@
 // The ticket's cases are here, dated February 2027 like the other tests.
-import json
 import keys
 import tasks
 import server/db { Db }
@@ -8,18 +7,12 @@ import server/test_db
 import ./documents { Document }
 import ./samples { delivery, goods_return, oil, on_day, order_by, rice }
 import ./scenes {
-  add_device, close_on, decide, draft, must_close_on, must_hand_in, must_spell, office, orders_in,
-  read_pages, spell, statement, test_keys, upload, with_server,
+  add_device, close_on, draft, must_close_on, must_decide, must_hand_in, must_spell, office,
+  orders_in, pairs, read_pages, spell, statement, test_keys, upload, with_server,
 }
 
 with scenarios
 with Keys, keys.KeyChecks = test_keys()
-
-pub fn pair_in(node: json.Node) -> Text {
-  "{node.at("spelling").text()} to {node.at("customer").text()}"
-}
-
-pub fn listed(query: Str = "") -> List<Text> { read_pages("/spellings?{query}", pair_in) }
 
 // ## The list
 
@@ -32,11 +25,11 @@ test "a pair is recorded once, and can be replaced or removed" {
 
     expect office().get("/spellings").body == `{"items":[{"spelling":"sol","customer":"Sol"}]}`
     must_spell("sol", "Luna")
-    expect listed() == ["sol to Luna"]
+    expect pairs() == ["sol to Luna"]
 
     reply = spell("sol", "sol")
     expect reply.status() == 200 and reply.body == `{"spelling":"sol","customer":"sol"}`
-    expect listed() == []
+    expect pairs() == []
   })
 }
 
@@ -49,10 +42,10 @@ test "a pair that would make a chain is refused" {
     }
 
     must_spell("Sol", "Sol")
-    expect listed() == ["sol to Sol"]
+    expect pairs() == ["sol to Sol"]
     must_spell("SOL", "Sol")
     expect spell("sol", "SOL").text_at("code") == "chained"
-    expect listed() == ["SOL to Sol", "sol to Sol"]
+    expect pairs() == ["SOL to Sol", "sol to Sol"]
   })
 }
 
@@ -62,7 +55,7 @@ test "of two pairs that would make a chain and are sent at once, one is refused"
     statuses =
       simulate(only: [], () => tasks.map_index(2, i => spell(sent[i].0, sent[i].1).status()))
     expect statuses.sorted() == [200, 409]
-    expect listed() == [if statuses[0] == 200 { "SOL to sol" } else { "sol to Sol" }]
+    expect pairs() == [if statuses[0] == 200 { "SOL to sol" } else { "sol to Sol" }]
   })
 }
 
@@ -93,7 +86,7 @@ test "a pair needs two valid names, and the office's token" {
     van = add_device("van1")
     expect van.post("/spellings", `{"spelling":"sol","customer":"Sol"}`).status() == 403
     expect van.get("/spellings").status() == 403
-    expect listed() == []
+    expect pairs() == []
   })
 }
 
@@ -112,7 +105,7 @@ test "pages of any size have every pair once, in code point order" {
     ]
     for name in names.reversed() { must_spell(name, "Sol") }
     for limit in [1, 4, 100] {
-      expect listed("limit={limit}") == names.map(name => "{name} to Sol")
+      expect pairs("limit={limit}") == names.map(name => "{name} to Sol")
     }
   })
 }
@@ -209,7 +202,7 @@ test "a draft follows a pair that's replaced or removed" {
     expect draft(10, "customer=sol") == [luna] and draft(10, "customer=Sol") == [apart[0]]
 
     must_spell("sol", "sol")
-    expect listed() == [] and draft(10) == apart
+    expect pairs() == [] and draft(10) == apart
   })
 }
 
@@ -247,7 +240,7 @@ test "a pair leaves closed statements alone, and nothing is invoiced again under
     must_spell("sol", "Sol")
     expect statement(1) == apart
 
-    decide("van2-1", "bill", 2)
+    must_decide("van2-1", "bill", 2)
     must_close_on(20)
     must_spell("sol", "Luna")
     must_close_on(22)

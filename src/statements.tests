@@ -7,8 +7,8 @@ import server/test_db
 import ./documents { Document }
 import ./samples { cancellation, delivery, goods_return, oil, on_day, order_by, rice }
 import ./scenes {
-  add_device, close_on, decide, draft, must_close_on, must_hand_in, must_retire, office, orders_in,
-  read_pages, statement, test_keys, upload, waiting, with_server,
+  add_device, close_on, draft, must_close_on, must_decide, must_hand_in, must_retire, office,
+  orders_in, read_pages, statement, test_keys, upload, waiting, with_server,
 }
 
 with scenarios
@@ -46,7 +46,7 @@ fn fill_twice_and_bill_4() -> (TestClient, TestClient) {
     delivery("van1-2", 2, "van1-1", rice(10)),
   ])
   _ = upload(van2, [delivery("van2-1", 3, "van1-1", rice(6))])
-  decide("van1-1", "bill", 4)
+  must_decide("van1-1", "bill", 4)
   (van1, van2)
 }
 
@@ -61,7 +61,7 @@ test "excess shows until it's settled, and a bill is taken off once its goods ar
     must_close_on(20)
     must_hand_in(van2, [goods_return("van2-2", 22, "van2-1", rice(5))])
     must_close_on(28)
-    decide("van1-1", "credit", 3)
+    must_decide("van1-1", "credit", 3)
     must_close_on(29)
     expect statement(1) == [billed_4]
     expect statement(2) == ["Sol rice: unsettled 2"]
@@ -77,7 +77,7 @@ test "a bill for the next period's excess waits for that period" {
       delivery("van1-2", 2, "van1-1", rice(10)),
       delivery("van1-3", 12, "van1-1", rice(6)),
     ])
-    decide("van1-1", "bill", 6)
+    must_decide("van1-1", "bill", 6)
     must_close_on(10)
     must_close_on(20)
     expect statement(1) == ["Sol rice: delivered 10, matched 10, to_invoice 10"]
@@ -95,7 +95,7 @@ test "a late cancellation is put right in the next statement" {
     must_close_on(10)
     must_hand_in(van, [cancellation("van1-3", 3, "van1-1")])
     must_close_on(20)
-    decide("van1-1", "bill", 10)
+    must_decide("van1-1", "bill", 10)
     must_close_on(28)
     expect statement(1) == ["Sol rice: delivered 10, matched 10, to_invoice 10"]
     expect statement(2) == ["Sol rice: matched -10, to_invoice -10, unsettled 10"]
@@ -144,11 +144,11 @@ test "items go by customer, each with its orders, and can be filtered" {
     must_close_on(10)
     bodega = "bodega rice: delivered 3, returned 4, unsettled -1"
     expect statement(1) == ["Sol rice: delivered 7, matched 7, to_invoice 7", bodega]
-    expect read_pages("/periods/1/statement?", orders_in)[0]
+    expect read_pages("/periods/1/statement", orders_in)[0]
       == "van1-2 delivered 2, matched 2, to_invoice 2; van1-1 delivered 5, matched 5, to_invoice 5"
     expect statement(1, "customer=bodega") == [bodega] and statement(1, "customer=sol") == []
 
-    decide("van1-5", "credit", 1)
+    must_decide("van1-5", "credit", 1)
     must_close_on(20)
     expect statement(2) == ["bodega rice: billed -1, to_invoice -1"]
   })
@@ -161,13 +161,13 @@ test "a close leaves a settled order alone, until it gets another document" {
       order_by("Sol", "van1-1", 1, rice(10)),
       delivery("van1-2", 2, "van1-1", rice(16)),
     ])
-    decide("van1-1", "bill", 6)
+    must_decide("van1-1", "bill", 6)
     must_close_on(10)
     expect test_db.rows("select count(*) from sales_order where needs_statement") == [["0"]]
 
     // The credit counts at once, though its return is only in period 3.
     must_hand_in(van, [goods_return("van1-3", 22, "van1-2", rice(6))])
-    decide("van1-1", "credit", 6)
+    must_decide("van1-1", "credit", 6)
     must_close_on(20)
     must_close_on(28)
     expect statement(2) == ["Sol rice: billed -6, to_invoice -6, unsettled 6"]
