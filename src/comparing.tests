@@ -20,6 +20,7 @@ import ./scenes {
 
 with scenarios
 with Keys, keys.KeyChecks = test_keys()
+with Db = test_db.of_scene()
 
 // ## Taking a step
 
@@ -309,15 +310,13 @@ test "statements agree with the model, whether closes stored them or a start wor
     books.pairs.clear()
     for edit period in books.periods { period.pairs.clear() }
     kill()
-    with db.Pool = db.new_pool(), Db = test_db.of_scene() {
-      _ = db.execute("alter table statement disable trigger user")
-      _ = db.execute("alter table statement_line disable trigger user")
-      _ = db.execute("alter table waiting disable trigger user")
-      _ = db.execute("alter table statement_pair disable trigger user")
-      _ = db.execute("truncate statement, statement_line, waiting, statement_pair")
-      _ = db.execute("delete from pair")
-      _ = db.execute("update sales_order set needs_statement = true")
-    }
+    _ = db.execute("alter table statement disable trigger user")
+    _ = db.execute("alter table statement_line disable trigger user")
+    _ = db.execute("alter table waiting disable trigger user")
+    _ = db.execute("alter table statement_pair disable trigger user")
+    _ = db.execute("truncate statement, statement_line, waiting, statement_pair")
+    _ = db.execute("delete from pair")
+    _ = db.execute("update sales_order set needs_statement = true")
 
     start_serving()
     expect shown_accounts() == expected_accounts(books)

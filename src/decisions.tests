@@ -14,6 +14,7 @@ import ./scenes {
 
 with scenarios
 with Keys, keys.KeyChecks = test_keys()
+with Db = test_db.of_scene()
 
 // Leaves 5 of rice in excess on the order van1-1.
 fn van_with_excess() -> TestClient {
@@ -301,24 +302,22 @@ fn record(action: Action, quantity: Int, billed: Int) {
 test "the database keeps what's billed equal to the decisions, and within the excess" {
   with_server(() => {
     van = van_with_excess()
-    with db.Pool = db.new_pool(), Db = test_db.of_scene() {
-      expect db.execute("update order_line set billed = 2") fails error.Error { .. }
-      expect record(:bill, 2, billed: 0) fails error.Error { .. }
-      expect record(:collect, 2, billed: 2) fails error.Error { .. }
-      expect record(:bill, 6, billed: 6) fails error.Error { .. }
-      expect record(:bill, 5, billed: 5) succeeds
+    expect db.execute("update order_line set billed = 2") fails error.Error { .. }
+    expect record(:bill, 2, billed: 0) fails error.Error { .. }
+    expect record(:collect, 2, billed: 2) fails error.Error { .. }
+    expect record(:bill, 6, billed: 6) fails error.Error { .. }
+    expect record(:bill, 5, billed: 5) succeeds
 
-      _ = upload(van, [goods_return("van1-3", 3, "van1-2", rice(2))])
-      expect record(:credit, 6, billed: -1) fails error.Error { .. }
-      expect record(:credit, 2, billed: 3) succeeds
-      expect record(:credit, 3, billed: 0) succeeds
-      expect record(:bill, 4, billed: 4) fails error.Error { .. }
+    _ = upload(van, [goods_return("van1-3", 3, "van1-2", rice(2))])
+    expect record(:credit, 6, billed: -1) fails error.Error { .. }
+    expect record(:credit, 2, billed: 3) succeeds
+    expect record(:credit, 3, billed: 0) succeeds
+    expect record(:bill, 4, billed: 4) fails error.Error { .. }
 
-      // One more has now come back than was delivered.
-      _ = upload(van, [goods_return("van1-4", 3, "van1-2", rice(14))])
-      expect record(:credit, 2, billed: -2) fails error.Error { .. }
-      expect record(:credit, 1, billed: -1) succeeds
-    }
+    // One more has now come back than was delivered.
+    _ = upload(van, [goods_return("van1-4", 3, "van1-2", rice(14))])
+    expect record(:credit, 2, billed: -2) fails error.Error { .. }
+    expect record(:credit, 1, billed: -1) succeeds
   })
 }
 
@@ -326,9 +325,7 @@ test "the database refuses to change or delete a decision" {
   with_server(() => {
     _ = van_with_excess()
     expect decide(office(), "a", "collect", 2).status() == 201
-    with db.Pool = db.new_pool(), Db = test_db.of_scene() {
-      expect db.execute("update decision set quantity = 1") fails error.Error { .. }
-      expect db.execute("delete from decision") fails error.Error { .. }
-    }
+    expect db.execute("update decision set quantity = 1") fails error.Error { .. }
+    expect db.execute("delete from decision") fails error.Error { .. }
   })
 }

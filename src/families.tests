@@ -7,14 +7,13 @@ import ./scenes { add_device, test_keys, upload, with_server }
 
 with scenarios
 with Keys, keys.KeyChecks = test_keys()
+with Db = test_db.of_scene()
 
 fn members_until(day: Int) -> List<Text> {
-  with db.Pool = db.new_pool(), Db = test_db.of_scene() {
-    db
-      .snapshot(tx => load_until(edit tx, [id("van1-1")], on_day(day)))
-      .flat_map(family => family.members.map(member => "{member.id}"))
-      .sorted()
-  }
+  db
+    .snapshot(tx => load_until(edit tx, [id("van1-1")], on_day(day)))
+    .flat_map(family => family.members.map(member => "{member.id}"))
+    .sorted()
 }
 
 test "a family up to a time has just the documents whose whole chain is before it" {
@@ -39,9 +38,7 @@ test "a batch ends after a large order, or at 100 orders" {
     _ = upload(van, List.filled_by(500, i => delivery("van1-{i + 104}", 2, "van1-2", rice(1))))
 
     order_ids = orders.map(each => each.id)
-    with db.Pool = db.new_pool(), Db = test_db.of_scene() {
-      batches = db.snapshot(tx => in_batches(edit tx, order_ids))
-      expect batches == [order_ids[..2], order_ids[2..102], order_ids[102..]]
-    }
+    batches = db.snapshot(tx => in_batches(edit tx, order_ids))
+    expect batches == [order_ids[..2], order_ids[2..102], order_ids[102..]]
   })
 }

@@ -1,5 +1,4 @@
 // A statement takes none of a test's time, so these tests count the rows that Postgres reads.
-import error
 import keys
 import random { Rng }
 import server/db { Db }
@@ -8,11 +7,12 @@ import server/test_db
 import ./documents { Document }
 import ./drafts
 import ./samples { delivery, goods_return, on_day, order_by, rice }
-import ./scenes { add_device, report, test_keys, upload, with_server }
+import ./scenes { add_device, report, rows_read_by, test_keys, upload, with_server }
 import ./stating { Cutoff }
 
 with scenarios
 with Keys, keys.KeyChecks = test_keys()
+with Db = test_db.of_scene()
 
 // Adds `count` documents. They're spread over one, two or many orders, which may never arrive, and
 // none, some or nearly all of them are returns.
@@ -34,24 +34,6 @@ fn add_documents(edit rng: Rng, edit written: List<Document>, count: Int, day: I
   }
 }
 
-fn rows_read_so_far(edit tx: Tx) -> Int {
-  tx.one<Int>("""
-    select sum(pg_stat_get_xact_tuples_returned(oid))::bigint from pg_class
-    where relnamespace = 'public'::regnamespace
-    """)
-    else panic("a sum has a row")
-}
-
-// This includes the rules that the database checks at the commit.
-pub fn rows_read_by(work: fn(edit Tx) fails error.Error) -> Int {
-  db.transaction(tx => {
-    before = rows_read_so_far(edit tx)
-    work(edit tx)
-    tx.execute("set constraints all immediate")
-    rows_read_so_far(edit tx) - before
-  })
-}
-
 test "a draft and a close read each document a few times, whatever Postgres's statistics say" (
   seed: u64,
 ) {
@@ -59,28 +41,26 @@ test "a draft and a close read each document a few times, whatever Postgres's st
   with_server(() => {
     var rng = random.new(seed), written = List<Document>()
     van = add_device("van1")
-    with db.Pool = db.new_pool(), Db = test_db.of_scene() {
-      for id in 1..=2 {
-        for _ in 0..2 {
-          sent = written.size
-          add_documents(edit rng, edit written, [4, 60, 400][rng.below(3)], day: 10 * id - 5)
-          expect upload(van, written[sent..]).status() == 200
-          if rng.below(2) == 0 { _ = db.execute("analyze") }
-        }
-
-        (start, end) = (if id == 1 { none } else { some(on_day(10)) }, on_day(10 * id))
-        expect report(van, end, written.size).status() == 200
-        most = 20 * written.size
-        expect rows_read_by(tx => {
-          begin(edit tx)
-          _ = drafts.page(edit tx, end, none, db.PageRequest { limit: 100 })
-        }) <= most
-
-        expect rows_read_by(tx => {
-          tx.execute("insert into period (id, starts_at, ends_at) values ({id}, {start}, {end})")
-          stating.write(edit tx, id, Cutoff { ends_at: end })
-        }) <= most
+    for id in 1..=2 {
+      for _ in 0..2 {
+        sent = written.size
+        add_documents(edit rng, edit written, [4, 60, 400][rng.below(3)], day: 10 * id - 5)
+        expect upload(van, written[sent..]).status() == 200
+        if rng.below(2) == 0 { _ = db.execute("analyze") }
       }
+
+      (start, end) = (if id == 1 { none } else { some(on_day(10)) }, on_day(10 * id))
+      expect report(van, end, written.size).status() == 200
+      most = 20 * written.size
+      expect rows_read_by(tx => {
+        begin(edit tx)
+        _ = drafts.page(edit tx, end, none, db.PageRequest { limit: 100 })
+      }) <= most
+
+      expect rows_read_by(tx => {
+        tx.execute("insert into period (id, starts_at, ends_at) values ({id}, {start}, {end})")
+        stating.write(edit tx, id, Cutoff { ends_at: end })
+      }) <= most
     }
   })
 }

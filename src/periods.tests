@@ -11,6 +11,7 @@ import ./scenes {
 
 with scenarios
 with Keys, keys.KeyChecks = test_keys()
+with Db = test_db.of_scene()
 
 test "a period closes only when every device has reported past its end with nothing missing" {
   with_server(() => {
@@ -65,16 +66,14 @@ test "periods follow one another, and each closes once" {
 test "the database refuses a close by its own count, whatever a device's row says" {
   with_server(() => {
     (van, end) = (add_device("van1"), on_day(10))
-    with db.Pool = db.new_pool(), Db = test_db.of_scene() {
-      expect insert_period(end) fails error.Error { .. }
+    expect insert_period(end) fails error.Error { .. }
 
-      _ = report(van, end, 1)
-      _ = db.execute("update device set complete_through = 1")
-      expect close_on(10).status() == 500
+    _ = report(van, end, 1)
+    _ = db.execute("update device set complete_through = 1")
+    expect close_on(10).status() == 500
 
-      _ = upload(van, [void("van1-1", 1)])
-      expect insert_period(end) succeeds
-    }
+    _ = upload(van, [void("van1-1", 1)])
+    expect insert_period(end) succeeds
   })
 }
 
@@ -87,10 +86,8 @@ fn insert_period(end: Moment, has_statement: Bool = true) {
 
 test "the database refuses a close by a copy that writes no statement" {
   with_server(() => {
-    with db.Pool = db.new_pool(), Db = test_db.of_scene() {
-      expect insert_period(on_day(10), has_statement: false) fails error.Error { status: 500, .. }
-      expect insert_period(on_day(10)) succeeds
-    }
+    expect insert_period(on_day(10), has_statement: false) fails error.Error { status: 500, .. }
+    expect insert_period(on_day(10)) succeeds
   })
 }
 
@@ -157,14 +154,12 @@ test "the database refuses to change a document or a closed period" {
     _ = upload(van, [void("van1-1", 5)])
     _ = report(van, on_day(11), 1)
     _ = close_on(10)
-    with db.Pool = db.new_pool(), Db = test_db.of_scene() {
-      expect db.execute("update document set kind = 'order'") fails error.Error { .. }
-      expect db.execute("delete from document") fails error.Error { .. }
-      expect db.execute("update period set ends_at = {on_day(9)}") fails error.Error { .. }
-      expect db.execute("delete from period") fails error.Error { .. }
-      expect insert_void_on(9) fails error.Error { .. }
-      expect insert_void_on(10) == 1
-    }
+    expect db.execute("update document set kind = 'order'") fails error.Error { .. }
+    expect db.execute("delete from document") fails error.Error { .. }
+    expect db.execute("update period set ends_at = {on_day(9)}") fails error.Error { .. }
+    expect db.execute("delete from period") fails error.Error { .. }
+    expect insert_void_on(9) fails error.Error { .. }
+    expect insert_void_on(10) == 1
   })
 }
 

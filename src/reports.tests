@@ -13,6 +13,7 @@ import ./scenes {
 
 with scenarios
 with Keys, keys.KeyChecks = test_keys()
+with Db = test_db.of_scene()
 
 test "a report is answered with the numbers that are missing, including the last ones" {
   with_server(() => {
@@ -153,11 +154,7 @@ test "a reused number and a fast clock are refused before a wild number is" {
 }
 
 // Sets the device's highest number, as a version that had no limit could.
-fn set_highest(number: Int) {
-  with db.Pool = db.new_pool(), Db = test_db.of_scene() {
-    _ = db.execute("update device set last_number = {number}")
-  }
-}
+fn set_highest(number: Int) { _ = db.execute("update device set last_number = {number}") }
 
 test "a device that's already over the limit can still upload and report, and blocks a close" {
   with_server(() => {

@@ -2,10 +2,11 @@
 //
 // One that sends a request returns its reply. One whose name begins with `must_` expects that to
 // succeed. Days are those of samples.tests.
+import error
 import format { Flat }
 import json { Node }
 import keys { FakeKeys }
-import server/db { Schema }
+import server/db { Schema, Tx }
 import server/scenarios { Reply, TestClient, anonymous, as_user, becomes_true, start }
 import server/test_db
 import ./database
@@ -174,4 +175,27 @@ pub fn draft(day: Int, query: Str = "") -> List<Text> {
 
 pub fn waiting(period: Int, query: Str = "") -> List<Text> {
   read_pages("/periods/{period}/waiting?{query}", item => item.at("id").text())
+}
+
+// ## The database
+//
+// A file whose tests send statements of their own says `with Db = test_db.of_scene()` at its top.
+// That can't be done here for them, since a scene only has the providers of where it's written.
+
+fn rows_read_so_far(edit tx: Tx) -> Int {
+  tx.one<Int>("""
+    select sum(pg_stat_get_xact_tuples_returned(oid))::bigint from pg_class
+    where relnamespace = 'public'::regnamespace
+    """)
+    else panic("a sum has a row")
+}
+
+// This includes the rules that the database checks at the commit.
+pub fn rows_read_by(work: fn(edit Tx) fails error.Error) -> Int {
+  db.transaction(tx => {
+    before = rows_read_so_far(edit tx)
+    work(edit tx)
+    tx.execute("set constraints all immediate")
+    rows_read_so_far(edit tx) - before
+  })
 }

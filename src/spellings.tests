@@ -13,6 +13,7 @@ import ./scenes {
 
 with scenarios
 with Keys, keys.KeyChecks = test_keys()
+with Db = test_db.of_scene()
 
 // ## The list
 
@@ -63,15 +64,13 @@ test "the database refuses a name that's both a spelling and a customer" {
   with_server(() => {
     must_spell("sol", "Sol")
     must_spell("luna", "Luna")
-    with db.Pool = db.new_pool(), Db = test_db.of_scene() {
-      expect db.execute("insert into pair values ('SOL', 'sol')") fails error.Error { .. }
-      expect db.execute("insert into pair values ('Sol', 'Bodega')") fails error.Error { .. }
-      expect db.execute("insert into pair values ('Mar', 'Mar')") fails error.Error { .. }
-      expect db.execute(
-        "update pair set customer = 'sol' where spelling = 'luna'"
-      ) fails error.Error { .. }
-      expect db.execute("insert into pair values ('SOL', 'Sol')") succeeds
-    }
+    expect db.execute("insert into pair values ('SOL', 'sol')") fails error.Error { .. }
+    expect db.execute("insert into pair values ('Sol', 'Bodega')") fails error.Error { .. }
+    expect db.execute("insert into pair values ('Mar', 'Mar')") fails error.Error { .. }
+    expect db.execute(
+      "update pair set customer = 'sol' where spelling = 'luna'"
+    ) fails error.Error { .. }
+    expect db.execute("insert into pair values ('SOL', 'Sol')") succeeds
   })
 }
 
@@ -299,13 +298,11 @@ test "the database refuses to change a statement's pairs, or to close without th
   with_server(() => {
     must_spell("sol", "Sol")
     must_close_on(10)
-    with db.Pool = db.new_pool(), Db = test_db.of_scene() {
-      expect db.execute("update statement_pair set customer = 'Luna'") fails error.Error { .. }
-      expect db.execute("delete from statement_pair") fails error.Error { .. }
-      expect db.execute("insert into statement_pair values (1, 'a', 'A')") fails error.Error { .. }
-      expect close_without_pairs() fails error.Error { status: 500, .. }
-      _ = db.execute("delete from pair")
-      expect close_without_pairs() succeeds
-    }
+    expect db.execute("update statement_pair set customer = 'Luna'") fails error.Error { .. }
+    expect db.execute("delete from statement_pair") fails error.Error { .. }
+    expect db.execute("insert into statement_pair values (1, 'a', 'A')") fails error.Error { .. }
+    expect close_without_pairs() fails error.Error { status: 500, .. }
+    _ = db.execute("delete from pair")
+    expect close_without_pairs() succeeds
   })
 }

@@ -13,6 +13,7 @@ import ./scenes {
 
 with scenarios
 with Keys, keys.KeyChecks = test_keys()
+with Db = test_db.of_scene()
 
 // ## Closed periods
 
@@ -232,16 +233,14 @@ test "the database refuses to change a statement or a waiting list" {
     serve_every_customer()
     must_hand_in(add_device("van2"), [delivery("van2-1", 2, "ghost-1", rice(1))])
     must_close_on(10)
-    with db.Pool = db.new_pool(), Db = test_db.of_scene() {
-      expect db.execute("update statement_line set unsettled = 1") fails error.Error { .. }
-      expect db.execute("delete from statement_line") fails error.Error { .. }
-      expect db.execute("delete from statement") fails error.Error { .. }
-      expect db.execute("update waiting set number = 2") fails error.Error { .. }
-      expect db.execute("delete from waiting") fails error.Error { .. }
-      expect db.execute("insert into waiting values (1, 'van1', 2)") fails error.Error { .. }
-      expect copy_lines_to(period: 1) fails error.Error { status: 500, .. }
-      expect copy_lines_to(period: 2) succeeds
-    }
+    expect db.execute("update statement_line set unsettled = 1") fails error.Error { .. }
+    expect db.execute("delete from statement_line") fails error.Error { .. }
+    expect db.execute("delete from statement") fails error.Error { .. }
+    expect db.execute("update waiting set number = 2") fails error.Error { .. }
+    expect db.execute("delete from waiting") fails error.Error { .. }
+    expect db.execute("insert into waiting values (1, 'van1', 2)") fails error.Error { .. }
+    expect copy_lines_to(period: 1) fails error.Error { status: 500, .. }
+    expect copy_lines_to(period: 2) succeeds
   })
 }
 

@@ -10,7 +10,6 @@ import server/test_db
 import ./books { Batch, Books, Decision, Line }
 import ./comparing { document_for }
 import ./documents { Document }
-import ./long_work
 import ./main
 import ./matching { Figures }
 import ./model { id_at }
@@ -18,14 +17,15 @@ import ./samples {
   cancellation, delivery, goods_return, on_day, order, order_by, redated, rice, void,
 }
 import ./scenes {
-  add_device, must_close_on, office, start_serving, statement, test_keys, upload, with_server,
-  with_token,
+  add_device, must_close_on, office, rows_read_by, start_serving, statement, test_keys, upload,
+  with_server, with_token,
 }
 import ./settling { Action, Decided }
 import ./database
 
 with scenarios
 with Keys, keys.KeyChecks = test_keys()
+with Db = test_db.of_scene()
 
 // The scene has the tables of the last version that didn't record its rules, and has to call
 // `start`.
@@ -34,45 +34,41 @@ fn before_upgrade(scene: fn()) {
 }
 
 fn store_documents(stored: [Document]) {
-  with db.Pool = db.new_pool(), Db = test_db.of_scene() {
-    for document in stored {
-      (id, at, content) = (document.id, document.at, document.content)
+  for document in stored {
+    (id, at, content) = (document.id, document.at, document.content)
+    _ = db.execute("""
+      insert into device (name, token_hash, last_number)
+      values ({id.device}, {id.device.bytes}, {id.number})
+      on conflict (name) do update set last_number = greatest(device.last_number, {id.number})
+      """)
+    _ = db.execute("""
+      insert into document (id, device, number, kind, source, written_at, booked_at, content)
+      values ({id}, {id.device}, {id.number}, {content.kind()}, {content.source()}, {at}, {at},
+        {json.AsText(content)})
+      """)
+    if content is :order(placed) {
       _ = db.execute("""
-        insert into device (name, token_hash, last_number)
-        values ({id.device}, {id.device.bytes}, {id.number})
-        on conflict (name) do update set last_number = greatest(device.last_number, {id.number})
+        insert into sales_order (id, customer, written_at, is_open)
+        values ({id}, {placed.customer}, {at}, false)
         """)
-      _ = db.execute("""
-        insert into document (id, device, number, kind, source, written_at, booked_at, content)
-        values ({id}, {id.device}, {id.number}, {content.kind()}, {content.source()}, {at}, {at},
-          {json.AsText(content)})
-        """)
-      if content is :order(placed) {
-        _ = db.execute("""
-          insert into sales_order (id, customer, written_at, is_open)
-          values ({id}, {placed.customer}, {at}, false)
-          """)
-      }
     }
   }
 }
 
 // The line has no cause and no notes.
 fn store_line(order_id: Str, product: Str, figures: Figures, decided: Decided) {
-  with db.Pool = db.new_pool(), Db = test_db.of_scene() {
+  _ = db.execute("""
+    insert into order_line (order_id, product, ordered, delivered, returned, matched, excess, open,
+      canceled, over_returned, shares, billed, collect_until)
+    values ({order_id}, {product}, {figures.ordered}, {figures.delivered}, {figures.returned},
+      {figures.matched}, {figures.excess}, {figures.open}, {figures.canceled},
+      {figures.over_returned}, '[]', {decided.billed}, {decided.collect_until})
+    """)
+  if decided.billed > 0 {
     _ = db.execute("""
-      insert into order_line (order_id, product, ordered, delivered, returned, matched, excess, open,
-        canceled, over_returned, shares, billed, collect_until)
-      values ({order_id}, {product}, {figures.ordered}, {figures.delivered}, {figures.returned},
-        {figures.matched}, {figures.excess}, {figures.open}, {figures.canceled},
-        {figures.over_returned}, '[]', {decided.billed}, {decided.collect_until})
+      insert into decision (order_id, product, action, quantity, decided_at)
+      values ({order_id}, {product}, 'bill', {decided.billed}, {on_day(6)})
       """)
-    if decided.billed > 0 {
-      _ = db.execute("""
-        insert into decision (order_id, product, action, quantity, decided_at)
-        values ({order_id}, {product}, 'bill', {decided.billed}, {on_day(6)})
-        """)
-    }
   }
 }
 
@@ -175,20 +171,16 @@ test "an upgrade reads each document a few times, even if they're all on one ord
   with_server(() => {
     deliveries = List.filled_by(400, i => delivery("desk-{i + 2}", 2, "desk-1", rice(1)))
     expect upload(add_device("desk"), [order("desk-1", 1, rice(10))] + deliveries).status() == 200
-    with db.Pool = db.new_pool(), Db = test_db.of_scene() {
-      _ = db.execute("update sales_order set rules_version = 0")
-      _ = db.execute("analyze")
-      expect long_work.rows_read_by(tx => { expect rematch_batch(edit tx) }) <= 20 * deliveries.size
-    }
+    _ = db.execute("update sales_order set rules_version = 0")
+    _ = db.execute("analyze")
+    expect rows_read_by(tx => { expect rematch_batch(edit tx) }) <= 20 * deliveries.size
   })
 }
 
 // Puts the order with the slow return back as it was stored.
 fn make_stale() {
-  with db.Pool = db.new_pool(), Db = test_db.of_scene() {
-    _ = db.execute("update sales_order set rules_version = 0")
-    _ = db.execute("update order_line set matched = 2, excess = 4, canceled = 8, collect_until = 5")
-  }
+  _ = db.execute("update sales_order set rules_version = 0")
+  _ = db.execute("update order_line set matched = 2, excess = 4, canceled = 8, collect_until = 5")
 }
 
 fn stored_line() -> Text? {
@@ -225,12 +217,10 @@ test "two copies may catch up at once, while a third takes an upload" {
     expect upload(desk, order_with_slow_return()).status() == 200
     make_stale()
     store_decision("desk-1", :bill, 3, day: 6)
-    with db.Pool = db.new_pool(), Db = test_db.of_scene() {
-      _ = simulate(only: [], () => tasks.map_index(3, i => {
-        if i > 0 { return catch_up() }
-        expect upload(desk, [delivery("desk-6", 1, "desk-1", rice(2))]).status() == 200
-      }))
-    }
+    _ = simulate(only: [], () => tasks.map_index(3, i => {
+      if i > 0 { return catch_up() }
+      expect upload(desk, [delivery("desk-6", 1, "desk-1", rice(2))]).status() == 200
+    }))
 
     expect stored_line() == "8 matched, 0 excess, 3 billed, collect until 4"
   })
@@ -249,10 +239,8 @@ test "the database refuses an order from a copy that still has earlier rules" {
   before_upgrade(() => {
     store_order_with_slow_return()
     start_serving()
-    with db.Pool = db.new_pool(), Db = test_db.of_scene() {
-      expect store_order_by(orders.rules_version - 1) fails error.Error { status: 500, .. }
-      expect store_order_by(orders.rules_version) succeeds
-    }
+    expect store_order_by(orders.rules_version - 1) fails error.Error { status: 500, .. }
+    expect store_order_by(orders.rules_version) succeeds
   })
 }
 
@@ -290,26 +278,22 @@ test "a repeat of a stored document is recognized whatever its clock said" {
 
 // The devices have all retired, and the close is made a day after the period's end.
 fn store_period(id: Int, start_day: Int?, end_day: Int) {
-  with db.Pool = db.new_pool(), Db = test_db.of_scene() {
-    _ = db.execute("update device set is_retired = true, complete_through = last_number")
-    _ = db.execute("""
-      insert into period (id, starts_at, ends_at, closed_at)
-      values ({id}, {start_day.map(on_day)}, {on_day(end_day)}, {on_day(end_day + 1)})
-      """)
-  }
+  _ = db.execute("update device set is_retired = true, complete_through = last_number")
+  _ = db.execute("""
+    insert into period (id, starts_at, ends_at, closed_at)
+    values ({id}, {start_day.map(on_day)}, {on_day(end_day)}, {on_day(end_day + 1)})
+    """)
 }
 
 fn store_decision(order_id: Str, action: Action, quantity: Int, day: Int) {
-  with db.Pool = db.new_pool(), Db = test_db.of_scene() {
-    db.transaction(tx => {
-      tx.execute("""
-        insert into decision (order_id, product, action, quantity, decided_at)
-        values ({order_id}, 'rice', {action}, {quantity}, {on_day(day)})
-        """)
-      change = if action == :credit { -quantity } else { quantity }
-      tx.execute("update order_line set billed = billed + {change} where order_id = {order_id}")
-    })
-  }
+  db.transaction(tx => {
+    tx.execute("""
+      insert into decision (order_id, product, action, quantity, decided_at)
+      values ({order_id}, 'rice', {action}, {quantity}, {on_day(day)})
+      """)
+    change = if action == :credit { -quantity } else { quantity }
+    tx.execute("update order_line set billed = billed + {change} where order_id = {order_id}")
+  })
 }
 
 const billed_4: Str = "Sol rice: delivered 16, matched 10, billed 4, to_invoice 14, unsettled 2"
@@ -383,18 +367,16 @@ test "a statement outlasts a change of rules, and the next one has the differenc
     kill()
 
     // This is how rules that matched all 10 would have closed period 1.
-    with db.Pool = db.new_pool(), Db = test_db.of_scene() {
-      db.transaction(tx => {
-        tx.execute("update device set is_retired = true, complete_through = last_number")
-        tx.execute("update sales_order set rules_version = 0, needs_statement = false")
-        tx.execute("insert into period (id, ends_at) values (1, {on_day(10)})")
-        tx.execute("""
-          insert into statement_line
-          values (1, 'Bodega Sol', 'rice', 'van1-1', {on_day(1)}, 20, 10, 10, 0, 10, 0)
-          """)
-        tx.execute("insert into statement (period_id) values (1)")
-      })
-    }
+    db.transaction(tx => {
+      tx.execute("update device set is_retired = true, complete_through = last_number")
+      tx.execute("update sales_order set rules_version = 0, needs_statement = false")
+      tx.execute("insert into period (id, ends_at) values (1, {on_day(10)})")
+      tx.execute("""
+        insert into statement_line
+        values (1, 'Bodega Sol', 'rice', 'van1-1', {on_day(1)}, 20, 10, 10, 0, 10, 0)
+        """)
+      tx.execute("insert into statement (period_id) values (1)")
+    })
 
     start_serving()
     must_close_on(20)
@@ -424,11 +406,7 @@ fn store_random_line(edit rng: Rng, edit books: Books, line: Line) {
   books.awaited[line] = books.standing(line).to_collect
 }
 
-fn store_held(id: Str) {
-  with db.Pool = db.new_pool(), Db = test_db.of_scene() {
-    _ = db.execute("insert into held (id) values ({id})")
-  }
-}
+fn store_held(id: Str) { _ = db.execute("insert into held (id) values ({id})") }
 
 test "whatever figures were stored, the server agrees with the model from its start on" (
   seed: u64,
