@@ -1,4 +1,5 @@
 // A document's date has to be from 2020 on, and at most 24 hours ahead of the server's clock.
+import json
 import keys
 import random
 import time
@@ -82,6 +83,24 @@ test "a reused number comes first, then a date ahead, a date behind and too many
     expect outcome(upload(van, [behind, ahead])) == "409 clock_ahead [1000000000]"
     expect outcome(upload(van, [behind, wild])) == "409 clock_behind [7]"
     expect upload(van, [wild]).text_at("code") == "too_many_missing"
+  })
+}
+
+test "a refusal names each number once, in the batch's order, and has nothing else" {
+  with_server(() => {
+    van = add_device("van1")
+    (nine, three) = (redated(void("van1-9", 1), long_ago), redated(void("van1-3", 1), long_ago))
+    behind = upload(van, [nine, three, nine])
+    reused = upload(van, [nine, three, redated(nine, "2001-01-01T12:00:00Z")])
+    expect outcome(behind) == "409 clock_behind [9, 3]"
+    expect outcome(reused) == "409 number_reused [9]"
+    for reply in [behind, reused] {
+      expect json.decode<Map<Text, json.Tree>>(reply.body).keys() == ["error", "code", "numbers"]
+    }
+
+    empty = upload(van, [])
+    expect empty.status() == 200 and empty.body == `{"stored":0,"repeated":0,"held":0}`
+    expect office().get("/devices").int_at("items.0.last_number") == 0
   })
 }
 

@@ -8,8 +8,8 @@ import server/two_worlds
 import ./comparing
 import ./samples { cancellation, delivery, goods_return, on_day, order, rice }
 import ./scenes {
-  add_device, decide, draft, must_close_on, must_hand_in, office, read_pages, report, statement,
-  test_keys, upload, with_server,
+  add_device, decide, draft, must_close_on, must_decide, must_hand_in, office, outcome, read_pages,
+  report, statement, test_keys, upload, with_server,
 }
 
 with scenarios
@@ -82,6 +82,25 @@ test "a bill that's taken back after its period has closed comes off the next st
     must_close_on(20)
     expect statement(1) == ["Bodega Sol rice: delivered 15, matched 10, billed 5, to_invoice 15"]
     expect statement(2) == [taken_back]
+  })
+}
+
+test "a bill that was never credited covers a later excess, which isn't listed" {
+  with_server(() => {
+    van1 = add_device("van1")
+    must_hand_in(van1, [order("van1-1", 1, rice(10)), delivery("van1-2", 2, "van1-1", rice(15))])
+    must_decide("van1-1", "bill", 5)
+    must_close_on(10)
+
+    must_hand_in(van1, [goods_return("van1-3", 12, "van1-2", rice(5))])
+    expect office().get("/excess").int_at("items.0.to_credit") == 5
+    must_close_on(20)
+    expect statement(2) == ["Bodega Sol rice: returned 5, billed -5, to_invoice -5"]
+
+    must_hand_in(add_device("van2"), [delivery("van2-1", 22, "van1-1", rice(5))])
+    expect office().get("/excess").int_at("items.size") == 0
+    must_close_on(28)
+    expect statement(3) == ["Bodega Sol rice: delivered 5, billed 5, to_invoice 5"]
   })
 }
 
@@ -256,6 +275,21 @@ test "a retry doesn't bill twice, even if a reply is lost" {
 
     unkeyed = `{"order":"van1-1","product":"rice","action":"bill","quantity":1}`
     expect office().post("/decisions", unkeyed).status() == 400
+  })
+}
+
+test "a key can't be used for a second decision, unless its first was refused" {
+  with_server(() => {
+    _ = van_with_excess()
+    expect outcome(decide(office(), "a", "bill", 2)) == "201"
+    expect outcome(decide(office(), "a", "bill", 3)) == "409 key_reused"
+    expect outcome(decide(office(), "b", "bill", 4)) == "409 too_much"
+    reply = decide(office(), "b", "bill", 3)
+    expect reply.status() == 201 and reply.int_at("billed") == 5
+    expect read_pages(
+      "/decisions",
+      each => "{each.at("action").text()} {each.at("quantity").int()}",
+    ) == ["bill 2", "bill 3"]
   })
 }
 

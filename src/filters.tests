@@ -4,7 +4,8 @@ import random { Rng }
 import server/scenarios { Reply }
 import ./samples { delivery, on_day, order_by, rice }
 import ./scenes {
-  add_device, must_close_on, must_decide, must_hand_in, office, read_pages, test_keys, with_server,
+  add_device, must_close_on, must_decide, must_hand_in, must_retire, office, outcome, read_pages,
+  test_keys, with_server,
 }
 
 with scenarios
@@ -55,7 +56,24 @@ test "so is such a list of documents or decisions" {
   })
 }
 
-test "`after` may still be empty, and the other routes ignore what they don't have" {
+test "a bad parameter is refused after the caller is checked, and before the period is" {
+  with_server(() => {
+    van = add_device("van1")
+    must_retire(van, 0)
+    must_close_on(10)
+    expect van.get("/periods/9/statement?costumer=Sol").status() == 403
+    expect refused_field(office().get("/periods/9/statement?costumer=Sol")) == "costumer"
+    expect office().get("/periods/9/statement?customer=Sol").status() == 404
+
+    closed = "/statement?ends_at={on_day(10)}"
+    expect refused_field(office().get("{closed}&costumer=Sol")) == "costumer"
+    expect outcome(office().get("{closed}&customer=Sol")) == "409 already_closed"
+    expect refused_field(office().get("/periods/1/statement?customer=Sol&customer=Luna"))
+      == "customer"
+  })
+}
+
+test "`after` may be empty, and the other routes ignore what they don't have" {
   with_server(() => {
     serve_two_customers()
     for path in ["/periods/1/statement", "/documents", "/decisions"] {

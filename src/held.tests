@@ -1,7 +1,11 @@
 import keys
 import server/scenarios
+import ./documents { Line }
 import ./samples { cancellation, delivery, goods_return, order, rice, void }
-import ./scenes { add_device, held_documents, office, test_keys, upload, with_server }
+import ./scenes {
+  add_device, held_documents, must_close_on, must_hand_in, office, read_pages, statement, test_keys,
+  upload, waiting, with_server,
+}
 
 with scenarios
 with Keys, keys.KeyChecks = test_keys()
@@ -32,5 +36,27 @@ test "a delivery that names something other than an order is kept, and stays lis
     expect held_documents() == ["van1-2 wrong_source"]
     expect office().get("/documents/van1-2").status() == 200
     expect van.get("/held").status() == 403
+  })
+}
+
+test "a misspelled product is excess, and a wrong source is neither invoiced nor stops a close" {
+  with_server(() => {
+    must_hand_in(add_device("van1"), [
+      order("van1-1", 1, rice(10)),
+      delivery("van1-2", 2, "van1-1", [Line { product: "Rice", quantity: 10 }]),
+      cancellation("van1-3", 3, "van1-2"),
+      delivery("van1-4", 3, "van1-2", rice(10)),
+    ])
+    shown = office().get("/orders/van1-1")
+    expect shown.text_at("lines.1.product") == "rice" and shown.int_at("lines.1.open") == 10
+    expect read_pages("/excess", line => {
+      "{line.at("product").text()} {line.at("excess").int()} {line.at("cause").text()}"
+    }) == ["Rice 10 not_ordered"]
+
+    expect held_documents() == ["van1-3 wrong_source", "van1-4 wrong_source"]
+
+    must_close_on(10)
+    expect statement(1) == ["Bodega Sol Rice: delivered 10, unsettled 10"]
+    expect waiting(1) == ["van1-4"]
   })
 }

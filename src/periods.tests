@@ -6,7 +6,8 @@ import server/test_db
 import ./documents
 import ./samples { delivery, on_day, order, rice, void }
 import ./scenes {
-  add_device, close_on, document_ids, office, report, test_keys, upload, with_server,
+  add_device, close_on, document_ids, must_close_on, must_hand_in, office, report, test_keys,
+  upload, with_server,
 }
 
 with scenarios
@@ -108,6 +109,23 @@ test "a delivery that's dated in a closed period counts, but goes in the next pe
     expect close_on(20).status() == 201
     expect document_ids("period=1") == ["van1-1"]
       and document_ids("period=2") == ["van1-2", "van1-3"]
+  })
+}
+
+test "the filters on documents combine, and `late=false` leaves none out" {
+  with_server(() => {
+    (van1, van2) = (add_device("van1"), add_device("van2"))
+    must_hand_in(van1, [void("van1-1", 5)])
+    must_hand_in(van2, [void("van2-1", 5)])
+    must_close_on(10)
+    must_hand_in(van1, [void("van1-2", 6), void("van1-3", 12)])
+    must_hand_in(van2, [void("van2-2", 6)])
+    must_close_on(20)
+
+    expect document_ids("device=van1&period=2") == ["van1-2", "van1-3"]
+    expect document_ids("device=van1&period=2&late=true") == ["van1-2"]
+    expect document_ids("period=1&late=true") == []
+    expect document_ids("late=false") == ["van1-1", "van1-2", "van1-3", "van2-1", "van2-2"]
   })
 }
 

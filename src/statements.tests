@@ -4,7 +4,7 @@ import keys
 import server/db { Db }
 import server/scenarios { Reply, TestClient }
 import server/test_db
-import ./documents { Document }
+import ./documents { Delivery, Document }
 import ./samples { cancellation, delivery, goods_return, oil, on_day, order_by, rice }
 import ./scenes {
   add_device, close_on, draft, must_close_on, must_decide, must_hand_in, must_retire, office,
@@ -152,6 +152,37 @@ test "items go by customer, each with its orders, and can be filtered" {
     must_decide("van1-5", "credit", 1)
     must_close_on(20)
     expect statement(2) == ["bodega rice: billed -1, to_invoice -1"]
+  })
+}
+
+fn signed_by(name: Str, number: Int, order_id: Str, quantity: Int) -> Document {
+  content = Delivery { order: samples.id(order_id), signed_by: name, lines: rice(quantity) }
+  Document { id: samples.id("van1-{number}"), at: on_day(2), content: :delivery(content) }
+}
+
+test "a blank is a name, and a name keeps its outer spaces" {
+  with_server(() => {
+    van = add_device("van1")
+    must_hand_in(van, [
+      order_by(" ", "van1-1", 1, rice(1)),
+      order_by("Sol", "van1-2", 1, rice(2)),
+      order_by("Sol ", "van1-3", 1, rice(3)),
+      signed_by(" ", 4, "van1-1", 1),
+      signed_by(" ", 5, "van1-2", 2),
+      signed_by(" ", 6, "van1-3", 3),
+    ])
+    must_close_on(10)
+    all: List<Text> = [
+      "  rice: delivered 1, matched 1, to_invoice 1",
+      "Sol rice: delivered 2, matched 2, to_invoice 2",
+      "Sol  rice: delivered 3, matched 3, to_invoice 3",
+    ]
+    expect statement(1) == all
+    for i, name in ["%20", "Sol", "Sol%20"] { expect statement(1, "customer={name}") == [all[i]] }
+
+    unsigned = `{"number":7,"at":"2027-02-02T00:00:00Z","kind":"delivery","order":"van1-1","signed_by":"","lines":[{"product":"rice","quantity":1}]}`
+    reply = van.post("/documents", `{"documents":[` + unsigned + "]}")
+    expect reply.status() == 400 and reply.text_at("field") == "documents[0].signed_by"
   })
 }
 
