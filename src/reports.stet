@@ -9,7 +9,8 @@ import server/row
 import server/verbs { Verbs }
 import ./access { Device, Office }
 import ./ids { DeviceName, Number }
-import ./progress { Count, Gap, Progress, Report }
+import ./progress { Gap, Progress, Report }
+import ./refusals { Refusal }
 import ./turns
 
 pub fn add_routes(edit router: http.Router<access.Identity>) {
@@ -47,18 +48,6 @@ fn DeviceRow.status(self, arrived: Set<Number>) -> Status {
   Status { name: @name, progress: Flat(@progress), missing: @progress.gaps(arrived) }
 }
 
-// `number` is what the device's highest would have become.
-pub data TooManyMissing { number: Count }
-data Refusal is Json { error: Text, code: Text, number: Count }
-
-pub fn TooManyMissing.reply(self) -> http.Response {
-  http.json(409, json.encode(Refusal {
-    error: "That number would leave over {progress.max_missing.with_commas()} missing, so nothing was stored.",
-    code: "too_many_missing",
-    number: @number,
-  }))
-}
-
 fn save(edit tx: Tx, device: Device, before: DeviceRow, after: DeviceRow, arrived: Set<Number>) {
   // Only a request that raises the highest number is refused, and only if it's over the limit.
   claim fails
@@ -66,7 +55,8 @@ fn save(edit tx: Tx, device: Device, before: DeviceRow, after: DeviceRow, arrive
       and after.progress.last_number - before.progress.complete_through - arrived.size > 100_000)
 
   number = after.progress.last_number
-  if not before.progress.allows_highest(number, arrived) { fail TooManyMissing { number } }
+  if not before.progress.allows_highest(number, arrived) { fail Refusal.too_many_missing(number) }
+
   tx.save(access.own_device(device), before, after)
 }
 
@@ -92,9 +82,7 @@ fn add_report(device: Device, edit tx: Tx, report: Report) -> http.Response {
   }
 
   arrived = arrivals(edit tx, before)
-  save(edit tx, device, before, after, arrived) catch TooManyMissing(refusal) {
-    return refusal.reply()
-  }
+  save(edit tx, device, before, after, arrived) catch Refusal(refusal) { return refusal.reply() }
 
   http.json(200, json.encode(after.status(arrived)))
 }

@@ -10,8 +10,9 @@ import ./families
 import ./held
 import ./ids { DocumentId, Number }
 import ./orders
+import ./refusals { Refusal }
 import ./register
-import ./reports { TooManyMissing }
+import ./reports
 import ./turns
 
 pub fn add_routes(edit router: http.Router<access.Identity>) {
@@ -24,9 +25,8 @@ pub fn add_routes(edit router: http.Router<access.Identity>) {
 type Uploads = List<Upload> where it.size <= 1000
 data Batch is Json { documents: Uploads }
 
-// `held` counts those of the stored documents that are waiting for a source.
+// `held` counts those of the stored documents that can't count yet, for lack of a source.
 data Receipt is Json { stored: Int, repeated: Int, held: Int }
-data Refusal is Json { error: Text, code: Text, numbers: List<Number> }
 
 // A batch is stored whole or not at all, so after a 200 the device knows that all of it is safe.
 fn upload(device: Device, edit tx: Tx, batch: Batch) -> http.Response {
@@ -41,21 +41,17 @@ fn upload(device: Device, edit tx: Tx, batch: Batch) -> http.Response {
 
   // It stores just what's new, and only if no number was reused.
   claim before register.add(_, _, added) {
-    any find_new(_, _) returned found { found.0 == added and found.1.is_empty() }
+    any find_new(_, _) returned new { new == added }
   }
 
-  // It only answers 200 once it has. Otherwise a number was reused or too high, or a new document
-  // has a wild date, and nothing is saved.
+  // It only answers 200 once it has. Otherwise one of the checks refused it, and nothing is saved.
   claim before http.json(status, _) {
     if status == 200 {
       register.add returned _
     } else {
       register.add never called
         and Tx.save never called
-        and (reports.save failed _ or any find_new(_, _) returned found {
-          not found.1.is_empty()
-            or any Clock.now returned now { check_dates(found.0, now) is not none }
-        })
+        and (find_new failed _ or check_dates failed _ or reports.save failed _)
     }
   }
 
@@ -67,32 +63,31 @@ fn upload(device: Device, edit tx: Tx, batch: Batch) -> http.Response {
     content: each.content.value,
   })
 
-  (new, reused) = find_new(sent, register.find_all(edit tx, sent.map(document => document.id)))
-  if not reused.is_empty() {
-    return http.json(409, json.encode(Refusal {
-      error: "These numbers belong to other documents, so nothing was stored.",
-      code: "number_reused",
-      numbers: reused,
-    }))
-  }
-
-  if check_dates(new, Clock.now()) is some(refusal) { return http.json(409, json.encode(refusal)) }
-
-  numbers = new.map(document => document.id.number)
-  reports.note_upload(edit tx, device, numbers) catch TooManyMissing(refusal) {
-    return refusal.reply()
-  }
-
+  new = admit(edit tx, device, sent) catch Refusal(refusal) { return refusal.reply() }
   register.add(edit tx, device, new)
   touched = families.load(edit tx, new)
   orders.rematch(edit tx, touched)
   collections.update(edit tx, new, touched)
-  waiting = held.update(edit tx, new, touched)
+  newly_held = held.update(edit tx, new, touched)
   http.json(200, json.encode(Receipt {
     stored: new.size,
     repeated: sent.size - new.size,
-    held: waiting,
+    held: newly_held,
   }))
+}
+
+// Returns the documents to store, and counts their numbers as arrived. Or it fails with the first
+// Refusal that applies. Only the last step saves anything, so a new check goes before that.
+fn admit(edit tx: Tx, device: Device, sent: [Document]) -> List<Document> {
+  // Only the new documents' dates are judged, and by the server's clock.
+  claim before check_dates(checked, now) {
+    Clock.now returned now and any find_new(_, _) returned new { new == checked }
+  }
+
+  new = find_new(sent, register.find_all(edit tx, sent.map(document => document.id)))
+  check_dates(new, Clock.now())
+  reports.note_upload(edit tx, device, new.map(document => document.id.number))
+  new
 }
 
 spec fn is_ahead(document: Document, now: Moment) -> Bool { document.at > now + 24h }
@@ -102,36 +97,30 @@ const start_of_2020 = Moment.from_seconds(1_577_836_800)
 
 // A stored date can't be corrected, and it decides a document's period and whether it came before a
 // cancellation. So one that can't be right goes back to its device.
-fn check_dates(new: [Document], now: Moment) -> Refusal? {
-  claim (result is none) != new.any(document => is_ahead(document, now) or is_behind(document))
+fn check_dates(new: [Document], now: Moment) {
+  claim fails == new.any(document => is_ahead(document, now) or is_behind(document))
 
   // The device is told just the numbers that the refusal is for.
-  claim if result is some(refusal) {
-    has_ahead = new.any(document => is_ahead(document, now))
-    refusal.code == (if has_ahead { "clock_ahead" } else { "clock_behind" })
-      and every number: Number {
-        refusal.numbers.has(number) == any document in new {
-          document.id.number == number
-            and if has_ahead { is_ahead(document, now) } else { is_behind(document) }
-        }
-      }
+  claim if new.any(document => is_ahead(document, now)) {
+    fails Refusal.clock_ahead(numbers) and every number: Number {
+      numbers.has(number)
+        == any document in new { document.id.number == number and is_ahead(document, now) }
+    }
+  } else if fails {
+    fails Refusal.clock_behind(numbers) and every number: Number {
+      numbers.has(number)
+        == any document in new { document.id.number == number and is_behind(document) }
+    }
   }
 
   ahead = new.filter(document => document.at > now + 24h)
   if not ahead.is_empty() {
-    return Refusal {
-      error: "These documents are dated over 24 hours ahead, so nothing was stored. Correct their dates.",
-      code: "clock_ahead",
-      numbers: ahead.map(document => document.id.number),
-    }
+    fail Refusal.clock_ahead(ahead.map(document => document.id.number))
   }
 
   behind = new.filter(document => document.at < start_of_2020)
-  if behind.is_empty() { return none }
-  Refusal {
-    error: "These documents are dated before 2020, so nothing was stored. Correct their dates.",
-    code: "clock_behind",
-    numbers: behind.map(document => document.id.number),
+  if not behind.is_empty() {
+    fail Refusal.clock_behind(behind.map(document => document.id.number))
   }
 }
 
@@ -140,31 +129,37 @@ spec fn clashes(document: Document, others: [Document]) -> Bool {
   any other in others { other.id == document.id and other != document }
 }
 
-// Returns the documents that are seen for the first time, and the numbers of any that differ from
-// an earlier one with the same id.
-fn find_new(sent: [Document], stored: [Document]) -> (List<Document>, List<Number>) {
-  // Nothing is lost: each document is stored already, or is about to be, or is refused.
-  claim every document in sent {
-    stored.has(document) or result.0.has(document) or result.1.has(document.id.number)
+// Returns the documents that are seen for the first time. Fails if any differs from an earlier one
+// with the same id.
+fn find_new(sent: [Document], stored: [Document]) -> List<Document> {
+  // Nothing is lost: each document is stored already, or is about to be.
+  claim if succeeds {
+    every document in sent { stored.has(document) or result.has(document) }
   }
 
   // Nothing is made up, replaced or stored twice.
-  claim every document in result.0 {
-    sent.has(document) and stored.all(other => other.id != document.id)
+  claim if succeeds {
+    every document in result {
+      sent.has(document) and stored.all(other => other.id != document.id)
+    }
   }
 
-  claim have_distinct_ids(result.0)
+  claim if succeeds { have_distinct_ids(result) }
 
   // A number is refused just when two different documents have it, so a repeat never is.
-  claim every number in result.1 {
-    any document in sent {
-      document.id.number == number and (clashes(document, stored) or clashes(document, sent))
+  claim if fails {
+    fails Refusal.number_reused(numbers) and not numbers.is_empty() and every number in numbers {
+      any document in sent {
+        document.id.number == number and (clashes(document, stored) or clashes(document, sent))
+      }
     }
   }
 
   claim if have_distinct_ids(stored) {
     every document in sent {
-      if clashes(document, stored) or clashes(document, sent) { result.1.has(document.id.number) }
+      if clashes(document, stored) or clashes(document, sent) {
+        fails Refusal.number_reused(numbers) and numbers.has(document.id.number)
+      }
     }
   }
 
@@ -196,5 +191,6 @@ fn find_new(sent: [Document], stored: [Document]) -> (List<Document>, List<Numbe
     }
   }
 
-  (new, reused)
+  if not reused.is_empty() { fail Refusal.number_reused(reused) }
+  new
 }
