@@ -111,7 +111,7 @@ test "a batch is stored just when its new dates are within the limits, and else 
   with_server(() => {
     var rng = random.new(seed), stored = List<Document>()
     van = add_device("van1")
-    earliest = time.parse("2020-01-01T00:00:00Z") else panic("it's a time")
+    start_of_2020 = time.parse("2020-01-01T00:00:00Z") else panic("it's a time")
     for _ in 0..8 {
       latest = Clock.now() + 24h
       new = List.filled_by(1 + rng.below(3), i => {
@@ -126,12 +126,12 @@ test "a batch is stored just when its new dates are within the limits, and else 
 
         // The server's clock moves on a little before it's read.
         off = 1s * rng.below(10.pow(1 + rng.below(9)))
-        dates = [earliest - 1us - off, earliest + off, latest - off, latest + 1s + off]
+        dates = [start_of_2020 - 1us - off, start_of_2020 + off, latest - off, latest + 1s + off]
         Document { ..kinds[rng.below(kinds.size)], at: dates[rng.below(dates.size)] }
       })
 
       ahead = new.filter(each => each.at > latest).map(each => each.id.number)
-      behind = new.filter(each => each.at < earliest).map(each => each.id.number)
+      behind = new.filter(each => each.at < start_of_2020).map(each => each.id.number)
       before = test_db.read_rows()
       reply = upload(van, stored + new)
       if ahead.is_empty() and behind.is_empty() {

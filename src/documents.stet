@@ -43,7 +43,11 @@ pub data Upload is Json { number: Number, at: Moment, content: Flat<Content> }
 
 const earliest_in_postgres = Moment.from_seconds(-210_866_803_200)
 
-// Postgres would refuse the others too, but without saying which of a batch's documents it meant.
+// Whether Postgres can store the document. One that it can't is malformed, and gets a 400 that
+// names it, before any other refusal.
+//
+// The limit of 2020 in dates.stet can't take the place of 4714 BC here. This tests every document
+// that's sent, and one that an earlier version stored may be sent again, however early its date.
 fn is_storable(at: Moment, content: Content) -> Bool {
   name: Str = match content {
     :order(order) => order.customer

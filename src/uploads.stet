@@ -5,6 +5,7 @@ import server/http
 import server/verbs { Verbs }
 import ./access { Device }
 import ./collections
+import ./dates
 import ./documents { Document, Upload, have_distinct_ids }
 import ./families
 import ./held
@@ -51,7 +52,7 @@ fn upload(device: Device, edit tx: Tx, batch: Batch) -> http.Response {
     } else {
       register.add never called
         and Tx.save never called
-        and (find_new failed _ or check_dates failed _ or reports.save failed _)
+        and (find_new failed _ or dates.check failed _ or reports.save failed _)
     }
   }
 
@@ -80,48 +81,14 @@ fn upload(device: Device, edit tx: Tx, batch: Batch) -> http.Response {
 // Refusal that applies. Only the last step saves anything, so a new check goes before that.
 fn admit(edit tx: Tx, device: Device, sent: [Document]) -> List<Document> {
   // Only the new documents' dates are judged, and by the server's clock.
-  claim before check_dates(checked, now) {
+  claim before dates.check(checked, now) {
     Clock.now returned now and any find_new(_, _) returned new { new == checked }
   }
 
   new = find_new(sent, register.find_all(edit tx, sent.map(document => document.id)))
-  check_dates(new, Clock.now())
+  dates.check(new, Clock.now())
   reports.note_upload(edit tx, device, new.map(document => document.id.number))
   new
-}
-
-spec fn is_ahead(document: Document, now: Moment) -> Bool { document.at > now + 24h }
-spec fn is_behind(document: Document) -> Bool { document.at < Moment.from_seconds(1_577_836_800) }
-
-const start_of_2020 = Moment.from_seconds(1_577_836_800)
-
-// A stored date can't be corrected, and it decides a document's period and whether it came before a
-// cancellation. So one that can't be right goes back to its device.
-fn check_dates(new: [Document], now: Moment) {
-  claim fails == new.any(document => is_ahead(document, now) or is_behind(document))
-
-  // The device is told just the numbers that the refusal is for.
-  claim if new.any(document => is_ahead(document, now)) {
-    fails Refusal.clock_ahead(numbers) and every number: Number {
-      numbers.has(number)
-        == any document in new { document.id.number == number and is_ahead(document, now) }
-    }
-  } else if fails {
-    fails Refusal.clock_behind(numbers) and every number: Number {
-      numbers.has(number)
-        == any document in new { document.id.number == number and is_behind(document) }
-    }
-  }
-
-  ahead = new.filter(document => document.at > now + 24h)
-  if not ahead.is_empty() {
-    fail Refusal.clock_ahead(ahead.map(document => document.id.number))
-  }
-
-  behind = new.filter(document => document.at < start_of_2020)
-  if not behind.is_empty() {
-    fail Refusal.clock_behind(behind.map(document => document.id.number))
-  }
 }
 
 // Whether a different document has this one's id.

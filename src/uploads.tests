@@ -93,6 +93,8 @@ test "a batch with a value that Postgres can't store is refused whole, and told 
   })
 }
 
+const start_of_2020 = Moment.from_seconds(1_577_836_800)
+
 // Nearly all Moments are outside the limits on dates, so `is_recent` brings one inside them.
 test "any document that an upload's types and dates allow is stored, and reads back the same" (
   any_time: Moment,
