@@ -67,7 +67,7 @@ fn list_decisions(
   filter: Filter,
   paging: owned.Wanted<100>,
 ) -> Page<Decision> {
-  filters.refuse_others(request, ["order"])
+  filters.refuse_others<Filter>(request)
   var rows = access.decisions(office)
   if filter.order is some(order) { rows = rows.where("order_id = {order}") }
   db.page<Decision>(rows, "id", paging.page())

@@ -143,7 +143,7 @@ fn list_documents(
   filter: Filter,
   paging: owned.Wanted<100>,
 ) -> Page<DocumentView> {
-  filters.refuse_others(request, ["device", "period", "late"])
+  filters.refuse_others<Filter>(request)
   var rows = access.documents()
   if filter.device is some(device) { rows = rows.where("device = {device}") }
   if filter.late { rows = rows.where("booked_at > written_at") }

@@ -40,6 +40,8 @@ type Customer = Text where not it.is_empty(), "can't be empty"
 data Filter { customer: Customer? = none }
 Filter is http.Query { null_is_none = false }
 
+// `end` is read after the names are checked, so that a misspelled `ends_at` is refused by the name
+// that was sent, and not as missing.
 fn show_draft(
   _: Office,
   edit tx: Tx,
@@ -48,7 +50,7 @@ fn show_draft(
   filter: Filter,
   paging: owned.Wanted<100>,
 ) -> Page<Item> {
-  filters.refuse_others(request, ["ends_at", "customer"])
+  filters.refuse_others<Filter>(request, also: filters.names<WantedEnd>)
   wanted = end.read()
   _ = periods.period_before(edit tx, wanted.ends_at)
   long_work.begin(edit tx)
@@ -67,7 +69,7 @@ fn show_statement(
   filter: Filter,
   paging: owned.Wanted<100>,
 ) -> Page<Item> {
-  filters.refuse_others(request, ["customer"])
+  filters.refuse_others<Filter>(request)
   check_closed(edit tx, id)
   long_work.begin(edit tx)
   (after, limit) = (items.start_of(paging.page()), paging.page().limit)
