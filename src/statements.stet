@@ -6,10 +6,11 @@ import server/http
 import server/owned
 import server/verbs { Verbs }
 import ./access { Office }
+import ./closed
 import ./drafts
 import ./filters
 import ./ids { DeviceName, DocumentId, Number }
-import ./items { Item, Key, Part }
+import ./items { Item }
 import ./long_work
 import ./periods { WantedEnd }
 import ./register { DocumentView }
@@ -57,10 +58,6 @@ fn show_draft(
   drafts.page(edit tx, wanted.ends_at, filter.customer, paging.page())
 }
 
-// `position` says which of the page's keys it's under, from 0. An item may have very many orders,
-// so their rows don't repeat its names.
-data StoredPart is Row { position: Int, part: Part }
-
 fn show_statement(
   _: Office,
   edit tx: Tx,
@@ -72,37 +69,5 @@ fn show_statement(
   filters.refuse_others<Filter>(request)
   check_closed(edit tx, id)
   long_work.begin(edit tx)
-  (after, limit) = (items.start_of(paging.page()), paging.page().limit)
-  var lines = access.statement_lines().where("period_id = {id}")
-  if filter.customer is some(spelling) {
-    lines = lines.where("customer = {name_at_close(edit tx, id, spelling)}")
-  }
-
-  found = tx.all<Key>("""
-    select distinct customer, product from {lines}
-    where (customer, product) > ({after.customer}, {after.product})
-    order by customer, product limit {limit + 1}
-    """)
-  keys = found.first_items(limit)
-
-  // `offset 0` has each key looked up. Postgres takes a new period to be empty until it has
-  // statistics for it, and might otherwise read all of it for every page.
-  parts = tx.all<StoredPart>("""
-    select number - 1 as position, order_id, ordered_at,
-      delivered, returned, matched, billed, to_invoice, unsettled
-    from unnest({keys.map(key => key.customer)}::text[], {keys.map(key => key.product)}::text[])
-        with ordinality wanted (customer, product, number),
-      lateral (
-        select * from {lines} where customer = wanted.customer and product = wanted.product offset 0) own
-    """)
-    .group_by(row => row.position)
-
-  shown = List.filled_by(keys.size, i => Item(keys[i], parts[i].map(row => row.part)))
-  items.page_of(shown, has_more: found.size > limit)
-}
-
-// Today's pairs could change what a closed statement has for a customer, so they don't count.
-fn name_at_close(edit tx: Tx, period_id: Int, spelling: Str) -> Text {
-  pairs = access.statement_pairs().where("period_id = {period_id}")
-  tx.one<Text>("select customer from {pairs} where spelling = {spelling}") else spelling
+  closed.page(edit tx, id, filter.customer, paging.page())
 }
