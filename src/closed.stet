@@ -3,12 +3,14 @@ import sql { Row }
 import server/db { Page, PageRequest, Tx }
 import ./access
 import ./items { Item, Key, Part }
+import ./long_work
 
 // `position` says which of the page's keys it's under, from 0. An item may have very many orders,
 // so their rows don't repeat its names.
 data StoredPart is Row { position: Int, part: Part }
 
 pub fn page(edit tx: Tx, period_id: Int, spelling: Text?, wanted: PageRequest) -> Page<Item> {
+  long_work.begin(edit tx)
   (after, limit) = (items.start_of(wanted), wanted.limit)
   var lines = access.statement_lines().where("period_id = {period_id}")
   if spelling is some(name) {

@@ -5,10 +5,12 @@ import ./access
 import ./families
 import ./ids { DocumentId }
 import ./items { Item, Key, Part }
+import ./long_work
 import ./spellings
 import ./stating { Cutoff }
 
 pub fn page(edit tx: Tx, end: Moment, spelling: Text?, wanted: PageRequest) -> Page<Item> {
+  long_work.begin(edit tx)
   customer = spelling.map(name => spellings.right_names(edit tx, [name])[name])
 
   // Any number of candidates may turn out to have nothing to show, so each round takes more.

@@ -4,7 +4,9 @@ import server/http
 
 pub const options = http.Options { time_limit: 30m, cpu: 60s, memory: 1 << 30 }
 
-// Lets the transaction sit idle for as long as `options` lets its request compute, and keeps its
+// A function that does such work calls this itself, and leaves nothing to its caller.
+//
+// It lets the transaction sit idle for as long as `options` lets its request compute, and keeps its
 // speed from depending on the tables' statistics:
 // - The work looks rows up by the thousand, and Postgres would scan a whole table for each lookup
 //   if that was small when it last looked, or had only one or two different keys.

@@ -53,7 +53,6 @@ test "a draft and a close read each document a few times, whatever Postgres's st
       expect report(van, end, written.size).status() == 200
       most = 20 * written.size
       expect rows_read_by(tx => {
-        begin(edit tx)
         _ = drafts.page(edit tx, end, none, db.PageRequest { limit: 100 })
       }) <= most
 

@@ -54,7 +54,6 @@ fn show_draft(
   filters.refuse_others<Filter>(request, also: filters.names<WantedEnd>)
   wanted = end.read()
   _ = periods.period_before(edit tx, wanted.ends_at)
-  long_work.begin(edit tx)
   drafts.page(edit tx, wanted.ends_at, filter.customer, paging.page())
 }
 
@@ -68,6 +67,5 @@ fn show_statement(
 ) -> Page<Item> {
   filters.refuse_others<Filter>(request)
   check_closed(edit tx, id)
-  long_work.begin(edit tx)
   closed.page(edit tx, id, filter.customer, paging.page())
 }

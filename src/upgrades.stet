@@ -16,7 +16,7 @@ import ./turns
 // little, and copies that start together share the work.
 pub fn catch_up() {
   // Looking first keeps an ordinary start from waiting behind other copies' uploads.
-  if not db.snapshot(tx => next_batch(edit tx)).is_empty() {
+  if not db.snapshot(tx => stale_orders(edit tx)).is_empty() {
     Log.line("working out the orders that an earlier version stored")
     while db.change(tx => rematch_batch(edit tx)) {}
   }
@@ -30,8 +30,8 @@ pub fn catch_up() {
 // Returns false if no order was left.
 fn rematch_batch(edit tx: Tx) -> Bool {
   turns.wait_for_turn(edit tx)
-  batch = next_batch(edit tx)
-  if batch.is_empty() { return false }
+  long_work.begin(edit tx)
+  batch = families.in_batches(edit tx, stale_orders(edit tx)).first() else return false
 
   // A collection only stands as far as it fits both the stored excess and today's.
   stale = families.load(edit tx, register.find_all(edit tx, batch))
@@ -42,13 +42,12 @@ fn rematch_batch(edit tx: Tx) -> Bool {
   true
 }
 
-fn next_batch(edit tx: Tx) -> List<DocumentId> {
-  long_work.begin(edit tx)
-  stale = tx.all<DocumentId>("""
+// As many as a batch can have.
+fn stale_orders(edit tx: Tx) -> List<DocumentId> {
+  tx.all<DocumentId>("""
     select id from {access.orders()} where rules_version < {orders.rules_version}
     order by rules_version, id limit {families.orders_per_batch}
     """)
-  families.in_batches(edit tx, stale).first() else []
 }
 
 // Returns false if every period had its statement.
