@@ -34,7 +34,7 @@ fn save(edit tx: Tx, line: DecidedLine, decided: Decided) {
 // Calls off any part of a collection that the stored figures have no excess for.
 pub fn trim(edit tx: Tx, families: [Family]) {
   for line in decided_lines(edit tx, families) {
-    save(edit tx, line, settling.after_upload(line.figures, line.figures, line.decided))
+    save(edit tx, line, settling.trim(line.figures, line.decided))
   }
 }
 

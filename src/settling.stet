@@ -131,3 +131,18 @@ pub fn after_upload(unreturned: Figures, figures: Figures, decided: Decided) -> 
   to_collect = max(standing(unreturned, decided).to_collect - fetched, 0)
   Decided { ..decided, collect_until: figures.returned + to_collect }
 }
+
+// Calls off any part of a collection that the figures have no excess for.
+pub fn trim(figures: Figures, decided: Decided) -> Decided {
+  claim result.billed == decided.billed
+  claim standing(figures, result).to_collect == standing(figures, decided).to_collect
+
+  // What's called off stays so, however the excess grows later.
+  claim every later: Figures {
+    if standing(later, result) returns then {
+      later.returned < figures.returned or then.to_collect <= standing(figures, decided).to_collect
+    }
+  }
+
+  Decided { ..decided, collect_until: figures.returned + standing(figures, decided).to_collect }
+}

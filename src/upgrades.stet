@@ -32,9 +32,10 @@ fn rematch_batch(edit tx: Tx) -> Bool {
   turns.wait_for_turn(edit tx)
   long_work.begin(edit tx)
   batch = families.in_batches(edit tx, stale_orders(edit tx)).first() else return false
-
-  // A collection only stands as far as it fits both the stored excess and today's.
   stale = families.load(edit tx, register.find_all(edit tx, batch))
+
+  // A collection only stands as far as it fits both the stored excess and today's, so it's trimmed
+  // before the figures change and again afterward.
   collections.trim(edit tx, stale)
   orders.rematch(edit tx, stale)
   collections.trim(edit tx, stale)
