@@ -27,10 +27,18 @@ with scenarios
 with Keys, keys.KeyChecks = test_keys()
 with Db = test_db.of_scene()
 
-// The scene has the tables of the last version that didn't record its rules, and has to call
-// `start`.
+// The migrations of the last version that didn't record its rules. A step doesn't give its name, so
+// add_order_rules_version is found by its statement.
+fn steps_before_rules_version() -> List<db.Step> {
+  steps = database.Migrations.steps
+  end = steps.find_where(step => step.statement().with_placeholders().contains("add rules_version"))
+    else panic("a step adds that column")
+  copy steps[..end]
+}
+
+// The scene has that version's tables, and has to start the server itself.
 fn before_upgrade(scene: fn()) {
-  test_db.run(main.main, database.Migrations.steps[..20], autostart: false, scene)
+  test_db.run(main.main, steps_before_rules_version(), autostart: false, scene)
 }
 
 fn store_documents(stored: [Document]) {
