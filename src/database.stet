@@ -137,9 +137,10 @@ pub Migrations is db.Schema {
       "add_device_latest_date",
       "alter table device add latest_date timestamptz; update device set latest_date = reported_at",
     ),
-    // A line's `billed` is its bills less its credits. A bill may take it up to the excess and a
-    // credit down to that, but neither any further. These are plain triggers, since a rule from
-    // db_rules would also run for each line that an upload writes.
+    // A line's `billed` is its bills less its credits, and a bill may only take it up to the
+    // excess. The step credit_may_take_back_a_bill replaces this check_billed, and has today's
+    // limit for a credit. These are plain triggers, since a rule from db_rules would also run for
+    // each line that an upload writes.
     db.step(
       "billed_follows_the_decisions",
       """
@@ -210,8 +211,9 @@ pub Migrations is db.Schema {
     db_rules.on_update("statement_line_is_never_changed", "statement_line", "false"),
     db_rules.on_delete("statement_line_is_never_deleted", "statement_line", "false"),
     // A close only looks at the orders that need a statement, and clears that mark once they have
-    // nothing left to show. Any later write to the order sets the mark again. A trigger does
-    // that, so that no route and no other version can leave it out.
+    // nothing left to show. Any later write to the order sets the mark again, and so does any
+    // decision about it, by the step decision_needs_statement. Triggers do that, so that no route
+    // and no other version can leave it out.
     db.step(
       "add_order_needs_statement",
       """
@@ -303,7 +305,8 @@ pub Migrations is db.Schema {
       "period",
       "(select count(*) from statement_pair where period_id = new.id) = (select count(*) from pair)",
     ),
-    // A credit may now take `billed` down to 0, or to the excess if that's below 0.
+    // This replaces the function of billed_follows_the_decisions, whose triggers call it. A credit
+    // may take `billed` down to 0, or to the excess if that's below 0.
     db.step(
       "credit_may_take_back_a_bill",
       """

@@ -20,9 +20,9 @@ pub fn update(edit tx: Tx, new: [Document], families: [Family]) -> Int {
   matched = Set.of(families.flat_map(family => family.members.map(member => member.id)))
   tx.execute("delete from {access.held()} where id = any({matched.keys()})")
 
-  waiting =
+  newly_held =
     new.filter(document => document.content.source() is not none and not matched.has(document.id))
-  tx.insert_all(access.held(), waiting.map(document => NewRow { id: document.id }))
+  tx.insert_all(access.held(), newly_held.map(document => NewRow { id: document.id }))
 }
 
 type Reason =

@@ -5,7 +5,7 @@
 import json { Json }
 import sql { Row }
 import ./documents { Document, Product }
-import ./matching { Figures, held }
+import ./matching { Figures, holding }
 
 // `unsettled` is a balance. The others are what a statement adds to the earlier ones.
 pub data Amounts is Json, Row {
@@ -60,8 +60,8 @@ pub fn state_order(
     (before, now) = (earlier.get(product) else Stated {}, result.get(product) else Amounts {})
     invoiced = before.matched + before.billed + now.to_invoice
     if family.any(document => document.content.lines().any(line => line.product == product)) {
-      invoiced + now.unsettled == held(family, product, none)
-        and invoiced <= max(held(family, product, none), 0)
+      invoiced + now.unsettled == holding(family, product, none)
+        and invoiced <= max(holding(family, product, none), 0)
     } else {
       not result.has(product)
     }

@@ -45,8 +45,8 @@ spec fn units_among(
   until: Moment?,
 ) -> Int {
   chosen.sum(document => {
-    is_late = until is some(end) and comes_after(document, end, family)
-    if document.content.kind() == kind and not is_late {
+    is_after_end = until is some(end) and comes_after(document, end, family)
+    if document.content.kind() == kind and not is_after_end {
       units_on(document.content.lines(), product)
     } else {
       0
@@ -55,7 +55,7 @@ spec fn units_among(
 }
 
 // What the customer holds, which is negative if more came back than was delivered.
-pub spec fn held(family: [Document], product: Str, until: Moment?) -> Int {
+pub spec fn holding(family: [Document], product: Str, until: Moment?) -> Int {
   units(family, :delivery, product, until) - units(family, :goods_return, product, until)
 }
 
@@ -68,9 +68,15 @@ spec fn is_least_since(
   product: Str,
 ) -> Bool {
   if matched > limit { return false }
-  if any at: Moment { at >= start and matched > max(held(family, product, at), 0) } { return false }
-  matched == limit
-    or any at: Moment { at >= start and matched == max(held(family, product, at), 0) }
+  if any at: Moment {
+    at >= start and matched > max(holding(family, product, at), 0)
+  } {
+    return false
+  }
+
+  matched == limit or any at: Moment {
+    at >= start and matched == max(holding(family, product, at), 0)
+  }
 }
 
 pub spec fn is_right(
@@ -79,7 +85,7 @@ pub spec fn is_right(
   product: Str,
   canceled_at: Moment?,
 ) -> Bool {
-  holds = held(family, product, none)
+  holds = holding(family, product, none)
   fitting = min(max(holds, 0), figures.ordered)
   unfilled = figures.ordered - figures.matched
   figures.ordered == units(family, :order, product, none)
@@ -176,7 +182,7 @@ fn add_movements(
 fn movements_of(family: [Document]) -> Map<Product, List<Movement>> {
   claim every product: Product {
     every end: Moment {
-      moved_by(result.get(product) else [], end) == held(family, product, end)
+      moved_by(result.get(product) else [], end) == holding(family, product, end)
     }
   }
 
@@ -205,7 +211,7 @@ fn movements_of(family: [Document]) -> Map<Product, List<Movement>> {
 }
 
 // The least that the customer held at `start` or later. Movements with one time count together.
-fn least_held(movements: [Movement], start: Moment) -> Int {
+fn least_holding(movements: [Movement], start: Moment) -> Int {
   claim every at: Moment { at < start or result <= moved_by(movements, at) }
   claim any at: Moment { at >= start and result == moved_by(movements, at) }
 
@@ -293,7 +299,7 @@ pub fn match_order(family: [Document]) -> Map<Product, Figures> {
   claim every product, figures in result {
     every at: Moment {
       if cancellation_date(family) is some(canceled_at) and at >= canceled_at {
-        figures.matched <= max(held(family, product, at), 0)
+        figures.matched <= max(holding(family, product, at), 0)
       }
     }
   }
@@ -313,7 +319,7 @@ pub fn match_order(family: [Document]) -> Map<Product, Figures> {
       ordered.get(product) else 0,
       delivered.get(product) else 0,
       returned.get(product) else 0,
-      canceled_at.map(at => least_held(movements.get(product) else [], at)),
+      canceled_at.map(at => least_holding(movements.get(product) else [], at)),
     )
   }
 

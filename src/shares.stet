@@ -99,7 +99,7 @@ pub fn share_out(family: [Document], lines: Map<Product, Figures>) -> Map<Produc
   // All of a line's excess is on its notes, so the office can always point to a signature.
   claim every product, figures in lines {
     if have_distinct_ids(family)
-        and 0 <= figures.excess <= max(matching.held(family, product, none), 0) {
+        and 0 <= figures.excess <= max(matching.holding(family, product, none), 0) {
       (result.get(product) else []).sum(share => share.excess) == figures.excess
     }
   }
@@ -108,7 +108,7 @@ pub fn share_out(family: [Document], lines: Map<Product, Figures>) -> Map<Produc
   spec plain = shares
   prove every product: Product {
     if have_distinct_ids(family) {
-      (plain.get(product) else []).sum(kept_of) >= max(matching.held(family, product, none), 0)
+      (plain.get(product) else []).sum(kept_of) >= max(matching.holding(family, product, none), 0)
     }
   } by {
     notes_hold_what_was_kept(plain.get(product) else [], family, product)

@@ -1,4 +1,4 @@
-// The ticket's cases are here, dated February 2027 like the other tests.
+// The list of spellings, and what a pair does to orders, drafts and closed statements.
 import keys
 import tasks
 import server/db { Db }

@@ -1,5 +1,5 @@
-// The ticket's cases are here, dated February 2027 like the other tests. Periods 1, 2 and 3 end on
-// the 10th, the 20th and the 28th.
+// Closed statements, their waiting lists, and drafts. Days are in February 2027, and in most tests
+// periods 1, 2 and 3 end on the 10th, the 20th and the 28th.
 import keys
 import server/db { Db }
 import server/scenarios { Reply, TestClient }

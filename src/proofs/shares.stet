@@ -3,7 +3,7 @@ part of shares
 
 proof fn notes_hold_what_was_kept(shares: [Share], family: [Document], product: Product) {
   require have_distinct_ids(family), lists_notes(shares, family, product)
-  claim shares.sum(kept_of) >= max(matching.held(family, product, none), 0)
+  claim shares.sum(kept_of) >= max(matching.holding(family, product, none), 0)
 
   notes = family.filter(document => delivers(document, product))
   prove shares.map(share => share.delivered)
