@@ -7,10 +7,10 @@ import time
 import server/db { Db }
 import server/scenarios { TestClient, anonymous, becomes_true, kill, start, wait }
 import server/test_db
-import ./books { Books, Line, Standing, Step }
+import ./books_model { Books, Line, Standing, Step }
 import ./documents { Document }
 import ./drawing
-import ./invoices
+import ./statements_model
 import ./model { Paper, id_at }
 import ./samples { cancellation, delivery, goods_return, on_day, order_by }
 import ./scenes {
@@ -184,14 +184,17 @@ fn expected_accounts(books: Books) -> List<Text> {
 
   for i, period in books.periods {
     facts.push("until {on_day(period.end_day)}: {period.positions.map(id_at).sorted()}")
-    facts += invoices.statement(books, books.periods[..i + 1])
-    facts.push("waiting: {invoices.waiting(books, books.periods[..i + 1])}")
+    facts += statements_model.statement(books, books.periods[..i + 1])
+    facts.push("waiting: {statements_model.waiting(books, books.periods[..i + 1])}")
   }
 
   with_draft = books.periods + [books.period_until(next_end + 1)]
-  facts += invoices.statement(books, with_draft)
-  facts += invoices.filtered(books, with_draft, "Sol")
-  if not books.periods.is_empty() { facts += invoices.filtered(books, books.periods, "bodega") }
+  facts += statements_model.statement(books, with_draft)
+  facts += statements_model.filtered(books, with_draft, "Sol")
+  if not books.periods.is_empty() {
+    facts += statements_model.filtered(books, books.periods, "bodega")
+  }
+
   facts + expected_names(books) + ["late: {books.late.keys().map(id_at).sorted()}"]
 }
 

@@ -1,10 +1,10 @@
 // Draws a run of uploads, decisions, reports, pairs and closes. It looks at the books as it goes,
 // since steps that were drawn blindly would nearly all be refused.
 import random { Rng }
-import ./books {
+import ./books_model {
   Action, Batch, Books, Decision, Line, Pair, Report, Step, first_day, number_at, today,
 }
-import ./invoices
+import ./statements_model
 import ./model { Paper }
 
 const papers_each = 8
@@ -242,8 +242,9 @@ test "twenty runs with many closes reach each case of a statement that's hard to
     for step in steps_with_many_closes(u64(seed)) { _ = books.apply(step) }
     for i in 0..books.periods.size {
       (before, now) = (books.periods[..i], books.periods[..i + 1])
-      stated += invoices.statement(books, now)
-      if invoices.waiting(books, before).any(id => not invoices.waiting(books, now).has(id)) {
+      stated += statements_model.statement(books, now)
+      if statements_model.waiting(books, before)
+          .any(id => not statements_model.waiting(books, now).has(id)) {
         stated.push("counted after waiting")
       }
     }

@@ -7,7 +7,7 @@ import tasks
 import server/db { Db, Schema }
 import server/scenarios { TestClient, anonymous, becomes_true, kill, set_peer, start, wait }
 import server/test_db
-import ./books { Batch, Books, Decision, Line }
+import ./books_model { Batch, Books, Decision, Line }
 import ./comparing { document_for }
 import ./documents { Document }
 import ./main

@@ -1,7 +1,7 @@
 // A plain model of statements. It stores none, and works each out from the papers and the decisions
 // that were written down at the closes. Each function is about the last of the `periods` it's
 // given.
-import ./books { Books, Line, Period, right_name }
+import ./books_model { Books, Line, Period, right_name }
 import ./model { id_at }
 
 // The books as if only what counts had ever arrived or been decided.
