@@ -1,53 +1,64 @@
 # Delivery notes
 
-An HTTP service on Postgres for a wholesaler whose drivers write orders, deliveries and returns offline, and upload them days later in any order. It holds each document until its source appears, matches the lines, and sets any excess apart for the office to bill or collect. It shows the open orders, and the uploads that are preventing a period's close. Each closed period has a statement to invoice from.
+This is an HTTP service for a wholesaler whose drivers can go days without a connection. They write orders, deliveries and returns on their devices, and upload them later in any order. So a return may arrive before its delivery, and two drivers may fill one order without knowing it.
+
+The service holds each document until the one that it refers to appears, and matches what was delivered against what was ordered. It sets any excess apart, for the office to bill or collect. Once every device has handed in all of its documents for a period, the office closes that period and gets a statement to invoice from. The data is kept in Postgres.
 
 ## Running it
-Build it with `stet build`, which writes tmp/main. It needs Postgres 14 or later, and creates its own tables. Several copies can share one database.
-
-    export OFFICE_TOKEN=$(openssl rand -hex 16)
-    DATABASE_URL=postgres://localhost/wholesale tmp/main
-
-It listens on 127.0.0.1:8080, unless `HOST` and `PORT` say otherwise. Set `HOSTS` to the names that it's called by. To try it on a development database, run `kit/bin/with-database tmp/main` instead.
-
-## Upgrading
-Before it serves, a new version works out again each order that was stored by earlier rules. It carries on from where it was if it's interrupted, and later starts skip that work. From then on an earlier version won't start on that database, and a copy that's still running answers 500 to any upload that touches an order, so stop those copies.
-
-It also works out the statement of each period that closed before there were statements, one period at a time. A copy from before then answers 500 to a close, and won't start again.
-
-A copy from before there were spellings ignores them, and answers 500 to a close while any pair stands. So stop those copies before the office records one.
-
-A copy from before there were limits on dates stores a document with any date, for as long as it runs.
-
-## An example
-Two drivers fill the same order, and one of the deliveries is uploaded before the order is.
+You need Stet, and Postgres 14 or later. These commands build the server and start it on a development database, which is kept in data/. `OFFICE_TOKEN` is the secret that the office signs in with, and has to be at least 16 bytes long.
 
 ```sh
-api() { token=$1 path=$2; shift 2; curl -s "127.0.0.1:8080$path" -H "Authorization: Bearer $token" "$@"; echo; }
+stet build
+export OFFICE_TOKEN=$(openssl rand -hex 16)
+kit/bin/with-database tmp/main &
+```
+
+To use a database of your own, run `DATABASE_URL=postgres://localhost/wholesale tmp/main` in place of the last line. The server creates its own tables, and several copies can share one database. It listens on 127.0.0.1:8080, unless `HOST` and `PORT` say otherwise. Set `HOSTS` to the names that it's called by. If an earlier version wrote the database, read [Upgrading](#upgrading) first.
+
+## An example
+Run this in the same shell, on a new database, once the server has printed `ready`. Two drivers fill the same order, and the office bills the excess and closes December.
+
+```sh
+api() { token=$1 route=$2; shift 2; curl -s "127.0.0.1:8080$route" -H "Authorization: Bearer $token" "$@"; echo; }
+
+# The office registers two devices, and each gets a token.
 VAN1=$(api $OFFICE_TOKEN /devices --json '{"name": "van1"}' | cut -d'"' -f4)
 VAN2=$(api $OFFICE_TOKEN /devices --json '{"name": "van2"}' | cut -d'"' -f4)
 
+# van2 uploads a delivery of 10 of rice. Its order hasn't arrived, so it's held.
 api $VAN2 /documents --json '{"documents": [
   {"number": 1, "at": "2026-12-30T15:00:00Z", "kind": "delivery", "order": "van1-1",
    "signed_by": "Yanet", "lines": [{"product": "rice", "quantity": 10}]}]}'
-api $OFFICE_TOKEN /held     # van2-1, with "reason":"source_missing"
+api $OFFICE_TOKEN /held
 
+# van1 uploads that order, and its own delivery of 6. So 4 of oil are open, and 6 of rice are excess.
 api $VAN1 /documents --json '{"documents": [
   {"number": 1, "at": "2026-12-28T14:00:00Z", "kind": "order", "customer": "Bodega Sol",
    "lines": [{"product": "rice", "quantity": 10}, {"product": "oil", "quantity": 4}]},
   {"number": 2, "at": "2026-12-29T16:00:00Z", "kind": "delivery", "order": "van1-1",
    "signed_by": "Raúl", "lines": [{"product": "rice", "quantity": 6}]}]}'
-api $VAN1 /orders           # 4 of oil are open
-api $OFFICE_TOKEN /excess   # 6 of rice, with "cause":"double_filled", on the note van2-1
+api $VAN1 /orders
+api $OFFICE_TOKEN /excess
+
+# The office bills the excess.
 api $OFFICE_TOKEN /decisions -H 'Idempotency-Key: invoice-881' \
   --json '{"order": "van1-1", "product": "rice", "action": "bill", "quantity": 6}'
 
+# Each van reports its last number. van2's number 2 is missing, which blocks a close.
 api $VAN1 /reports --json '{"at": "2027-01-02T09:00:00Z", "last_number": 2}'
 api $VAN2 /reports --json '{"at": "2027-01-02T09:00:00Z", "last_number": 2}'
-api $OFFICE_TOKEN '/blockers?ends_at=2027-01-01T05:00:00Z'   # van2's number 2 is missing
+api $OFFICE_TOKEN '/blockers?ends_at=2027-01-01T05:00:00Z'
+
+# That note was spoiled, so van2 uploads a void for it, and the period can close.
 api $VAN2 /documents --json '{"documents": [{"number": 2, "at": "2026-12-31T12:00:00Z", "kind": "void"}]}'
 api $OFFICE_TOKEN /periods --json '{"ends_at": "2027-01-01T05:00:00Z"}'
-api $OFFICE_TOKEN /periods/1/statement   # 16 of rice to invoice: 10 matched and 6 billed
+api $OFFICE_TOKEN /periods/1/statement
+```
+
+The last reply is the statement. It says to invoice 16 of rice: the 10 that the order covers, which are `matched`, and the 6 that the office `billed`.
+
+```json
+{"items":[{"customer":"Bodega Sol","product":"rice","delivered":16,"returned":0,"matched":10,"billed":6,"to_invoice":16,"unsettled":0,"orders":[{"order":"van1-1","delivered":16,"returned":0,"matched":10,"billed":6,"to_invoice":16,"unsettled":0}]}]}
 ```
 
 ## Documents
@@ -61,7 +72,9 @@ Each device numbers all of its documents in one series, from 1. A document's id 
 | `return` | `delivery`, `lines` |
 | `void` | None. It accounts for a spoiled or skipped number |
 
-An upload has at most 1,000 documents and 2 MB, and a document at most 1,000 lines. A device should keep each document until an upload that has it gets a 200, and may always send it again.
+The `order` or `delivery` that a document names is its *source*. A document is *held*, and counts in no figure, until its sources lead back to an order.
+
+A device uploads its documents in batches, and each batch is stored whole or not at all. A device should keep each document until an upload that has it gets a 200, and may always send it again. If a number already belongs to a different document, the batch gets 409 `number_reused`.
 
 A new document's `at` has to be from 2020 on, in UTC, and at most 24 hours ahead of the server's clock. A batch with one that's further ahead gets 409 `clock_ahead`, and with one that's earlier, 409 `clock_behind`. Nothing is stored, and `numbers` lists the documents that the refusal is for. The device should set its clock, correct those dates, and send the batch again under the same numbers. Meanwhile it can send the rest without them, and they hold up a close like any missing number. A date between the limits is taken at its word. A document that's already stored counts, and may be sent again, whatever its date.
 
@@ -69,34 +82,38 @@ A device may have at most 100,000 numbers missing. A report or an upload that wo
 
 If several refusals apply, the order is any 400, `number_reused`, `clock_ahead`, `clock_behind` and `too_many_missing`.
 
-## Routes
-Every caller sends a bearer token. A list comes as `items`. If it has a `next`, pass that as `after` for the next 100. An error is `{"error": …}`, often with a `code`.
+## An order's figures
+An order has a line for each product that's on any of its documents. Products have to be spelled exactly alike, and a product's lines on one document add up. What the customer *holds* is what was delivered less what came back.
 
-On a statement, a draft, `GET /documents` and `GET /decisions`, an empty filter, or a parameter that the route doesn't have, gets a 400 whose `field` names it.
+| Figure | What it is |
+|-|-|
+| `ordered`, `delivered`, `returned` | The totals on the order, its deliveries and their returns |
+| `matched` | What the customer holds, as far as the order covers it |
+| `excess` | What they hold beyond that |
+| `open` | What they're still owed. It's 0 once the order is canceled |
+| `canceled` | The part of a canceled order that isn't matched |
+| `over_returned` | What came back beyond all that was delivered. It's due for credit |
 
-| Route | Caller | What it does |
-|-|-|-|
-| `POST /documents` | A device | Stores a batch, whole or not at all. 409 `number_reused` lists any numbers that belong to different documents |
-| `POST /reports` | A device | Says that as of `at` it has used no number above `last_number`, and with `is_final` that it never will. The reply has its `missing` numbers |
-| `GET /orders`, `GET /orders/:id` | Either | The open orders, oldest first, or any one order. Each line has `ordered`, `delivered`, `returned`, `matched`, `excess`, `open`, `canceled` and `over_returned` |
-| `POST /devices`, `POST /devices/:name/token` | The office | Registers a device, or replaces its token. The token is shown once |
-| `GET /devices` | The office | How far each device has reported, and its missing numbers |
-| `GET /documents`, `GET /documents/:id` | The office | Documents as they were written. Filter by `device`, by a closed `period`'s id, or by `late=true` |
-| `GET /held` | The office | Documents that don't count yet, each with a `reason`: `source_missing`, `source_held` or `wrong_source` |
-| `GET /excess` | The office | Lines with something `undecided`, `to_collect` or `to_credit`, each with its `deliveries`. An excess has a `cause`: `double_filled`, `over_delivered`, `after_cancellation` or `not_ordered` |
-| `POST /decisions`, `GET /decisions` | The office | Records that part of a line is to `bill`, `collect` or `credit`, which needs an `Idempotency-Key` header, or lists those records. Filter by `order` |
-| `GET /blockers?ends_at=…` | The office | The devices that are preventing a close, each with `needs_report` and its `missing` numbers |
-| `POST /periods`, `GET /periods` | The office | Closes the period that runs up to `ends_at`, or lists the closed ones. 409 `blocked` has the blockers |
-| `GET /periods/:id/statement` | The office | What to invoice for a closed period. Filter by `customer` |
-| `GET /periods/:id/waiting` | The office | The deliveries and returns, of that period or an earlier one, that its statement couldn't count |
-| `GET /statement?ends_at=…` | The office | A draft: the statement that a close at that time would give now, even if it's blocked or still to come. It has the same filter, and gets 409 `already_closed` as a close would |
-| `POST /spellings`, `GET /spellings` | The office | Records that a `spelling` stands for a `customer`, or lists those pairs by `spelling`, in code point order |
-| `GET /healthz` | Anyone, with no token | Whether the server is up |
+Every excess has one of four causes.
+
+| `cause` | What it means |
+|-|-|
+| `not_ordered` | The product isn't on the order |
+| `after_cancellation` | The goods would fit the order if it hadn't been canceled |
+| `double_filled` | The customer holds more than was ordered, from the deliveries of two or more devices |
+| `over_delivered` | They hold more than was ordered, from the deliveries of one device |
 
 ## Decisions
+A line's excess is `undecided` until the office decides to `bill` it or to `collect` it. Goods are `to_collect` until a driver's return brings them back, and may still be billed instead. If more stands `billed` than the excess, as when billed goods come back, the difference is `to_credit`. A decision never changes the order's figures.
+
 A `credit` may be for as much as the line's `billed`, or its `to_credit` if that's more, so it can take back a mistaken bill while the customer still holds the goods. Whatever it takes back beyond `to_credit` is `undecided` again, and can be billed or collected. It leaves `to_collect` as it was. The bill and the credit both stay on record, and a credit after a close goes in the next statement. A decision for more than there is gets 409 `too_much`.
 
+## Periods
+A period starts where the last one ended. From time to time, each device *reports* the highest number that it has used. The office can close a period once every device has reported past its end and has no numbers missing. A document that arrives afterward, but is dated in the closed period, is marked `is_late`. It counts in its order's figures, and goes in the next period to close.
+
 ## Statements
+A closed period's statement says what to invoice. A *draft* is the statement that a close would give now.
+
 A statement has an item for each `customer` and `product`, in that order, by Unicode code point. An item has six figures, and its `orders`, oldest first, each with its `order` and its own six. An order whose six are all 0 is left out, and so is an item with no orders. Only the documents of that period and earlier ones count, and the decisions that were recorded before it closed.
 
 | Figure | What it is |
@@ -113,10 +130,50 @@ Sending a spelling again replaces its pair, and sending it as its own `customer`
 
 A closed statement never changes, so it and its filter go by the pairs that stood at its close. Look through the draft for misspellings before you close.
 
-NOTES.md has the finer rules.
+## Routes
+Every caller sends its token as `Authorization: Bearer …`. A list comes as `items`. If it has a `next`, pass that as `after` for the next 100. An error is `{"error": …}`, often with a `code`.
+
+On a statement, a draft, `GET /documents` and `GET /decisions`, an empty filter, or a parameter that the route doesn't have, gets a 400 whose `field` names it.
+
+| Route | Caller | What it does |
+|-|-|-|
+| `POST /documents` | A device | Stores a batch, whole or not at all. 409 `number_reused` lists any numbers that belong to different documents |
+| `POST /reports` | A device | Says that as of `at` it has used no number above `last_number`, and with `is_final` that it never will. The reply has its `missing` numbers |
+| `GET /orders`, `GET /orders/:id` | Either | The open orders, oldest first, or any one order. Each line has its figures |
+| `POST /devices`, `POST /devices/:name/token` | The office | Registers a device, or replaces its token. The token is shown once |
+| `GET /devices` | The office | How far each device has reported, and its missing numbers |
+| `GET /documents`, `GET /documents/:id` | The office | Documents as they were written. Filter by `device`, by a closed `period`'s id, or by `late=true` |
+| `GET /held` | The office | Documents that don't count yet, each with a `reason`: `source_missing`, `source_held` or `wrong_source` |
+| `GET /excess` | The office | Lines with something `undecided`, `to_collect` or `to_credit`, each with its `deliveries`. An excess has its `cause` |
+| `POST /decisions`, `GET /decisions` | The office | Records that part of a line is to `bill`, `collect` or `credit`, which needs an `Idempotency-Key` header, or lists those records. Filter by `order` |
+| `GET /blockers?ends_at=…` | The office | The devices that are preventing a close, each with `needs_report` and its `missing` numbers |
+| `POST /periods`, `GET /periods` | The office | Closes the period that runs up to `ends_at`, or lists the closed ones. 409 `blocked` has the blockers |
+| `GET /periods/:id/statement` | The office | What to invoice for a closed period. Filter by `customer` |
+| `GET /periods/:id/waiting` | The office | The deliveries and returns, of that period or an earlier one, that its statement couldn't count |
+| `GET /statement?ends_at=…` | The office | A draft: the statement that a close at that time would give now, even if it's blocked or still to come. It has the same filter, and gets 409 `already_closed` as a close would |
+| `POST /spellings`, `GET /spellings` | The office | Records that a `spelling` stands for a `customer`, or lists those pairs by `spelling`, in code point order |
+| `GET /healthz` | Anyone, with no token | Whether the server is up |
+
+## Limits
+NOTES.md has the finer rules. The office should know of these five cases, which the service doesn't put right.
+
+- **A credit note can go under another name than its invoice did.** Correcting a mistaken pair of spellings moves nothing that's already been invoiced. The order's later figures go under the name that it has when their period closes.
+- **An old bill can cover a new excess unseen.** If billed goods come back and the office never records the credit, that bill covers a later excess on the same line. The excess is then invoiced without showing in `GET /excess`. So record each credit that the list asks for.
+- **The office can't correct a mistyped document.** A delivery that names the wrong kind of source, or an order that never arrives, stays held and is never invoiced. Like any held document, it doesn't hold up a close, so look at `GET /held` before you close, and have a device write a new one. A misspelled product is excess, and the product that was meant stays open.
+- **A delivery that an earlier version stored with a date far ahead misses its invoice.** It belongs to the period of that date, and nothing flags it.
+- **A draft slows as unsettled orders pile up.** [Timings](#timings) has the figures.
+
+These are the limits on size.
+
+- An upload has at most 1,000 documents and 2 MB, and a document has at most 1,000 lines.
+- A request may compute for 5 seconds, so a device whose batch fails with a 5xx should try again with smaller ones.
+- An order may grow to any size, but at about 350,000 different products a large batch of its deliveries gets 500.
+- If a page's orders have about 800,000 lines in all, `GET /orders` gets 507 until the caller passes a smaller `limit`.
+- A close, a statement and a draft may each use 30 minutes and 1 GiB. A page that needs more can be read with a smaller `limit`.
+- Other writes wait while a period closes.
 
 ## What's proved, and what's tested
-The numbers are those of the rules in NOTES.md. A proof holds for every input, but doesn't show that a request will finish.
+The numbers are those of the rules in NOTES.md. What's *proved* holds for every input, though a proof doesn't show that a request will finish. What's *checked by the database* is refused by Postgres itself, whatever the server sends. What's *only tested* has been tried on some inputs.
 
 All the proofs share one gap: they take what's read from the database on trust, and don't cover how a result is stored or shown. So the SQL and the JSON are only tested, and so is most of the code that hands a proved calculation its input and uses its answer.
 
@@ -187,10 +244,32 @@ All the proofs share one gap: they take what's read from the database on trust, 
 - *Proved:* each of the service's own changes asks for one shared lock before it reads or writes. Only signing in and looking up an idempotency key come earlier. A device's token is looked up again under the lock, before its upload or report is saved.
 - *Only tested:* that the lock holds the others off, that a replaced token fails that second lookup, and what happens in crashes and lost replies.
 
-**The tests.** src/comparing.tests draws runs of uploads, decisions, reports, pairs, closes and late documents. After each step it compares the reply, and the lists that the office sees, including statements and a draft, with a plain model. It also sends five steps at once, and looks for an order of them that explains the outcome. An upload, a bill and a close are each tried under simulated faults. test/fleet.py runs two real servers with twenty devices uploading at once, a period of 50,000 documents and 500 pairs, and the largest requests. src/long_work.tests counts the rows that a close reads, for drawn spreads of documents, and slow/closes.py times closes that Postgres's statistics misjudge.
+## The tests
+`stet prove --thorough` checks the proofs, and `stet test --thorough --scripts` runs the tests.
 
-**Size.** On four cores, twenty devices uploaded 200,000 documents, which were then read back, in under 40 seconds. An upload works out each order that it touches from all of that order's documents, which took 3 seconds for one with 800,000 delivered lines. A request may compute for 5 seconds, so a device whose batch fails with a 5xx should try again with smaller ones. An order has no size limit, but at about 350,000 different products a large batch of its deliveries gets 500. If a page's orders have about 800,000 lines in all, `GET /orders` gets 507 until the caller passes a smaller `limit`. An upgrade took about 20 seconds for 40,000 small orders and two very large ones.
+src/comparing.tests draws runs of uploads, decisions, reports, pairs, closes and late documents. After each step it compares the reply, and the lists that the office sees, including statements and a draft, with a plain model. It also sends five steps at once, and looks for an order of them that explains the outcome. An upload, a bill and a close are each tried under simulated faults. test/fleet.py runs two real servers with twenty devices uploading at once, a period of 50,000 documents and 500 pairs, and the largest requests. src/long_work.tests counts the rows that a close reads, for drawn spreads of documents, and slow/closes.py times closes that Postgres's statistics misjudge.
 
-A period with 50,000 documents of 8 lines took up to 5 seconds to close, whether they were on one order or on 25,000, and however lately they'd been uploaded. Other writes wait meanwhile. An upgrade takes about as long for each such period that had closed. A page of its statement took under 10 ms, and a page of its draft about 20 ms. A draft's page works out each of its orders in full and looks through each of its customers' lines, so it took 0.2 seconds when one customer had 200,000 different products, and up to 3 seconds when one order did. A page has all of its items' orders: one with 400,000 took 2 seconds, or 6 as a draft. A close, a statement and a draft may each use 30 minutes and 1 GiB, and a page that needs more can be read with a smaller `limit`.
+## Timings
+These were measured on four cores.
 
-A pair took about 3 ms to record, and rewrites no order. With 5,000 pairs on such a period, a draft's page still took about 20 ms.
+Twenty devices uploaded 200,000 documents, which were then read back, in under 40 seconds. An upload works out each order that it touches from all of that order's documents, which took 3 seconds for one with 800,000 delivered lines.
+
+A period with 50,000 documents of 8 lines took up to 5 seconds to close, whether they were on one order or on 25,000, and however lately they'd been uploaded. A page of its statement took under 10 ms, and a page of its draft about 20 ms, even with 5,000 pairs of spellings. A pair took about 3 ms to record, and rewrites no order.
+
+When a tenth of each such period's orders were left unsettled, a draft's page took 51 ms in the third period and 95 ms in the thirteenth. Reading the whole draft went from 32 seconds to 3 minutes.
+
+A draft's page works out each of its orders in full and looks through each of its customers' lines. So it took 0.2 seconds when one customer had 200,000 different products, and up to 3 seconds when one order did. A page has all of its items' orders, and one with 400,000 took 2 seconds, or 6 as a draft.
+
+An upgrade took about 20 seconds for 40,000 small orders and two very large ones. Each closed period that has no statement adds about as long as a close.
+
+## Upgrading
+Stop every copy of an earlier version before you start a new one.
+
+Before it serves, a new version works out again each order that was stored by earlier rules, and the statement of each period that closed before there were statements. It carries on from where it was if it's interrupted, and later starts skip that work. A version from before either change then won't start on that database.
+
+This is what an earlier copy does if it's left running.
+
+- One with earlier rules answers 500 to any upload that touches an order.
+- One from before there were statements answers 500 to a close.
+- One from before there were spellings ignores them, and answers 500 to a close while any pair stands.
+- One from before there were limits on dates stores a document with any date.
