@@ -173,7 +173,7 @@ These are the limits on size.
 - Other writes wait while a period closes.
 
 ## What's proved, and what's tested
-The numbers are those of the rules in NOTES.md. What's *proved* holds for every input, though a proof doesn't show that a request will finish. What's *checked by the database* is refused by Postgres itself, whatever the server sends. What's *only tested* has been tried on some inputs.
+The numbers are those of the rules in NOTES.md. What's *proved* holds for every input, though a proof doesn't show that a request will finish. What's *checked by the database* is enforced by Postgres itself, whatever the server sends. What's *only tested* has been tried on some inputs.
 
 All the proofs share one gap: they take what's read from the database on trust, and don't cover how a result is stored or shown. So the SQL and the JSON are only tested, and so is most of the code that hands a proved calculation its input and uses its answer.
 
